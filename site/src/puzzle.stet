@@ -1,0 +1,77 @@
+// A puzzle is a plain and its clues. The clues are always read off a real answer.
+import ./plain { Plain }
+import ./sight { Spot }
+
+pub type Puzzle {
+  pub readonly plain: Frozen<Plain>,
+  pub readonly total: Size,
+  // How many children each seeker sees.
+  pub readonly sightings: List<Size>,
+  // How many children are in each row, for the rows that say.
+  pub readonly row_counts: List<Size?>,
+  // This is private, so that the code that reasons about a puzzle can't peek.
+  answer: List<Spot>,
+}
+  claim @sightings.size == @plain.seekers.size and @row_counts.size == @plain.width
+  claim sight.are_apart(@answer) and every child in @answer { @plain.spots.has(child) }
+  // Every clue is true of the answer.
+  claim @total == @answer.size
+  claim every i, seeker in @plain.seekers { @sightings[i] == in_view(seeker.spot, @answer) }
+  claim every row, count in @row_counts { count is none or count == in_row(row, @answer) }
+
+spec fn in_view(eye: Spot, children: [Spot]) -> Int {
+  children.count(child => not any other in children { sight.stands_between(eye, other, child) })
+}
+
+spec fn in_row(row: Int, children: [Spot]) -> Int { children.count(child => child.row == row) }
+
+pub fn count_seen(eye: Spot, children: [Spot]) -> Size {
+  claim result == in_view(eye, children)
+
+  sight.seen_from(eye, children).size
+}
+
+pub fn count_in_row(row: Int, children: [Spot]) -> Size {
+  claim result == in_row(row, children)
+
+  children.count(child => child.row == row)
+}
+
+// Any of `children` who aren't on a free spot of the plain are left out.
+pub fn Puzzle.new(plain: Frozen<Plain>, children: [Spot], numbered_rows: [Int]) -> Puzzle {
+  answer = plain.spots.filter(spot => children.has(spot))
+  Puzzle {
+    total: answer.size,
+    sightings: plain.seekers.map(seeker => count_seen(seeker.spot, answer)),
+    row_counts: List.filled_by(plain.width, row => if numbered_rows.has(row) {
+      some(count_in_row(row, answer))
+    } else {
+      none
+    }),
+    plain,
+    answer,
+  }
+}
+
+// A win is judged by the clues alone, and not by comparing with the answer.
+pub fn Puzzle.is_solved_by(self, children: [Spot]) -> Bool {
+  claim result
+    == (children.size == @total
+      and (every i, seeker in @plain.seekers { @sightings[i] == in_view(seeker.spot, children) })
+      and (every row, count in @row_counts { count is none or count == in_row(row, children) }))
+  claim if children == @answer { result }
+
+  if children.size != @total { return false }
+  for i, seeker in @plain.seekers {
+    if count_seen(seeker.spot, children) != @sightings[i] { return false }
+  }
+
+  for row, count in @row_counts {
+    if count is some(wanted) and count_in_row(row, children) != wanted { return false }
+  }
+
+  true
+}
+
+// Whether a child stands here in the answer.
+pub fn Puzzle.peek(self, spot: Spot) -> Bool { @answer.has(spot) }

@@ -1,0 +1,172 @@
+// What one clue says about the marks so far. This is the reasoning that a person would do, and it
+// never looks at the answer.
+import ./marks { Mark, Marks }
+import ./puzzle { Puzzle }
+import ./sight { Spot }
+
+// The rows that have no number make one clue between them, since the total gives their sum.
+pub type Clue = row(Int) | other_rows | seeker(Int)
+
+// These are in order, from the easiest to notice to the hardest.
+pub table Rule    | mark: Mark {
+  rows_full       | :nobody
+  rows_need_all   | :child
+  sees_enough     | :nobody
+  none_can_hide   | :nobody
+  needs_all_lines | :child
+  line_too_short  | :nobody
+  lines_packed    | :child
+}
+
+pub data Step { clue: Clue, rule: Rule, spots: List<Spot> }
+
+pub type Fault = too_many | too_few_spots | too_few_lines | too_many_hidden | too_little_cover
+
+pub data Conflict { clue: Clue, fault: Fault }
+
+// Some rows, and how many more children they must hold.
+data Band { clue: Clue, spots: List<Spot>, missing: Int }
+
+// A sight line that has a blank spot. Its room is the most children that could still join it.
+data OpenLine { blanks: List<Spot>, room: Int }
+
+// How things stand for one seeker. It counts lines and not spots, since a line adds one to what the
+// seeker sees however many children stand along it.
+data Outlook {
+  occupied: List<OpenLine>,
+  // These have no child yet. The roomiest is first.
+  vacant: List<OpenLine>,
+  // How many of the vacant lines must end up occupied.
+  lines_wanted: Int,
+}
+
+// Returns the easiest step, or none if no clue settles anything by itself. It fails with a Conflict
+// if a clue can no longer come true.
+pub fn next_step(given: Puzzle, known: Marks) -> Step? {
+  bands = bands_of(given, known)
+  for band in bands { check_band(band, known) }
+  for band in bands {
+    if band_step(band, known) is some(step) { return step }
+  }
+
+  unplaced = bands.sum(band => band.missing)
+  var steps = List<Step>()
+  for index in 0..given.sightings.size {
+    outlook = outlook_of(given, index, known, bands)
+    if outlook.fault(unplaced) is some(fault) { fail Conflict { clue: :seeker(index), fault } }
+    if outlook.easiest_rule(unplaced) is some((rule, spots)) {
+      steps.push(Step { clue: :seeker(index), rule, spots })
+    }
+  }
+
+  steps.min_by(step => Int(step.rule))
+}
+
+pub fn clue_for_row(given: Puzzle, row: Int) -> Clue {
+  if given.row_counts[row] is none { :other_rows } else { :row(row) }
+}
+
+// How many children the rows with no number hold between them.
+pub fn left_for_other_rows(given: Puzzle) -> Int {
+  given.total - given.row_counts.sum(count => count else 0)
+}
+
+fn bands_of(given: Puzzle, known: Marks) -> List<Band> {
+  var bands = List<Band>()
+  for row, count in given.row_counts {
+    if count is some(wanted) { bands.push(band_of(given, known, :row(row), wanted)) }
+  }
+
+  bands.push(band_of(given, known, :other_rows, left_for_other_rows(given)))
+  bands
+}
+
+fn band_of(given: Puzzle, known: Marks, clue: Clue, wanted: Int) -> Band {
+  spots = given.plain.spots.filter(spot => clue_for_row(given, spot.row) == clue)
+  Band { clue, missing: wanted - known.count(spots, :child), spots }
+}
+
+fn check_band(band: Band, known: Marks) {
+  if band.missing < 0 { fail Conflict { clue: band.clue, fault: :too_many } }
+  if band.missing > known.count(band.spots, :blank) {
+    fail Conflict { clue: band.clue, fault: :too_few_spots }
+  }
+}
+
+fn band_step(band: Band, known: Marks) -> Step? {
+  spots = known.blanks(band.spots)
+  if spots.is_empty() { return none }
+  if band.missing == 0 { return Step { clue: band.clue, rule: :rows_full, spots } }
+  if band.missing == spots.size { return Step { clue: band.clue, rule: :rows_need_all, spots } }
+  none
+}
+
+fn outlook_of(given: Puzzle, index: Int, known: Marks, bands: [Band]) -> Outlook {
+  seeker = given.plain.seekers[index]
+  own_clue = clue_for_row(given, seeker.spot.row)
+  own_band = bands.first_where(band => band.clue == own_clue) else panic("every row has a band")
+  var outlook = Outlook { occupied: [], vacant: [], lines_wanted: given.sightings[index] }
+  for line in seeker.lines {
+    is_occupied = line.any(spot => known.at(spot) == :child)
+    if is_occupied { outlook.lines_wanted -= 1 }
+    blanks = known.blanks(line)
+    if blanks.is_empty() { continue }
+
+    // A line along the seeker's own row can't hold more than that row may.
+    is_level = blanks[0].row == seeker.spot.row
+    room = if is_level { min(blanks.size, own_band.missing) } else { blanks.size }
+    edit lines = if is_occupied { outlook.occupied } else { outlook.vacant }
+    lines.push(OpenLine { blanks, room })
+  }
+
+  outlook.vacant.sort_by(line => -line.room)
+  outlook
+}
+
+// The most children that could still be added, by taking the roomiest lines.
+fn Outlook.room(self) -> Int {
+  @occupied.sum(line => line.room) + @vacant[..@lines_wanted].sum(line => line.room)
+}
+
+fn Outlook.fault(self, unplaced: Int) -> Fault? {
+  if @lines_wanted < 0 { return :too_many }
+  if @lines_wanted > @vacant.size { return :too_few_lines }
+  if @lines_wanted > unplaced { return :too_many_hidden }
+  if @room() < unplaced { return :too_little_cover }
+  none
+}
+
+fn Outlook.easiest_rule(self, unplaced: Int) -> (Rule, List<Spot>)? {
+  for rule in Rule.all {
+    spots = @lines_settled_by(rule, unplaced).flat_map(line => line.blanks)
+    if not spots.is_empty() { return (rule, spots) }
+  }
+
+  none
+}
+
+fn Outlook.lines_settled_by(self, rule: Rule, unplaced: Int) -> List<OpenLine> {
+  match rule {
+    :sees_enough if @lines_wanted == 0 => @vacant
+    :none_can_hide if @lines_wanted == unplaced => @occupied
+    :needs_all_lines if @lines_wanted == @vacant.size =>
+      @vacant.filter(line => line.blanks.size == 1)
+    :line_too_short if @lines_wanted > 0 => @lines_too_short(unplaced)
+    :lines_packed if @room() == unplaced => @lines_to_pack()
+    else => []
+  }
+}
+
+// To use one of these lines, the seeker would have to give up a roomier one that can't be spared.
+fn Outlook.lines_too_short(self, unplaced: Int) -> List<OpenLine> {
+  room_on_others = @room() - @vacant[@lines_wanted - 1].room
+  @vacant.filter(line => room_on_others + line.room < unplaced)
+}
+
+// With no room to spare, the occupied lines fill up, and so does each of the roomiest vacant ones
+// unless another could take its place.
+fn Outlook.lines_to_pack(self) -> List<OpenLine> {
+  runner_up = @vacant.get(@lines_wanted)?.room else 0
+  needed = @occupied + @vacant.filter(line => line.room > runner_up)
+  needed.filter(line => line.room == line.blanks.size)
+}

@@ -1,5 +1,6 @@
 import random
-import ./helpers { all_answers, marked, puzzle_of, spots }
+import ./helpers { marked, puzzle_of, spots }
+import ./search { all_answers }
 import ./plain { Plain }
 
 fn step(clue: Clue, rule: Rule, names: Str) -> Step { Step { clue, rule, spots: spots(names) } }

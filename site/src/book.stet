@@ -1,0 +1,207 @@
+// The puzzles that come with the page, from the easiest to the hardest. Most are the generator's,
+// picked by hand. chart.stet explains how they're written.
+import ./chart
+import ./puzzle { Puzzle }
+
+// Progress is saved under a level's title, so a changed chart needs a new title.
+pub data Level { key title: Text, tip: Text = "", chart: Text }
+
+pub fn Level.puzzle(self) -> Puzzle { chart.read(@chart) else panic("a level's chart is wrong") }
+
+pub const levels: List<Level> = [
+  Level {
+    title: "Single file",
+    tip: "Ada sees just one of the three, so they must all be on one of her sight lines. Click the spots where they stand.",
+    chart: """
+      S . . . 0
+      . o . .
+      . . o .
+      S . . o
+      """,
+  },
+  Level {
+    title: "Two queues",
+    tip: "Each sight line counts once, however many stand along it. Which two lines could hold four?",
+    chart: """
+      . . o .
+      . . o .
+      . . . . 0
+      o o S .
+      """,
+  },
+  Level {
+    title: "Knight's move",
+    tip: "Sight lines go at any angle. Point at a spot to see which others are exactly in line with it.",
+    chart: """
+      S . . . .
+      . . . . .
+      . o . . . 1
+      . . . . .
+      S . o . S 1
+      """,
+  },
+  Level {
+    title: "Second opinion",
+    tip: "Start with the seeker who sees the fewest. Then click the other, and look from there.",
+    chart: """
+      . o . .
+      S o . .
+      . o . . 1
+      . S o o
+      """,
+  },
+  Level {
+    title: "Tight squeeze",
+    tip: "Cross out the spots that must be empty, by right-clicking or by dragging over them.",
+    chart: """
+      . S o o
+      . o . o
+      . o . S 1
+      . o . .
+      """,
+  },
+  Level {
+    title: "In plain sight",
+    tip: "A seeker who sees everyone tells you that no two children share one of their lines.",
+    chart: """
+      . . . o .
+      . . . o .
+      . . . o . 1
+      . S . o .
+      o o o S .
+      """,
+  },
+  Level {
+    title: "Three's a crowd",
+    chart: """
+      o o S . .
+      . . o o S
+      S . o . o
+      . . o . .
+      . . . . . 0
+      """,
+  },
+  Level {
+    title: "Counting to ten",
+    chart: """
+      . o . o .
+      . S o o . 2
+      o o . S . 2
+      S . . o .
+      . . . o . 1
+      """,
+  },
+  Level {
+    title: "Three corners",
+    chart: """
+      S o . o o 3
+      . . o . . 1
+      . o . . o 2
+      . . . . .
+      S o o o S 3
+      """,
+  },
+  Level {
+    title: "Long grass",
+    chart: """
+      . . . o S .
+      . . . o . o
+      . . . o . .
+      . . . o o S 2
+      . . . . . . 0
+      o o o S . .
+      """,
+  },
+  Level {
+    title: "Hold your breath",
+    chart: """
+      . . . . S .
+      S o o . . o 3
+      . o . . . .
+      o . o . . .
+      o . . o . S
+      o . S . o .
+      """,
+  },
+  Level {
+    title: "The whole class",
+    chart: """
+      o . . o o .
+      . o . . o .
+      . . . . . S 0
+      S . . o o o
+      o o o . S . 3
+      . . S . . o
+      """,
+  },
+  Level {
+    title: "Just suppose",
+    tip: "From here on, one clue isn't always enough. Suppose a child stood somewhere, and see what goes wrong.",
+    chart: """
+      . . S . .
+      . . o . .
+      S o o o . 3
+      . . o S .
+      o . o . o
+      """,
+  },
+  Level {
+    title: "No peeking",
+    chart: """
+      . . . . S .
+      . . . . o .
+      . o . . o S 2
+      . . o . o .
+      S . . o o .
+      o o . o S . 3
+      """,
+  },
+  Level {
+    title: "Wide open",
+    chart: """
+      o . . . o S .
+      . . . . . . . 0
+      o . o . . . S
+      o o . . . . .
+      S o . . o . o 3
+      o . o . . . .
+      o . S . o . .
+      """,
+  },
+  Level {
+    title: "Big sky",
+    chart: """
+      o S . . o . o
+      . . . . o . .
+      o . . . o . .
+      S o o . o o S 4
+      . . o . o . .
+      . . . . . . . 0
+      o . o . S . . 2
+      """,
+  },
+  Level {
+    title: "Ready or not",
+    chart: """
+      . . S . . o .
+      . . . . . . .
+      S . o . o . o
+      . . o . . o .
+      . S o o o . .
+      . . o o . S . 2
+      . . S o o o o
+      """,
+  },
+  Level {
+    title: "Nowhere to hide",
+    chart: """
+      . S . . o o . 2
+      . o o o S . .
+      . o o o . o .
+      . o . . o . .
+      S o . o . o .
+      . . . . . S . 0
+      . o S . o . .
+      """,
+  },
+]

@@ -1,0 +1,29 @@
+import ./search { all_answers }
+
+fn first_made(recipe: Recipe, seed: Int) -> Puzzle {
+  var rng = random.new(seed)
+  for _ in 0..200 {
+    if attempt(recipe, edit rng) is some(made) { return made }
+  }
+
+  panic("200 searches in a row led nowhere")
+}
+
+fn expect_sound(recipe: Recipe, seed: Int) {
+  made = first_made(recipe, seed)
+  expect made.plain.width == recipe.width and made.plain.seekers.size == recipe.seekers
+  expect made.total == recipe.children
+  expect made.row_counts.any(count => count is none)
+    and made.row_counts.any(count => count is not none)
+  expect all_answers(made).size == 1
+}
+
+test "a small puzzle follows its recipe and has one answer" { expect_sound(:small, each(0..40)) }
+
+test "so does a medium one" { expect_sound(:medium, each(0..10)) }
+
+test "so does a large one" {
+  set_time_limit(2m)
+  seed = each(0..2)
+  expect_sound(:large, seed)
+}

@@ -1,0 +1,64 @@
+// A few shapes that all the pictures use.
+import browser
+import math { tau }
+
+pub type Pen = CanvasRenderingContext2D
+
+pub data Point { x: F64, y: F64 }
+pub Point is vector
+
+pub const ink = "#33291f"
+pub const paper = "#fffaf0"
+
+pub fn oval(pen: Pen, x: F64, y: F64, half_width: F64, half_height: F64, color: Str) {
+  pen.fill_style = color
+  pen.begin_path()
+  pen.ellipse(x, y, half_width, half_height, 0, 0, tau)
+  pen.fill()
+}
+
+pub fn disc(pen: Pen, x: F64, y: F64, radius: F64, color: Str) {
+  oval(pen, x, y, radius, radius, color)
+}
+
+// A rectangle with round corners, about its center.
+pub fn slab(pen: Pen, x: F64, y: F64, width: F64, height: F64, radius: F64, color: Str) {
+  pen.fill_style = color
+  pen.begin_path()
+  pen.round_rect(x - width / 2.0, y - height / 2.0, width, height, radius)
+  pen.fill()
+}
+
+pub fn line(pen: Pen, from: Point, to: Point, width: F64, color: Str) {
+  pen.begin_path()
+  pen.move_to(from.x, from.y)
+  pen.line_to(to.x, to.y)
+  stroke(pen, width, color)
+}
+
+pub fn stroke(pen: Pen, width: F64, color: Str) {
+  pen.line_width = width
+  pen.line_cap = :round
+  pen.stroke_style = color
+  pen.stroke()
+}
+
+pub fn label(pen: Pen, text: Str, x: F64, y: F64, size: F64, color: Str) {
+  pen.font = "700 {size}px ui-rounded, system-ui, sans-serif"
+  pen.text_align = :center
+  pen.text_baseline = :alphabetic
+  pen.fill_style = color
+  pen.fill_text(text, x, y + 0.36 * size)
+}
+
+pub fn point(x: F64, y: F64) -> Point { Point { x, y } }
+
+// Wipes the canvas, and gives it a pixel for each of the screen's. The pen measures in CSS pixels.
+pub fn fresh_pen(canvas: HTMLCanvasElement) -> Pen? {
+  density = window.device_pixel_ratio
+  canvas.width = (F64(canvas.client_width) * density).round().to_int_clamped(1, 8192)
+  canvas.height = (F64(canvas.client_height) * density).round().to_int_clamped(1, 8192)
+  pen = try canvas.get_context("2d")
+  pen.scale(density, density)
+  pen
+}

@@ -1,0 +1,133 @@
+// The children. Each is drawn 100 units tall with its feet at the origin, and then scaled.
+import browser
+import math { pi }
+import random
+import ../names
+import ../plain { SeekerIndex }
+import ../sight { Spot }
+import ./brush { Pen, Point, disc, ink, line, oval, paper, point, slab }
+
+pub type Pose = standing | crouching | cheering
+
+type Hairstyle = short | bunches | curls | topknot
+
+data Looks { skin: Str, hair: Str, style: Hairstyle, jumper: Str }
+
+const skins = ["#f8d3b0", "#c98d5e", "#eab588", "#935f3c", "#fbdcc4"]
+const hair_colors = ["#4a2f1d", "#211b1a", "#b4552a", "#2e211b", "#d9a441"]
+const jumpers = ["#f6b93b", "#3fb8af", "#f58a7a", "#7aa7f0", "#fff3dc", "#b99ae8"]
+
+// A child's looks follow from the spot, so they're the same on the plain and on the horizon.
+fn looks_at(spot: Spot) -> Looks {
+  var rng = random.new(spot.row * 10 + spot.column)
+  complexion = rng.below(skins.size)
+  Looks {
+    skin: skins[complexion],
+    hair: hair_colors[complexion],
+    style: Hairstyle.all[rng.below(Hairstyle.all.size)],
+    jumper: jumpers[rng.below(jumpers.size)],
+  }
+}
+
+pub fn draw_hider(pen: Pen, spot: Spot, feet: Point, height: F64, pose: Pose) {
+  looks = looks_at(spot)
+  stand_at(pen, feet, height)
+  if pose == :crouching {
+    draw_huddle(pen, looks)
+    pen.translate(0, 24)
+  } else {
+    draw_body(pen, looks, if pose == :cheering { point(27.0, -66.0) } else { point(22.0, -27.0) })
+  }
+
+  draw_head(pen, looks)
+  draw_face(pen, pose)
+  pen.restore()
+}
+
+// A seeker wears a sun hat and looks through binoculars.
+pub fn draw_seeker(pen: Pen, index: SeekerIndex, feet: Point, height: F64) {
+  color = names.seeker(index).color
+  looks = Looks { skin: skins[index], hair: hair_colors[index], style: :short, jumper: color }
+  stand_at(pen, feet, height)
+  draw_body(pen, looks, point(22.0, -64.0))
+  draw_head(pen, looks)
+  slab(pen, 0.0, -95.0, 36.0, 20.0, 10.0, color)
+  oval(pen, 0.0, -86.0, 31.0, 6.0, color)
+  slab(pen, 0.0, -92.0, 36.0, 3.5, 1.0, paper)
+  for side in [-1.0, 1.0] {
+    disc(pen, side * 9.5, -69.0, 10.0, ink)
+    disc(pen, side * 9.5, -69.0, 6.5, "#bfe6f7")
+    disc(pen, side * 9.5 - 2.0, -71.0, 2.0, "white")
+  }
+
+  pen.restore()
+}
+
+pub fn draw_shadow(pen: Pen, feet: Point, height: F64) {
+  oval(pen, feet.x, feet.y, 0.25 * height, 0.07 * height, "rgb(50 60 20 / 0.25)")
+}
+
+fn stand_at(pen: Pen, feet: Point, height: F64) {
+  pen.save()
+  pen.translate(feet.x, feet.y)
+  pen.scale(height / 100.0, height / 100.0)
+}
+
+// `hand` is where the hand on the right is, and the other mirrors it.
+fn draw_body(pen: Pen, looks: Looks, hand: Point) {
+  for side in [-1.0, 1.0] {
+    line(pen, point(side * 7.0, -22.0), point(side * 7.0, -5.0), 9.0, "#46506b")
+    oval(pen, side * 8.5, -3.0, 7.0, 4.0, ink)
+    line(pen, point(side * 13.0, -45.0), point(side * hand.x, hand.y), 9.0, looks.jumper)
+    disc(pen, side * hand.x, hand.y, 5.0, looks.skin)
+  }
+
+  slab(pen, 0.0, -36.0, 31.0, 35.0, 10.0, looks.jumper)
+  slab(pen, 0.0, -31.0, 31.0, 5.0, 0.0, "rgb(0 0 0 / 0.12)")
+}
+
+fn draw_huddle(pen: Pen, looks: Looks) {
+  slab(pen, 0.0, -18.0, 40.0, 32.0, 15.0, looks.jumper)
+  for side in [-1.0, 1.0] {
+    oval(pen, side * 9.0, -12.0, 8.0, 10.0, "#46506b")
+    oval(pen, side * 9.0, -3.0, 7.5, 4.0, ink)
+    disc(pen, side * 13.0, -18.0, 5.0, looks.skin)
+  }
+}
+
+fn draw_head(pen: Pen, looks: Looks) {
+  match looks.style {
+    :short => {}
+    :bunches => for side in [-1.0, 1.0] { oval(pen, side * 23.0, -70.0, 7.0, 10.0, looks.hair) }
+    :curls => for curl in 0..7 {
+      angle = pi * F64(curl) / 6.0
+      disc(pen, 19.0 * angle.cos(), -74.0 - 18.0 * angle.sin(), 8.5, looks.hair)
+    }
+    :topknot => disc(pen, 0.0, -96.0, 8.0, looks.hair)
+  }
+
+  disc(pen, 0.0, -73.0, 22.0, looks.hair)
+  oval(pen, 0.0, -68.0, 19.5, 17.5, looks.skin)
+  oval(pen, -7.0, -85.0, 13.0, 7.0, looks.hair)
+  oval(pen, 10.0, -84.0, 9.0, 5.5, looks.hair)
+}
+
+// A child who's been seen looks startled, and one who's hidden grins with eyes shut.
+fn draw_face(pen: Pen, pose: Pose) {
+  for side in [-1.0, 1.0] {
+    disc(pen, side * 13.0, -62.0, 3.6, "rgb(235 90 80 / 0.35)")
+    if pose == :standing {
+      oval(pen, side * 7.5, -69.0, 2.4, 3.2, ink)
+    } else {
+      pen.begin_path()
+      pen.arc(side * 7.5, -67.0, 3.6, pi, 0)
+      brush.stroke(pen, 2.0, ink)
+    }
+  }
+
+  if pose == :standing { return oval(pen, 0.0, -58.5, 2.6, 3.0, "#7a2e24") }
+  pen.fill_style = "#7a2e24"
+  pen.begin_path()
+  pen.arc(0, -61.0, if pose == :cheering { 6.5 } else { 4.5 }, 0, pi)
+  pen.fill()
+}

@@ -1,0 +1,118 @@
+// Draws the plain from above. Each spot has a square of 100 units.
+import browser
+import random
+import ../names
+import ../plain { SeekerIndex }
+import ../scene { Ray, Scene }
+import ../sight { Spot }
+import ./brush { Pen, Point, disc, ink, line, oval, paper, point, slab }
+import ./figures { Pose }
+
+const square = 100.0
+const child_height = 66.0
+const shade = "#2c3a52"
+
+// A spot is low in its square, so that a child who stands on it is all inside the square.
+fn place_of(spot: Spot) -> Point {
+  point((F64(spot.column) + 0.5) * square, (F64(spot.row) + 0.72) * square)
+}
+
+pub fn paint(canvas: HTMLCanvasElement, scene: Scene) {
+  pen = brush.fresh_pen(canvas) else return
+  side = F64(scene.puzzle.plain.width) * square
+  pen.scale(F64(canvas.client_width) / side, F64(canvas.client_width) / side)
+  draw_grass(pen, scene.puzzle.plain.width)
+  for ray in scene.rays() { draw_ray(pen, scene, ray) }
+  for spot in scene.puzzle.plain.spots { draw_spot(pen, scene, spot) }
+  for index, seeker in scene.puzzle.plain.seekers {
+    draw_seeker(pen, scene, index, place_of(seeker.spot))
+  }
+}
+
+// The grass is mown in stripes, which lead the eye along a row to its count.
+fn draw_grass(pen: Pen, width: Int) {
+  side = F64(width) * square
+  for row in 0..width {
+    pen.fill_style = if row % 2 == 0 { "#e6ecb4" } else { "#dde6a4" }
+    pen.fill_rect(0, F64(row) * square, side, square + 1.0)
+  }
+
+  var rng = random.new(width)
+  for _ in 0..width * width {
+    root = point(rng.float() * side, rng.float() * side)
+    for lean in [-1.0, 0.0, 1.0] {
+      line(
+        pen,
+        root + point(lean * 1.5, 0.0),
+        root + point(lean * 4.0, lean.abs() * 2.0 - 7.0),
+        1.2,
+        "#c6d486",
+      )
+    }
+  }
+}
+
+// A ray is bright as far as the first child on it, and is that child's shadow from there on.
+fn draw_ray(pen: Pen, scene: Scene, ray: Ray) {
+  color = names.seeker(scene.watcher).color
+  eye = place_of(scene.eye())
+  end = place_of(ray.spots[ray.spots.size - 1])
+  if scene.is_pointed_at(ray) { line(pen, eye, end, 22.0, "rgb(255 255 255 / 0.75)") }
+  if ray.children.first() is some(front) {
+    pen.global_alpha = 0.3
+    line(pen, place_of(front), end, 16.0, shade)
+    pen.global_alpha = 1.0
+    line(pen, eye, place_of(front), 4.0, color)
+  } else {
+    is_open = ray.spots.any(spot => scene.marks.at(spot) == :blank) and not scene.is_solved
+    pen.global_alpha = if scene.is_pointed_at(ray) { 0.9 } else if is_open { 0.42 } else { 0.1 }
+    line(pen, eye, end, if ray.spots.size > 1 { 2.2 } else { 1.1 }, color)
+    pen.global_alpha = 1.0
+  }
+}
+
+fn draw_spot(pen: Pen, scene: Scene, spot: Spot) {
+  place = place_of(spot)
+  match scene.marks.at(spot) {
+    :blank => {
+      disc(pen, place.x, place.y, 8.0, paper)
+      disc(pen, place.x, place.y, 5.0, "#75853f")
+    }
+    :nobody => for lean in [-7.0, 7.0] {
+      line(pen, place + point(lean, -7.0), place + point(-lean, 7.0), 4.0, "#8f8a5e")
+    }
+    :child => {
+      pose: Pose = if scene.is_hidden(spot) { :crouching } else { :standing }
+      figures.draw_shadow(pen, place, child_height)
+      figures.draw_hider(pen, spot, place, child_height, pose)
+    }
+  }
+}
+
+fn draw_seeker(pen: Pen, scene: Scene, index: SeekerIndex, place: Point) {
+  color = names.seeker(index).color
+  if index == scene.watcher {
+    oval(pen, place.x, place.y, 33.0, 17.0, paper)
+    oval(pen, place.x, place.y, 29.0, 14.0, color)
+  }
+
+  oval(pen, place.x, place.y, 22.0, 10.0, paper)
+  figures.draw_seeker(pen, index, place, child_height)
+  draw_bubble(pen, scene, index, place + point(31.0, -44.0))
+}
+
+// The bubble has the seeker's count, and changes as a row's count does when it's met or passed.
+fn draw_bubble(pen: Pen, scene: Scene, index: SeekerIndex, center: Point) {
+  tally = scene.tallies.seekers[index]
+  (fill, text, radius) = match tally.standing() {
+    :short => (paper, ink, 16.0)
+    :met => ("#2f7d43", "white", 16.0)
+    :over => ("#a31515", "white", 3.0)
+  }
+
+  line(pen, center, center + point(-13.0, 13.0), 6.0, "white")
+  slab(pen, center.x, center.y, 36.0, 36.0, radius + 2.0, "white")
+  slab(pen, center.x, center.y, 32.0, 32.0, radius, fill)
+  size = if tally.want < 10 { 23.0 } else { 19.0 }
+  brush.label(pen, "{tally.want}", center.x, center.y, size, text)
+}

@@ -1,0 +1,69 @@
+.board {
+  display: grid;
+  grid-template-columns: 1.5rem minmax(0, 1fr) 2.75rem;
+  user-select: none;
+  -webkit-user-select: none;
+}
+
+.field {
+  position: relative;
+  display: grid;
+  grid-template: repeat(var(--width), 1fr) / repeat(var(--width), 1fr);
+  aspect-ratio: 1;
+}
+
+canvas {
+  position: absolute;
+  width: 100%;
+  height: 100%;
+  border-radius: 16px;
+  box-shadow: 0 0 0 3px rgb(255 255 255 / 0.45), var(--lift);
+}
+
+.spot {
+  position: relative;
+  min-width: 0;
+  min-height: 0;
+  padding: 0;
+  border-radius: 14px;
+  background: none;
+  cursor: pointer;
+  outline-offset: -3px;
+  touch-action: manipulation;
+  -webkit-tap-highlight-color: transparent;
+}
+
+.row-names,
+.row-counts,
+.column-names {
+  display: grid;
+  grid-auto-rows: 1fr;
+  place-items: center;
+}
+
+.row-names,
+.column-names {
+  color: var(--on-grass);
+  font-size: 0.8rem;
+  font-weight: 600;
+}
+
+.column-names {
+  grid-column: 2;
+  grid-auto-flow: column;
+  grid-auto-columns: 1fr;
+  padding-top: 0.3rem;
+}
+
+/* A row's letter and count are level with its spots, which are low in their squares. */
+.row-names > *,
+.row-counts > * {
+  display: grid;
+  place-items: center;
+  height: 100%;
+  translate: 0 22%;
+}
+
+.row-counts {
+  justify-items: end;
+}

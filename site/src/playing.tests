@@ -1,0 +1,21 @@
+// Steps and questions that the page tests share.
+import test_tabs { BrowserTab, css }
+
+pub fn spot(name: Str) -> Text { css("#spot-{name}") }
+
+pub fn click_spots(tab: BrowserTab, names: Str) {
+  for name in names.words() { tab.click(spot(name)) }
+}
+
+// The names of the spots whose description has these words, in reading order.
+pub fn spots_saying(tab: BrowserTab, words: Str) -> Text {
+  var found = List<Text>()
+  for row in "ABCDEFG".chars {
+    for column in 1..=7 {
+      name = "{row}{column}"
+      if tab.count(css("#spot-{name}[aria-label*='{words}']")) == 1 { found.push(name) }
+    }
+  }
+
+  found.join(" ")
+}

@@ -1,0 +1,36 @@
+// All that the pictures are drawn from.
+import ./marks { Marks }
+import ./plain { SeekerIndex }
+import ./puzzle { Puzzle }
+import ./sight { Spot }
+import ./tally { Tallies }
+
+pub data Scene {
+  puzzle: Puzzle,
+  marks: Marks,
+  tallies: Tallies,
+  // The seeker whose view is shown.
+  watcher: SeekerIndex,
+  pointed: Spot?,
+  is_solved: Bool,
+}
+
+// One of the watcher's sight lines. Its spots and its children are in order from the nearest.
+pub data Ray { spots: List<Spot>, children: List<Spot> }
+
+pub fn Scene.eye(self) -> Spot { @puzzle.plain.seekers[@watcher].spot }
+
+pub fn Scene.children(self) -> List<Spot> { @marks.children(@puzzle.plain) }
+
+pub fn Scene.is_hidden(self, spot: Spot) -> Bool { sight.is_hidden(@eye(), spot, @children()) }
+
+pub fn Scene.rays(self) -> List<Ray> {
+  @puzzle.plain.seekers[@watcher].lines.map(spots => Ray {
+    spots,
+    children: spots.filter(spot => @marks.at(spot) == :child),
+  })
+}
+
+pub fn Scene.is_pointed_at(self, ray: Ray) -> Bool {
+  @pointed is some(spot) and ray.spots.has(spot)
+}

@@ -1,0 +1,34 @@
+// How each clue compares with the children that have been marked so far.
+import ./marks { Marks }
+import ./puzzle { Puzzle }
+
+pub data Tally { have: Int, want: Int }
+
+pub type Standing = short | met | over
+
+pub fn Tally.standing(self) -> Standing {
+  if @have < @want { :short } else if @have == @want { :met } else { :over }
+}
+
+pub data Tallies { total: Tally, seekers: List<Tally>, rows: List<Tally?> }
+
+pub fn of(given: Puzzle, known: Marks) -> Tallies {
+  // The page never shows every clue as met without a win, nor a win with a clue unmet.
+  claim given.is_solved_by(known.children(given.plain))
+    == (result.total.standing() == :met
+      and result.seekers.all(tally => tally.standing() == :met)
+      and result.rows.all(row => row is none or row?.standing() == :met))
+
+  children = known.children(given.plain)
+  Tallies {
+    total: Tally { have: children.size, want: given.total },
+    seekers: List.filled_by(given.sightings.size, i => Tally {
+      have: puzzle.count_seen(given.plain.seekers[i].spot, children),
+      want: given.sightings[i],
+    }),
+    rows: List.filled_by(given.row_counts.size, row => given.row_counts[row].map(want => Tally {
+      have: puzzle.count_in_row(row, children),
+      want,
+    })),
+  }
+}

@@ -12,6 +12,7 @@
   --ink: #33291f;
   --met: #2f7d43;
   --over: #a31515;
+  --horizon-height: clamp(13rem, 29dvh, 17rem);
   --lift: 0 8px 24px -8px rgb(50 70 10 / 0.45);
 }
 

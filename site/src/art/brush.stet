@@ -9,6 +9,7 @@ pub Point is vector
 
 pub const ink = "#33291f"
 pub const paper = "#fffaf0"
+pub const shade = "#2c3a52"
 
 pub fn oval(pen: Pen, x: F64, y: F64, half_width: F64, half_height: F64, color: Str) {
   pen.fill_style = color

@@ -10,7 +10,6 @@ import ./figures { Pose }
 
 const square = 100.0
 const child_height = 66.0
-const shade = "#2c3a52"
 
 // A spot is low in its square, so that a child who stands on it is all inside the square.
 fn place_of(spot: Spot) -> Point {
@@ -60,7 +59,7 @@ fn draw_ray(pen: Pen, scene: Scene, ray: Ray) {
   if scene.is_pointed_at(ray) { line(pen, eye, end, 22.0, "rgb(255 255 255 / 0.75)") }
   if ray.children.first() is some(front) {
     pen.global_alpha = 0.3
-    line(pen, place_of(front), end, 16.0, shade)
+    line(pen, place_of(front), end, 16.0, brush.shade)
     pen.global_alpha = 1.0
     line(pen, eye, place_of(front), 4.0, color)
   } else {
@@ -98,7 +97,7 @@ fn draw_seeker(pen: Pen, scene: Scene, index: SeekerIndex, place: Point) {
 
   oval(pen, place.x, place.y, 22.0, 10.0, paper)
   figures.draw_seeker(pen, index, place, child_height)
-  draw_bubble(pen, scene, index, place + point(31.0, -44.0))
+  draw_bubble(pen, scene, index, place + point(31.5, -24.0))
 }
 
 // The bubble has the seeker's count, and changes as a row's count does when it's met or passed.
@@ -110,8 +109,7 @@ fn draw_bubble(pen: Pen, scene: Scene, index: SeekerIndex, center: Point) {
     :over => ("#a31515", "white", 3.0)
   }
 
-  line(pen, center, center + point(-13.0, 13.0), 6.0, "white")
-  slab(pen, center.x, center.y, 36.0, 36.0, radius + 2.0, "white")
+  slab(pen, center.x, center.y, 35.0, 35.0, radius + 2.0, names.seeker(index).color)
   slab(pen, center.x, center.y, 32.0, 32.0, radius, fill)
   size = if tally.want < 10 { 23.0 } else { 19.0 }
   brush.label(pen, "{tally.want}", center.x, center.y, size, text)

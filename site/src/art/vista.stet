@@ -1,0 +1,83 @@
+// Draws the horizon as the selected seeker sees it. A sight line is an upright track on the ground,
+// and its spots are pebbles along that.
+import browser
+import ../names
+import ../panorama { Column, Panorama }
+import ../scene { Scene }
+import ../sight { Spot }
+import ./brush { Pen, Point, disc, line, oval, paper, point, slab }
+import ./figures
+import ./scenery { Frame }
+
+// On a wide screen the lines keep to the middle, above the plain.
+const widest_view = 1040.0
+
+// Everyone is the same height, so every child's eyes are level with the horizon.
+const eye_level = 0.69
+
+fn view_of(scene: Scene, frame: Frame) -> Panorama {
+  tallest = (frame.height - frame.horizon - 22.0) / eye_level
+  panorama.lay_out(scene, min(frame.width, widest_view), tallest)
+}
+
+fn left_edge(frame: Frame) -> F64 { max(frame.width - widest_view, 0.0) / 2.0 }
+
+// The nearest spot of the sight line that's drawn closest to `x`.
+pub fn spot_near(scene: Scene, frame: Frame, x: F64) -> Spot? {
+  view_of(scene, frame).column_near(x - left_edge(frame))?.ray.spots.first()
+}
+
+pub fn paint(canvas: HTMLCanvasElement, scene: Scene) {
+  pen = brush.fresh_pen(canvas) else return
+  frame = Frame(F64(canvas.client_width), F64(canvas.client_height))
+  scenery.draw(pen, frame, scene.watcher)
+
+  view = view_of(scene, frame)
+  pen.translate(left_edge(frame), frame.horizon)
+  for column in view.columns {
+    draw_track(pen, scene, view, column, frame.height - frame.horizon)
+  }
+
+  for index, column in view.columns.filter(column => not column.ray.children.is_empty()) {
+    draw_sighting(pen, scene, view, column, index + 1)
+  }
+}
+
+fn feet_of(view: Panorama, column: Column, spot: Spot) -> Point {
+  point(column.x, eye_level * view.height_at(spot))
+}
+
+fn draw_track(pen: Pen, scene: Scene, view: Panorama, column: Column, length: F64) {
+  (far, near) = (point(column.x, 5.0), point(column.x, length - 12.0))
+  blanks = scene.marks.blanks(column.ray.spots)
+  if scene.is_pointed_at(column.ray) { line(pen, far, near, 10.0, "rgb(255 255 255 / 0.7)") }
+  if scene.is_solved or (blanks.is_empty() and column.ray.children.is_empty()) { return }
+  pen.global_alpha = 0.3
+  line(pen, far, near, 1.0, names.seeker(scene.watcher).color)
+  pen.global_alpha = 1.0
+  for spot in blanks {
+    feet = feet_of(view, column, spot)
+    radius = 0.065 * view.height_at(spot)
+    oval(pen, feet.x, feet.y, 1.5 * radius, 0.9 * radius, paper)
+    oval(pen, feet.x, feet.y, 0.9 * radius, 0.5 * radius, "#75853f")
+  }
+}
+
+// Only the child at the front is drawn. The seeker's count is over their head, and a tag at their
+// feet says how many are behind them.
+fn draw_sighting(pen: Pen, scene: Scene, view: Panorama, column: Column, number: Int) {
+  front = column.ray.children[0]
+  (feet, height) = (feet_of(view, column, front), view.height_at(front))
+  figures.draw_shadow(pen, feet, height)
+  figures.draw_hider(pen, front, feet, height, :standing)
+
+  size = (view.tallest * 0.14).clamp(9.0, 14.0)
+  over_head = feet.y - 1.05 * height - size
+  disc(pen, feet.x, over_head, 0.75 * size, names.seeker(scene.watcher).color)
+  brush.label(pen, "{number}", feet.x, over_head, size, "white")
+  behind = column.ray.children.size - 1
+  if behind > 0 {
+    slab(pen, feet.x, feet.y + size, 2.2 * size, 1.35 * size, size, brush.shade)
+    brush.label(pen, "+{behind}", feet.x, feet.y + size, 0.9 * size, "white")
+  }
+}

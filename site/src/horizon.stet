@@ -1,0 +1,45 @@
+// The strip along the top of the page, which shows the view from the selected seeker's spot.
+import browser
+import ./art/scenery { Frame }
+import ./art/vista
+import ./game
+import ./names
+
+pub view Horizon() {
+  var resizes = 0
+  live watcher = names.seeker(game.watcher)
+
+  task repaint {
+    restart on game.scene, @resizes
+
+    await next_draw()
+    vista.paint(document.element("canvas#horizon"), game.scene)
+  }
+
+  <figure>
+    <canvas
+      id="horizon"
+      role="img"
+      aria-label={description()}
+      on.mount={ResizeObserver(_ => @resizes += 1).observe(element)}
+      on.pointermove={game.point_at(
+        vista.spot_near(game.scene, Frame(event.width, event.height), event.x)
+      )}
+      on.pointerleave={game.point_at(none)}
+    ></canvas>
+    <figcaption style.--seeker={@watcher.color}>
+      <b>"{@watcher.title}’s view"</b>
+      " “I can see {game.puzzle.sightings[game.watcher]} of you!”"
+    </figcaption>
+  </figure>
+}
+
+fn description() -> Text {
+  rays = game.scene.rays().filter(ray => not ray.children.is_empty())
+  sightings = rays.map(ray => {
+    front = names.spot(ray.children[0])
+    if ray.children.size == 1 { front } else { "{front} with {ray.children.size - 1} behind" }
+  })
+
+  "On the horizon: {if sightings.is_empty() { "nobody yet" } else { names.listed(sightings) }}"
+}

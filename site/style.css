@@ -18,13 +18,99 @@
 
 body,
 .page {
+  min-height: 100dvh;
   background: var(--grass);
   color: var(--ink);
 }
 
-main {
-  max-width: 36rem;
+/* The title and the menu float in the horizon's sky. */
+.masthead {
+  position: absolute;
+  z-index: 1;
+  inset: 0 0 auto;
+  display: flex;
+  align-items: center;
+  gap: 0.5rem;
+  max-width: 72rem;
   margin: auto;
+  padding: 0.9rem 1.25rem;
+}
+
+.masthead h1 {
+  flex: 1;
+  margin: 0;
+  color: #16324a;
+  font-size: 1.7rem;
+}
+
+.masthead button {
+  border: 0;
+  border-radius: 2rem;
+  background: rgb(255 250 240 / 0.8);
+}
+
+.masthead button:hover {
+  background: var(--paper);
+}
+
+main {
+  display: grid;
+  gap: 0.75rem;
+  max-width: 34rem;
+  margin: auto;
+  padding: 0.25rem 0.75rem 1rem;
+}
+
+@media (width < 60rem) {
+  :root {
+    --horizon-height: 13rem;
+  }
+
+  .masthead {
+    padding: 0.4rem 0.75rem;
+  }
+
+  .masthead h1 {
+    font-size: 1.3rem;
+  }
+}
+
+/* Beside the panel, the plain is as large as the window's height allows. */
+@media (width >= 48rem) {
+  main {
+    --plain-size: clamp(22rem, 100dvh - var(--horizon-height) - 3rem, 44rem);
+    grid-template-columns: minmax(0, calc(var(--plain-size) + 4.25rem)) 21rem;
+    grid-template-rows: repeat(3, auto) 1fr;
+    align-items: start;
+    justify-content: center;
+    column-gap: 2rem;
+    max-width: none;
+    padding-bottom: 0.5rem;
+  }
+
+  main > .board {
+    grid-area: 1 / 1 / -1;
+  }
+}
+
+dialog {
+  background: var(--paper);
+  color: var(--ink);
+}
+
+dialog > header {
+  display: flex;
+  align-items: start;
+  justify-content: space-between;
+}
+
+h2,
+h3 {
+  font-family: var(--font-heading);
+}
+
+dialog h2 {
+  font-size: 1.5rem;
 }
 
 /* A clue's number. Being over is shown by its shape as well as its color. */

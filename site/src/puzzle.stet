@@ -1,5 +1,5 @@
 // A puzzle is a plain and its clues. The clues are always read off a real answer.
-import ./plain { Plain }
+import ./plain { Plain, SeekerIndex }
 import ./sight { Spot }
 
 pub type Puzzle {
@@ -75,3 +75,13 @@ pub fn Puzzle.is_solved_by(self, children: [Spot]) -> Bool {
 
 // Whether a child stands here in the answer.
 pub fn Puzzle.peek(self, spot: Spot) -> Bool { @answer.has(spot) }
+
+// The seeker who sees the fewest, which is usually where to begin.
+pub fn Puzzle.best_start(self) -> SeekerIndex {
+  var best: SeekerIndex = 0
+  for index, sees in @sightings {
+    if sees < @sightings[best] { best = index }
+  }
+
+  best
+}

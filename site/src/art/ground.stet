@@ -61,11 +61,13 @@ fn draw_ray(pen: Pen, scene: Scene, ray: Ray) {
     pen.global_alpha = 0.3
     line(pen, place_of(front), end, 16.0, brush.shade)
     pen.global_alpha = 1.0
-    line(pen, eye, place_of(front), 4.0, color)
+    line(pen, eye, place_of(front), 4.5, color)
   } else {
     is_open = ray.spots.any(spot => scene.marks.at(spot) == :blank) and not scene.is_solved
-    pen.global_alpha = if scene.is_pointed_at(ray) { 0.9 } else if is_open { 0.42 } else { 0.1 }
-    line(pen, eye, end, if ray.spots.size > 1 { 2.2 } else { 1.1 }, color)
+    pen.global_alpha = if scene.is_pointed_at(ray) { 0.9 } else if is_open { 0.5 } else { 0.1 }
+
+    // The lines on which someone could hide are the ones that matter, so they're bolder.
+    line(pen, eye, end, if ray.spots.size > 1 { 2.6 } else { 0.9 }, color)
     pen.global_alpha = 1.0
   }
 }

@@ -16,7 +16,7 @@ const widest_view = 1040.0
 const eye_level = 0.69
 
 fn view_of(scene: Scene, frame: Frame) -> Panorama {
-  tallest = (frame.height - frame.horizon - 22.0) / eye_level
+  tallest = (frame.height - frame.horizon - 28.0) / eye_level
   panorama.lay_out(scene, min(frame.width, widest_view), tallest)
 }
 

@@ -1,0 +1,20 @@
+.coach {
+  display: grid;
+  justify-items: start;
+  gap: 0.6rem;
+  padding: 0.8rem 1rem;
+  border-radius: 16px;
+  background: var(--paper);
+  box-shadow: var(--lift);
+  line-height: 1.45;
+}
+
+p,
+h3 {
+  margin: 0;
+}
+
+h3 {
+  color: var(--met);
+  font-size: 1.4rem;
+}

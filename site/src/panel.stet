@@ -1,0 +1,55 @@
+// The words and figures beside the plain.
+import icons { Icon }
+import ./book
+import ./game
+import ./names
+import ./plain { SeekerIndex }
+import ./tally { Tally }
+
+pub view Heading() {
+  live total = game.tallies.total
+
+  <section class="heading">
+    <hgroup>
+      <p>"Puzzle {game.level_index + 1} of {book.levels.size}"</p>
+      <h2>{game.level.title}</h2>
+    </hgroup>
+    <div class="total {@total.standing().name}">
+      <p><b>"{@total.have} of {@total.want}"</b>" children placed"</p>
+      <div class="pips" aria-hidden="true">
+        for pip in 0..@total.want { <i class.filled={pip < @total.have}></i> }
+      </div>
+    </div>
+  </section>
+}
+
+pub view Seekers() {
+  <div class="seekers" role="group" aria-label="Seekers">
+    for index, tally in game.tallies.seekers key index {
+      <SeekerButton index={index} tally={tally}/>
+    }
+  </div>
+}
+
+view SeekerButton(index: SeekerIndex, tally: Tally) {
+  live seeker = names.seeker(index)
+
+  <button
+    class="plain seeker"
+    style.--seeker={@seeker.color}
+    aria-pressed={index == game.watcher}
+    on.click={game.watch_from(index)}
+  >
+    <span class="name"><Icon name={icons.binoculars}/>{@seeker.title}</span>
+    " "
+    <span class="says">"sees "<b>"{tally.want}"</b></span>
+    " "
+    <span class="now {tally.standing().name}">
+      match tally.standing() {
+        :short => "{tally.have} so far"
+        :met => "{tally.have} in view"
+        :over => "{tally.have - tally.want} too many"
+      }
+    </span>
+  </button>
+}

@@ -1,0 +1,26 @@
+// What's kept in the browser between visits. Puzzles are known by their titles.
+import json { Json }
+import ./marks { Marks }
+
+pub data Progress {
+  last_opened: Text = "",
+  marks: Map<Text, Marks> = Map(),
+  // A puzzle stays here even if its marks are cleared to play it again.
+  solved: List<Text> = [],
+}
+
+pub Progress is Json
+
+pub fn Progress.marks_for(self, title: Str) -> Marks { @marks.get(title) else Marks() }
+
+pub fn Progress.keep(edit self, title: Str, made: Marks, is_solved: Bool) {
+  claim @marks.get(title) == made
+  claim @solved.has(title) == (is_solved or old @solved.has(title))
+
+  // Playing one puzzle never loses the work on another, or a win.
+  claim every other, kept in old @marks { other == title or @marks.get(other) == kept }
+  claim every won in old @solved { @solved.has(won) }
+
+  @marks[title] = made
+  if is_solved and not @solved.has(title) { @solved.push(title) }
+}

@@ -91,6 +91,10 @@ main {
   main > .board {
     grid-area: 1 / 1 / -1;
   }
+
+  main > .seekers {
+    grid-area: 2 / 2;
+  }
 }
 
 dialog {

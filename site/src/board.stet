@@ -6,27 +6,35 @@ import ./names
 import ./plain
 import ./sight { Spot }
 
+// Where the mouse button went down, while it's held, and whether it has been to another spot since.
+var pressed: Spot? = none
+var has_dragged = false
+
+// The plain is one stop for Tab, which comes back to this spot.
+var last_focused = Spot { column: 0, row: 0 }
+
+live width = game.puzzle.plain.width
+live tab_stop = nearest_spot(@last_focused.column, @last_focused.row)
+
+fn nearest_spot(column: Int, row: Int) -> Spot {
+  Spot { column: column.clamp(0, @width - 1), row: row.clamp(0, @width - 1) }
+}
+
+fn id_of(spot: Spot) -> HtmlName { "spot-{names.spot(spot)}" }
+
 pub view Board() {
-  var resizes = 0
-  live width = game.puzzle.plain.width
-
-  task repaint {
-    restart on game.scene, @resizes
-
-    await next_draw()
-    ground.paint(document.element("canvas#plain"), game.scene)
-  }
-
   <div class="board" style.--width={@width}>
     <div class="row-names" aria-hidden="true">
       for row in 0..@width { <span>{names.row(row)}</span> }
     </div>
-    <div class="field" role="group" aria-label="The plain" on.pointerleave={game.point_at(none)}>
-      <canvas
-        id="plain"
-        aria-hidden="true"
-        on.mount={ResizeObserver(_ => @resizes += 1).observe(element)}
-      ></canvas>
+    <div
+      class="field"
+      role="group"
+      aria-label="The plain"
+      on.pointerup={release()}
+      on.pointerleave={leave(event)}
+    >
+      <Picture/>
       for spot in plain.grid(@width) key names.spot(spot) { <SpotButton spot={spot}/> }
     </div>
     <RowCounts/>
@@ -36,15 +44,91 @@ pub view Board() {
   </div>
 }
 
+view Picture() {
+  var resizes = 0
+
+  task repaint {
+    restart on game.scene, @resizes
+
+    await next_draw()
+    ground.paint(document.element("canvas#plain"), game.scene)
+  }
+
+  <canvas
+    id="plain"
+    aria-hidden="true"
+    on.mount={ResizeObserver(_ => @resizes += 1).observe(element)}
+  ></canvas>
+}
+
 view SpotButton(spot: Spot) {
   <button
-    id="spot-{names.spot(spot)}"
+    id={id_of(spot)}
     class="plain spot"
     aria-label="{names.spot(spot)}, {describe(spot)}"
-    on.click={game.toggle(spot, game.tool)}
+    tabindex={if spot == @tab_stop { 0 } else { -1 }}
+    on.click={click(spot, event)}
     on.contextmenu.prevent={game.toggle(spot, :nobody)}
-    on.pointerenter={game.point_at(spot)}
+    on.pointerdown={press(spot, event)}
+    on.pointerenter={enter(spot, event)}
+    on.keydown={press_key(spot, event)}
+    on.focus={
+      @last_focused = spot
+      game.point_at(spot)
+    }
+    on.blur={game.point_at(none)}
   ></button>
+}
+
+// A drag that ends where it began is also a click, which mustn't undo the drag's work.
+fn click(spot: Spot, event: PointerEvent) {
+  is_from_key = event.click_count == 0
+  if is_from_key or not @has_dragged { game.toggle(spot, game.tool) }
+}
+
+fn press(spot: Spot, event: PointerEvent) {
+  release()
+  @has_dragged = false
+  if event.button == 0 and not event.touch { @pressed = spot }
+}
+
+fn enter(spot: Spot, event: PointerEvent) {
+  game.point_at(spot)
+
+  // The button may have been let go where the page couldn't hear it.
+  if event.pressure == 0.0 { release() }
+  start = @pressed else return
+  @has_dragged = true
+  game.sweep([start, spot])
+}
+
+fn release() {
+  @pressed = none
+  game.end_sweep()
+}
+
+// A finger can't hover, so the line that it last touched stays lit.
+fn leave(event: PointerEvent) {
+  release()
+  if not event.touch { game.point_at(none) }
+}
+
+fn press_key(spot: Spot, event: KeyEvent) {
+  if event.ctrl or event.meta or event.alt { return }
+  match event.key {
+    "ArrowLeft" => move_focus(spot, -1, 0)
+    "ArrowRight" => move_focus(spot, 1, 0)
+    "ArrowUp" => move_focus(spot, 0, -1)
+    "ArrowDown" => move_focus(spot, 0, 1)
+    "x" | "X" => game.toggle(spot, :nobody)
+    else => return
+  }
+
+  event.prevent_default()
+}
+
+fn move_focus(from: Spot, across: Int, down: Int) {
+  Window.focus(id_of(nearest_spot(from.column + across, from.row + down)))
 }
 
 fn describe(spot: Spot) -> Text {

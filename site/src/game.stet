@@ -1,5 +1,6 @@
 // The state of play, and every way to change it.
 import storage
+import extra/undo
 import ./book
 import ./marks { Mark, Marks }
 import ./plain { SeekerIndex }
@@ -8,11 +9,17 @@ import ./scene { Scene }
 import ./sight { Spot }
 import ./tally
 
-live saved = storage.slot("progress", Progress {})
+live saved = storage.slot("progress", Progress {}, on.outside_change: @history.clear())
 
 // Each tab has its own puzzle open, and begins with the one that was opened last.
 var title = @saved.value.last_opened
 var chosen_seeker: SeekerIndex? = none
+
+// This is cleared when another tab saves, so that Undo can't erase that tab's work.
+var history = undo.History<Marks>.new()
+
+// Whether the latest step in the history is a drag that's still going on.
+var is_sweeping = false
 
 pub var pointed: Spot? = none
 
@@ -26,6 +33,9 @@ pub live puzzle = @level.puzzle()
 pub live marks = @saved.value.marks_for(@level.title)
 pub live watcher = @chosen_seeker else @puzzle.best_start()
 pub live tallies = tally.of(@puzzle, @marks)
+pub live has_marks = @marks != Marks()
+pub live can_undo = @history.can_undo()
+pub live can_redo = @history.can_redo()
 pub live is_solved = is_won_by(@marks)
 
 pub live scene = Scene {
@@ -48,6 +58,7 @@ pub fn open(title: Str) {
   @title = title
   @chosen_seeker = none
   @pointed = none
+  @history.clear()
   @saved.change(it => it.last_opened = title)
 }
 
@@ -55,16 +66,45 @@ pub fn watch_from(index: SeekerIndex) { @chosen_seeker = index }
 
 pub fn point_at(spot: Spot?) { @pointed = spot }
 
+pub fn pick_up(tool: Mark) { @tool = tool }
+
 // Puts the mark on the spot, or takes it off if it's there already. A seeker is selected instead.
 pub fn toggle(spot: Spot, mark: Mark) {
   if @puzzle.plain.seeker_at(spot) is some(index) { return watch_from(index) }
   if @is_solved { return }
-  var changed = copy @marks
-  changed.set(spot, if @marks.at(spot) == mark { :blank } else { mark })
-  save(changed)
+  make_step(@marks.painted([spot], if @marks.at(spot) == mark { :blank } else { mark }))
+}
+
+// Crosses out the blank spots that a drag passes over. The whole drag is one step to undo.
+pub fn sweep(spots: [Spot]) {
+  blanks = @marks.blanks(spots).filter(spot => @puzzle.plain.spots.has(spot))
+  if @is_solved or blanks.is_empty() { return }
+  made = @marks.painted(blanks, :nobody)
+  if @is_sweeping { save(made) } else { make_step(made) }
+  @is_sweeping = true
+}
+
+pub fn end_sweep() { @is_sweeping = false }
+
+pub fn start_over() { make_step(Marks()) }
+
+pub fn step_back() {
+  var made = copy @marks
+  if @history.undo(edit made) { save(made) }
+}
+
+pub fn step_forward() {
+  var made = copy @marks
+  if @history.redo(edit made) { save(made) }
+}
+
+fn make_step(made: Marks) {
+  @history.record(@marks)
+  save(made)
 }
 
 fn save(made: Marks) {
+  @is_sweeping = false
   (open_title, is_won) = (copy @level.title, is_won_by(made))
   @saved.change(it => it.keep(open_title, made, is_won))
 }

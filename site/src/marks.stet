@@ -31,6 +31,11 @@ pub fn Marks.set_all(edit self, spots: [Spot], mark: Mark) {
   for spot in spots { @set(spot, mark) }
 }
 
+pub fn Marks.painted(take self, spots: [Spot], mark: Mark) -> Marks {
+  @set_all(spots, mark)
+  self
+}
+
 pub fn Marks.count(self, spots: [Spot], mark: Mark) -> Size {
   spots.count(spot => @at(spot) == mark)
 }

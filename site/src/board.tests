@@ -1,0 +1,75 @@
+import test_tabs { BrowserTab, css, open_tab }
+import ./playing { click_spots, open_puzzle, spot, spots_saying }
+
+with test_tabs
+
+fn drag_through(tab: BrowserTab, names: Str) {
+  for index, name in names.words().list() {
+    tab.point_at(spot(name), 20.0, 20.0)
+    if index == 0 { tab.pointer_down() }
+  }
+}
+
+test "a drag crosses out blank spots, spares children, and is one step to undo" {
+  tab = open_tab("/")
+  click_spots(tab, "B3")
+  drag_through(tab, "B1 B2 B3 B4")
+  tab.pointer_up()
+  expect spots_saying(tab, "crossed out") == "B1 B2 B4" and spots_saying(tab, "child") == "B3"
+
+  drag_through(tab, "C1 C2")
+  tab.pointer_up()
+  tab.click("Undo")
+  expect spots_saying(tab, "crossed out") == "B1 B2 B4"
+  tab.click("Undo")
+  expect spots_saying(tab, "crossed out") == "" and spots_saying(tab, "child") == "B3"
+}
+
+test "a drag that comes back to its start places no child, and the next click still does" {
+  tab = open_tab("/")
+  drag_through(tab, "B1 B2 B1")
+  tab.pointer_up()
+  expect spots_saying(tab, "crossed out") == "B1 B2"
+  tab.press("enter")
+  click_spots(tab, "B2")
+  expect spots_saying(tab, "child") == "B1 B2"
+}
+
+test "a drag that's let go off the plain is over" {
+  tab = open_tab("/")
+  drag_through(tab, "B3 B4")
+  tab.point_at(spot("B4"), 200.0, 20.0)
+  tab.pointer_up()
+  tab.hover(spot("C3"))
+  expect spots_saying(tab, "crossed out") == "B3 B4"
+}
+
+test "Undo in the middle of a drag leaves the rest of it as a step of its own" {
+  tab = open_tab("/")
+  drag_through(tab, "B1 B2")
+  tab.press("ctrl+z")
+  tab.point_at(spot("B3"), 20.0, 20.0)
+  tab.pointer_up()
+  expect tab.is_disabled("Redo")
+  tab.click("Undo")
+  expect spots_saying(tab, "crossed out") == ""
+}
+
+test "a puzzle can be played by keys alone" {
+  tab = open_tab("/")
+  tab.focus(spot("A1"))
+  for key in "up left right x down space right down enter 2".words() { tab.press(key) }
+  expect spots_saying(tab, "crossed out") == "A2" and spots_saying(tab, "seen by Bo") == "B2 C3"
+
+  // There's no third seeker, and nothing past the corner.
+  for key in "3 down down right right space".words() { tab.press(key) }
+  expect tab.is_visible("Found them all!")
+}
+
+test "Tab can still reach the plain after a larger one" {
+  tab = open_tab("/")
+  open_puzzle(tab, "Big sky")
+  click_spots(tab, "G7")
+  open_puzzle(tab, "Single file")
+  expect tab.name_of(css(".spot[tabindex='0']")) == "D4, unmarked"
+}

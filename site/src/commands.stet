@@ -1,0 +1,28 @@
+// The keys that work anywhere on the page. The plain's own keys are in board.stet.
+import widgets/shortcuts { Command }
+import ./game
+import ./names
+import ./plain { SeekerIndex }
+
+pub type Order = undo | redo | watch(SeekerIndex)
+
+pub live all: List<Command<Order>> = [
+  Command { id: Order.undo, label: "Undo", keys: "mod+z" },
+  Command { id: Order.redo, label: "Redo", keys: "mod+shift+z" },
+] + List.filled_by(game.puzzle.sightings.size, watch_command)
+
+fn watch_command(index: Int) -> Command<Order> {
+  Command {
+    id: :watch(index),
+    label: "Look from {names.seeker(index).title}’s spot",
+    keys: "{index + 1}",
+  }
+}
+
+pub fn run(order: Order) {
+  match order {
+    :undo => game.step_back()
+    :redo => game.step_forward()
+    :watch(index) => game.watch_from(index)
+  }
+}

@@ -1,0 +1,43 @@
+// The buttons for marking and for taking marks back.
+import icons { Icon }
+import ./game
+
+pub view Toolbar() {
+  <div class="toolbar">
+    <div class="tools" role="group" aria-label="A click marks">
+      <button class="plain" aria-pressed={game.tool == :child} on.click={game.pick_up(:child)}>
+        <Icon name={icons.person_standing}/>"Child"
+      </button>
+      <button class="plain" aria-pressed={game.tool == :nobody} on.click={game.pick_up(:nobody)}>
+        <Icon name={icons.x}/>"Empty"
+      </button>
+    </div>
+    <button
+      class="icon"
+      aria-label="Undo"
+      data-tip="Undo"
+      disabled={not game.can_undo}
+      on.click={game.step_back()}
+    >
+      <Icon name={icons.undo_2}/>
+    </button>
+    <button
+      class="icon"
+      aria-label="Redo"
+      data-tip="Redo"
+      disabled={not game.can_redo}
+      on.click={game.step_forward()}
+    >
+      <Icon name={icons.redo_2}/>
+    </button>
+    <button
+      class="icon"
+      aria-label="Start over"
+      data-tip="Start over"
+      disabled={not game.has_marks}
+      on.click={game.start_over()}
+    >
+      <Icon name={icons.eraser}/>
+    </button>
+  </div>
+}

@@ -1,0 +1,37 @@
+import test_tabs { open_blank_tab, open_tab }
+import ./playing { click_spots, open_puzzle, spot, spots_saying }
+
+with test_tabs
+
+test "a finger crosses out with the Empty tool" {
+  tab = open_blank_tab()
+  tab.add_touch_screen()
+  tab.visit("/")
+  tab.tap(spot("B2"))
+  tab.tap("Empty")
+  tab.tap(spot("B3"))
+  expect spots_saying(tab, "child") == "B2" and spots_saying(tab, "crossed out") == "B3"
+}
+
+test "starting over can be undone and redone, and doesn't take back a win" {
+  tab = open_tab("/")
+  expect tab.is_disabled("Undo") and tab.is_disabled("Redo") and tab.is_disabled("Start over")
+  click_spots(tab, "B2 C3 D4")
+  tab.click("Start over")
+  expect spots_saying(tab, "child") == "" and not tab.is_visible("Found them all!")
+  tab.press("ctrl+z")
+  expect tab.is_visible("Found them all!")
+  tab.press("ctrl+shift+z")
+  expect spots_saying(tab, "child") == ""
+  tab.click("Puzzles")
+  expect tab.is_visible("1 of 18 solved")
+}
+
+test "Undo never reaches into another puzzle, or another tab's work" {
+  (tab, other) = (open_tab("/"), open_tab("/"))
+  click_spots(tab, "B2")
+  click_spots(other, "C3")
+  expect tab.is_disabled("Undo") and spots_saying(tab, "child") == "B2 C3"
+  open_puzzle(other, "Two queues")
+  expect other.is_disabled("Undo")
+}

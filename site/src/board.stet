@@ -65,7 +65,7 @@ view SpotButton(spot: Spot) {
   <button
     id={id_of(spot)}
     class="plain spot"
-    aria-label="{names.spot(spot)}, {describe(spot)}"
+    aria-label="{names.spot(spot)}, {describe(spot)}{if is_ringed(spot) { ", ringed" } else { "" }}"
     tabindex={if spot == @tab_stop { 0 } else { -1 }}
     on.click={click(spot, event)}
     on.contextmenu.prevent={game.toggle(spot, :nobody)}
@@ -130,6 +130,8 @@ fn press_key(spot: Spot, event: KeyEvent) {
 fn move_focus(from: Spot, across: Int, down: Int) {
   Window.focus(id_of(nearest_spot(from.column + across, from.row + down)))
 }
+
+fn is_ringed(spot: Spot) -> Bool { game.hint?.left_to_do(game.marks).has(spot) else false }
 
 fn describe(spot: Spot) -> Text {
   if game.puzzle.plain.seeker_at(spot) is some(index) {

@@ -9,6 +9,10 @@
   line-height: 1.45;
 }
 
+.coach.hinting {
+  box-shadow: 0 0 0 3px #f2b01e, var(--lift);
+}
+
 p,
 h3 {
   margin: 0;

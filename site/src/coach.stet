@@ -1,32 +1,51 @@
 // The card that talks to the player.
 import icons { Icon }
 import ./game
+import ./marks { Mark }
 
 pub view Coach() {
-  <div class="coach" role="status">
-    if game.is_solved { <Victory/> } else { <p>{advice()}</p> }
+  <div class="coach" class.hinting={game.hint is not none} tabindex="-1">
+    <div role="status">
+      if game.is_solved { <h3>"Found them all!"</h3> }
+      <p>{advice()}</p>
+    </div>
+    if not game.is_solved {
+      <button class.primary={game.hint is not none} on.click={game.take_hint()}>
+        <Icon name={icons.lightbulb}/>
+        if game.hint is some(hint) {
+          {offer(hint.mark, hint.left_to_do(game.marks).size)}
+        } else {
+          "Hint"
+        }
+      </button>
+    } else if game.next_unsolved is some(next) {
+      <button class="primary" on.click={game.open(next.title)}>
+        "Next puzzle"<Icon name={icons.arrow_right}/>
+      </button>
+    }
   </div>
 }
 
 fn advice() -> Text {
-  if game.tallies.total.standing() != :short {
-    return "That's everyone placed, but the clues don't all agree yet."
+  if game.is_solved {
+    if game.next_unsolved is none { return "That’s every puzzle in the book." }
+    return "Select each seeker to see who was hiding behind whom."
   }
 
-  if game.level.tip.is_empty() {
-    "Find where everyone stands. It never takes a guess."
-  } else {
-    game.level.tip
+  if game.hint is some(hint) { return hint.words }
+  match game.tallies.total.standing() {
+    :over => "That’s more children than are playing."
+    :met => "That’s everyone placed, but the clues don’t all agree yet."
+    :short if game.level.tip.is_empty() => "Find where everyone stands. It never takes a guess."
+    :short => game.level.tip
   }
 }
 
-view Victory() {
-  <h3>"Found them all!"</h3>
-  if game.next_unsolved is some(next) {
-    <button class="primary" on.click={game.open(next.title)}>
-      "Next puzzle"<Icon name={icons.arrow_right}/>
-    </button>
-  } else {
-    <p>"That's every puzzle in the book."</p>
+fn offer(mark: Mark, count: Int) -> Text {
+  them = if count == 1 { "it" } else { "them" }
+  match mark {
+    :child => if count == 1 { "Place the child" } else { "Place them" }
+    :nobody => "Cross {them} out"
+    :blank => "Rub {them} out"
   }
 }

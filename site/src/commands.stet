@@ -4,9 +4,10 @@ import ./game
 import ./names
 import ./plain { SeekerIndex }
 
-pub type Order = undo | redo | watch(SeekerIndex)
+pub type Order = hint | undo | redo | watch(SeekerIndex)
 
 pub live all: List<Command<Order>> = [
+  Command { id: Order.hint, label: "Get a hint, and then follow it", keys: "h" },
   Command { id: Order.undo, label: "Undo", keys: "mod+z" },
   Command { id: Order.redo, label: "Redo", keys: "mod+shift+z" },
 ] + List.filled_by(game.puzzle.sightings.size, watch_command)
@@ -21,6 +22,7 @@ fn watch_command(index: Int) -> Command<Order> {
 
 pub fn run(order: Order) {
   match order {
+    :hint => game.take_hint()
     :undo => game.step_back()
     :redo => game.step_forward()
     :watch(index) => game.watch_from(index)

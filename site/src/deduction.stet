@@ -71,6 +71,12 @@ pub fn left_for_other_rows(given: Puzzle) -> Int {
   given.total - given.row_counts.sum(count => count else 0)
 }
 
+// Whether one of the seeker's lines has more blank spots than its row would let it fill.
+pub fn is_cramped_by_row(given: Puzzle, known: Marks, seeker: Int) -> Bool {
+  outlook = outlook_of(given, seeker, known, bands_of(given, known))
+  (outlook.occupied + outlook.vacant).any(line => line.room < line.blanks.size)
+}
+
 fn bands_of(given: Puzzle, known: Marks) -> List<Band> {
   var bands = List<Band>()
   for row, count in given.row_counts {

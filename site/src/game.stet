@@ -2,6 +2,7 @@
 import storage
 import extra/undo
 import ./book
+import ./hint { Hint }
 import ./marks { Mark, Marks }
 import ./plain { SeekerIndex }
 import ./progress { Progress }
@@ -9,7 +10,7 @@ import ./scene { Scene }
 import ./sight { Spot }
 import ./tally
 
-live saved = storage.slot("progress", Progress {}, on.outside_change: @history.clear())
+live saved = storage.slot("progress", Progress {}, on.outside_change: forget_past())
 
 // Each tab has its own puzzle open, and begins with the one that was opened last.
 var title = @saved.value.last_opened
@@ -20,6 +21,8 @@ var history = undo.History<Marks>.new()
 
 // Whether the latest step in the history is a drag that's still going on.
 var is_sweeping = false
+
+var last_hint: Hint? = none
 
 pub var pointed: Spot? = none
 
@@ -38,12 +41,15 @@ pub live can_undo = @history.can_undo()
 pub live can_redo = @history.can_redo()
 pub live is_solved = is_won_by(@marks)
 
+pub live hint = if @last_hint is some(last) and last.still_applies(@marks) { last } else { none }
+
 pub live scene = Scene {
   puzzle: @puzzle,
   marks: @marks,
   tallies: @tallies,
   watcher: @watcher,
   pointed: @pointed,
+  hint: @hint,
   is_solved: @is_solved,
 }
 
@@ -58,8 +64,13 @@ pub fn open(title: Str) {
   @title = title
   @chosen_seeker = none
   @pointed = none
-  @history.clear()
+  forget_past()
   @saved.change(it => it.last_opened = title)
+}
+
+fn forget_past() {
+  @history.clear()
+  @last_hint = none
 }
 
 pub fn watch_from(index: SeekerIndex) { @chosen_seeker = index }
@@ -85,6 +96,14 @@ pub fn sweep(spots: [Spot]) {
 }
 
 pub fn end_sweep() { @is_sweeping = false }
+
+// Shows a hint, or follows the one that's showing.
+pub fn take_hint() {
+  if @is_solved { return }
+  if @hint is some(shown) { return make_step(@marks.painted(shown.spots, shown.mark)) }
+  @last_hint = hint.about(@puzzle, @marks)
+  if @last_hint?.seeker is some(index) { watch_from(index) }
+}
 
 pub fn start_over() { make_step(Marks()) }
 

@@ -7,14 +7,7 @@ import ./puzzle { Puzzle }
 import ./tally
 
 fn scene_of(given: Puzzle, known: Marks, watcher: SeekerIndex) -> Scene {
-  Scene {
-    puzzle: given,
-    marks: known,
-    tallies: tally.of(given, known),
-    watcher,
-    pointed: none,
-    is_solved: false,
-  }
+  Scene { puzzle: given, marks: known, tallies: tally.of(given, known), watcher }
 }
 
 fn left_to_right(lines: [Str]) -> Text {

@@ -1,4 +1,5 @@
 // All that the pictures are drawn from.
+import ./hint { Hint }
 import ./marks { Marks }
 import ./plain { SeekerIndex }
 import ./puzzle { Puzzle }
@@ -11,8 +12,9 @@ pub data Scene {
   tallies: Tallies,
   // The seeker whose view is shown.
   watcher: SeekerIndex,
-  pointed: Spot?,
-  is_solved: Bool,
+  pointed: Spot? = none,
+  hint: Hint? = none,
+  is_solved: Bool = false,
 }
 
 // One of the watcher's sight lines. Its spots and its children are in order from the nearest.

@@ -22,6 +22,7 @@ pub fn paint(canvas: HTMLCanvasElement, scene: Scene) {
   pen.scale(F64(canvas.client_width) / side, F64(canvas.client_width) / side)
   draw_grass(pen, scene.puzzle.plain.width)
   for ray in scene.rays() { draw_ray(pen, scene, ray) }
+  for spot in scene.hint?.left_to_do(scene.marks) else [] { draw_ring(pen, place_of(spot)) }
   for spot in scene.puzzle.plain.spots { draw_spot(pen, scene, spot) }
   for index, seeker in scene.puzzle.plain.seekers {
     draw_seeker(pen, scene, index, place_of(seeker.spot))
@@ -72,15 +73,23 @@ fn draw_ray(pen: Pen, scene: Scene, ray: Ray) {
   }
 }
 
+fn draw_ring(pen: Pen, place: Point) {
+  disc(pen, place.x, place.y, 23.0, "#e09a00")
+  disc(pen, place.x, place.y, 19.5, "#ffe9a3")
+}
+
+// What a hint supposes is drawn faintly.
 fn draw_spot(pen: Pen, scene: Scene, spot: Spot) {
+  imagined = scene.hint?.imagined.at(spot) else :blank
+  if imagined != :blank { pen.global_alpha = 0.45 }
   place = place_of(spot)
-  match scene.marks.at(spot) {
+  match if imagined == :blank { scene.marks.at(spot) } else { imagined } {
     :blank => {
       disc(pen, place.x, place.y, 8.0, paper)
       disc(pen, place.x, place.y, 5.0, "#75853f")
     }
     :nobody => for lean in [-7.0, 7.0] {
-      line(pen, place + point(lean, -7.0), place + point(-lean, 7.0), 4.0, "#8f8a5e")
+      line(pen, place + point(lean, -7.0), place + point(-lean, 7.0), 4.0, "#7d7850")
     }
     :child => {
       pose: Pose = if scene.is_hidden(spot) { :crouching } else { :standing }
@@ -88,6 +97,8 @@ fn draw_spot(pen: Pen, scene: Scene, spot: Spot) {
       figures.draw_hider(pen, spot, place, child_height, pose)
     }
   }
+
+  pen.global_alpha = 1.0
 }
 
 fn draw_seeker(pen: Pen, scene: Scene, index: SeekerIndex, place: Point) {

@@ -1,0 +1,52 @@
+import test_tabs { BrowserTab, css, open_tab }
+import ./playing { click_spots, open_puzzle, spot, spots_saying }
+
+with test_tabs
+
+fn advice_in(tab: BrowserTab) -> Text { tab.texts(css(".coach p")).join("") }
+
+test "hints walk through the first puzzle" {
+  tab = open_tab("/")
+  tab.click("Hint")
+  expect advice_in(tab) == "Row A holds nobody. So A2, A3 and A4 are empty."
+  expect spots_saying(tab, "ringed") == "A2 A3 A4" and spots_saying(tab, "crossed out") == ""
+  tab.click("Cross them out")
+  expect spots_saying(tab, "ringed") == "" and spots_saying(tab, "crossed out") == "A2 A3 A4"
+
+  // This hint is about Ada, so it goes back to her view.
+  tab.click(spot("D1"))
+  tab.press("h")
+  expect advice_in(tab).starts_with("Ada sees only 1, so all 3 must fit on 1 sight line.")
+  expect spots_saying(tab, "ringed") == "B1 B3 B4 C1 C2 C4 D2 D3"
+  expect tab.texts(css("figcaption b")) == ["Ada’s view"]
+
+  for _ in 0..5 { tab.press("h") }
+  expect tab.is_visible("Found them all!") and spots_saying(tab, "child") == "B2 C3 D4"
+}
+
+test "a hint stays while it's followed by hand, and goes at any other mark or puzzle" {
+  tab = open_tab("/")
+  tab.click("Hint")
+  tab.right_click(spot("A2"))
+  expect spots_saying(tab, "ringed") == "A3 A4"
+  click_spots(tab, "C1")
+  expect spots_saying(tab, "ringed") == ""
+
+  tab.click("Hint")
+  expect advice_in(tab) == "The mark at C1 is wrong."
+  tab.click("Rub it out")
+  expect spots_saying(tab, "child") == ""
+
+  tab.click("Start over")
+  tab.click("Hint")
+  open_puzzle(tab, "Two queues")
+  expect spots_saying(tab, "ringed") == ""
+}
+
+test "placing everyone wrongly, or too many, gets a word of explanation" {
+  tab = open_tab("/")
+  click_spots(tab, "B2 C3 C4")
+  expect advice_in(tab) == "That’s everyone placed, but the clues don’t all agree yet."
+  click_spots(tab, "D4")
+  expect advice_in(tab) == "That’s more children than are playing."
+}

@@ -1,0 +1,79 @@
+// A hint is the easiest move from the player's own marks, or else the marks that are wrong.
+import ./deduction { Clue }
+import ./marks { Mark, Marks }
+import ./plain { SeekerIndex }
+import ./puzzle { Puzzle }
+import ./reasons
+import ./sight { Spot }
+import ./solver { Move }
+
+pub data Hint {
+  words: Text,
+  // It says that these spots should have this mark.
+  spots: List<Spot>,
+  mark: Mark,
+  // The marks that it was asked about.
+  asked_about: Marks,
+  // The seeker from whose spot it's easiest to see why.
+  seeker: SeekerIndex? = none,
+  // The marks that would follow from something that it supposes.
+  imagined: Marks = Marks(),
+}
+
+// Returns none if there's nothing left to settle.
+pub fn about(given: Puzzle, known: Marks) -> Hint? {
+  wrong = mistakes(given, known)
+  if not wrong.is_empty() {
+    return Hint {
+      words: reasons.for_mistakes(wrong),
+      spots: wrong,
+      mark: :blank,
+      asked_about: known,
+    }
+  }
+
+  // The player may have come by another road than the solver's, so any length of chain will do.
+  move = try solver.next_move(given, known, given.plain.spots.size)
+  Hint {
+    words: reasons.for_move(given, known, move),
+    spots: move.spots(),
+    mark: move.mark(),
+    asked_about: known,
+    seeker: if deciding_clue(move) is :seeker(index) { SeekerIndex(index) } else { none },
+    imagined: imagined_by(move),
+  }
+}
+
+fn mistakes(given: Puzzle, known: Marks) -> List<Spot> {
+  given.plain.spots.filter(
+    spot => known.at(spot) == if given.peek(spot) { :nobody } else { :child }
+  )
+}
+
+fn deciding_clue(move: Move) -> Clue {
+  match move {
+    :step(step) => step.clue
+    :refutation(refutation) => refutation.conflict.clue
+  }
+}
+
+fn imagined_by(move: Move) -> Marks {
+  var imagined = Marks()
+  if move is :refutation(refutation) {
+    imagined.set(refutation.spot, refutation.supposed)
+    for step in refutation.chain { imagined.set_all(step.spots, step.rule.mark) }
+  }
+
+  imagined
+}
+
+// The spots that don't have the hint's mark yet.
+pub fn Hint.left_to_do(self, known: Marks) -> List<Spot> {
+  @spots.filter(spot => known.at(spot) != @mark)
+}
+
+// A hint stays while the player follows it by hand, and goes when they finish or do something else.
+pub fn Hint.still_applies(self, known: Marks) -> Bool {
+  done = @spots.filter(spot => known.at(spot) == @mark)
+  done.size < @spots.size and known == @asked_about.painted(done, @mark)
+}

@@ -1,0 +1,53 @@
+import random
+import ./book
+import ./helpers { marked, puzzle_of, spots }
+
+fn words_for(lines: [Str], children: Str = "", nobody: Str = "") -> Text {
+  about(puzzle_of(lines), marked(children, nobody: nobody))?.words else ""
+}
+
+test "wrong marks come before anything else" {
+  lines = ["S o o 2", ". o .", ". . o"]
+  expect words_for(lines, children: "A2 B1") == "The mark at B1 is wrong."
+  expect words_for(lines, children: "C1", nobody: "B2 B3") == "The marks at B2 and C1 are wrong."
+}
+
+test "hints about rows give the row's own figures" {
+  lines = ["S o . 1", "o o .", "o . . 1"]
+  expect words_for(lines, children: "C1") == "Row C already has its 1. So C2 and C3 are empty."
+  expect words_for(lines, nobody: "A3")
+    == "Row A holds 1, and has no spot to spare. So a child stands at A2."
+  expect words_for(["S o . 1", "o o o", "o . . 1"])
+    == "The rows with no number hold 3 of the 5 children, and have no spot to spare. So children stand at B1, B2 and B3."
+}
+
+test "a hint counts a line once, however many are on it" {
+  expect words_for(["S o o .", ". o . .", ". . o .", ". . . ."], children: "A2 A3 B2")
+    .starts_with("Ada sees 2, and that many sight lines are occupied.")
+  expect words_for(["S o o .", ". o . .", ". . . o", ". . . ."], children: "A2 A3")
+    == "Ada sees all but 1, and that many are hidden already. Nobody else can join an occupied sight line. So A4 is empty."
+}
+
+test "a hint says when a row's count shortens a line" {
+  expect words_for(["S . o . 1", "o o . .", "o . o .", "o . . o"])
+    .starts_with("Ada sees only 3, so all 7 must fit on 3 sight lines, with just 1 in row A.")
+}
+
+test "from any marks at all, hints lead to the win and never make a mistake" (seed: u16) {
+  var rng = random.new(seed)
+  given = book.levels[rng.below(book.levels.size)].puzzle()
+  var known = Marks()
+  for spot in rng.sample(given.plain.spots, rng.below(8)) {
+    known.set(spot, if given.peek(spot) != rng.chance(0.2) { :child } else { :nobody })
+  }
+
+  for _ in 0..=given.plain.spots.size {
+    if given.is_solved_by(known.children(given.plain)) { return }
+    next = about(given, known) else panic("the hints ran out")
+    expect next.still_applies(known)
+    known.set_all(next.spots, next.mark)
+    expect mistakes(given, known).is_empty() and not next.still_applies(known)
+  }
+
+  panic("the hints went round in circles")
+}

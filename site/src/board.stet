@@ -1,5 +1,6 @@
 // The plain: a canvas, with a clear button over each spot for the pointer, keys and screen readers.
 import browser
+import ./animation
 import ./art/ground
 import ./game
 import ./names
@@ -48,10 +49,10 @@ view Picture() {
   var resizes = 0
 
   task repaint {
-    restart on game.scene, @resizes
+    restart on game.scene, animation.now, @resizes
 
     await next_draw()
-    ground.paint(document.element("canvas#plain"), game.scene)
+    ground.paint(document.element("canvas#plain"), game.scene, animation.now)
   }
 
   <canvas

@@ -1,5 +1,6 @@
 // The strip along the top of the page, which shows the view from the selected seeker's spot.
 import browser
+import ./animation
 import ./art/scenery { Frame }
 import ./art/vista
 import ./game
@@ -10,10 +11,10 @@ pub view Horizon() {
   live watcher = names.seeker(game.watcher)
 
   task repaint {
-    restart on game.scene, @resizes
+    restart on game.scene, animation.now, @resizes
 
     await next_draw()
-    vista.paint(document.element("canvas#horizon"), game.scene)
+    vista.paint(document.element("canvas#horizon"), game.scene, animation.now)
   }
 
   <figure>

@@ -46,10 +46,10 @@ pub fn lay_out(scene: Scene, width: F64, tallest: F64) -> Panorama {
   Panorama { eye, columns, tallest: height }
 }
 
-data Turn { ray: Ray, angle: F64 }
+pub data Turn { ray: Ray, angle: F64 }
 
 // The view begins just after the widest stretch that has no line, and angles count from there.
-fn in_turning_order(eye: Spot, rays: [Ray]) -> List<Turn> {
+pub fn in_turning_order(eye: Spot, rays: [Ray]) -> List<Turn> {
   var turns = rays.map(ray => Turn { ray, angle: bearing(eye, ray.spots[0]) })
   turns.sort_with((a, b) => a.angle < b.angle)
   var first = 0, widest = 0.0

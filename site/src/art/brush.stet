@@ -54,12 +54,14 @@ pub fn label(pen: Pen, text: Str, x: F64, y: F64, size: F64, color: Str) {
 
 pub fn point(x: F64, y: F64) -> Point { Point { x, y } }
 
-// Wipes the canvas, and gives it a pixel for each of the screen's. The pen measures in CSS pixels.
-pub fn fresh_pen(canvas: HTMLCanvasElement) -> Pen? {
+// Gives the canvas a pixel for each of the screen's, and returns a pen that measures in CSS pixels.
+pub fn pen_for(canvas: HTMLCanvasElement) -> Pen? {
   density = window.device_pixel_ratio
-  canvas.width = (F64(canvas.client_width) * density).round().to_int_clamped(1, 8192)
-  canvas.height = (F64(canvas.client_height) * density).round().to_int_clamped(1, 8192)
+  width = (F64(canvas.client_width) * density).round().to_int_clamped(1, 8192)
+  height = (F64(canvas.client_height) * density).round().to_int_clamped(1, 8192)
+  if canvas.width != width { canvas.width = width }
+  if canvas.height != height { canvas.height = height }
   pen = try canvas.get_context("2d")
-  pen.scale(density, density)
+  pen.set_transform(density, 0, 0, density, 0, 0)
   pen
 }

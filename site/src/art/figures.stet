@@ -2,6 +2,7 @@
 import browser
 import math { pi }
 import random
+import ../motion { Motion }
 import ../names
 import ../plain { SeekerIndex }
 import ../sight { Spot }
@@ -29,9 +30,10 @@ fn looks_at(spot: Spot) -> Looks {
   }
 }
 
-pub fn draw_hider(pen: Pen, spot: Spot, feet: Point, height: F64, pose: Pose) {
-  looks = looks_at(spot)
-  stand_at(pen, feet, height)
+pub fn draw_hider(pen: Pen, spot: Spot, ground: Point, full_height: F64, pose: Pose, now: Motion) {
+  (looks, height) = (looks_at(spot), full_height * now.size_of(spot))
+  oval(pen, ground.x, ground.y, 0.25 * height, 0.07 * height, "rgb(50 60 20 / 0.25)")
+  stand_at(pen, ground - point(0.0, now.hop_of(spot) * height), height)
   if pose == :crouching {
     draw_huddle(pen, looks)
     pen.translate(0, 24)
@@ -61,10 +63,6 @@ pub fn draw_seeker(pen: Pen, index: SeekerIndex, feet: Point, height: F64) {
   }
 
   pen.restore()
-}
-
-pub fn draw_shadow(pen: Pen, feet: Point, height: F64) {
-  oval(pen, feet.x, feet.y, 0.25 * height, 0.07 * height, "rgb(50 60 20 / 0.25)")
 }
 
 fn stand_at(pen: Pen, feet: Point, height: F64) {

@@ -1,7 +1,10 @@
 // Draws the plain from above. Each spot has a square of 100 units.
 import browser
+import math { tau }
 import random
+import ../motion { Motion }
 import ../names
+import ../panorama
 import ../plain { SeekerIndex }
 import ../scene { Ray, Scene }
 import ../sight { Spot }
@@ -16,14 +19,17 @@ fn place_of(spot: Spot) -> Point {
   point((F64(spot.column) + 0.5) * square, (F64(spot.row) + 0.72) * square)
 }
 
-pub fn paint(canvas: HTMLCanvasElement, scene: Scene) {
-  pen = brush.fresh_pen(canvas) else return
+pub fn paint(canvas: HTMLCanvasElement, scene: Scene, now: Motion) {
+  pen = brush.pen_for(canvas) else return
   side = F64(scene.puzzle.plain.width) * square
   pen.scale(F64(canvas.client_width) / side, F64(canvas.client_width) / side)
   draw_grass(pen, scene.puzzle.plain.width)
-  for ray in scene.rays() { draw_ray(pen, scene, ray) }
+  for turn in panorama.in_turning_order(scene.eye(), scene.rays()) {
+    draw_ray(pen, scene, turn.ray, now.reach(turn.angle / tau))
+  }
+
   for spot in scene.hint?.left_to_do(scene.marks) else [] { draw_ring(pen, place_of(spot)) }
-  for spot in scene.puzzle.plain.spots { draw_spot(pen, scene, spot) }
+  for spot in scene.puzzle.plain.spots { draw_spot(pen, scene, spot, now) }
   for index, seeker in scene.puzzle.plain.seekers {
     draw_seeker(pen, scene, index, place_of(seeker.spot))
   }
@@ -53,16 +59,17 @@ fn draw_grass(pen: Pen, width: Int) {
 }
 
 // A ray is bright as far as the first child on it, and is that child's shadow from there on.
-fn draw_ray(pen: Pen, scene: Scene, ray: Ray) {
+fn draw_ray(pen: Pen, scene: Scene, ray: Ray, reach: F64) {
   color = names.seeker(scene.watcher).color
   eye = place_of(scene.eye())
-  end = place_of(ray.spots[ray.spots.size - 1])
+  end = eye + (place_of(ray.spots[ray.spots.size - 1]) - eye) * reach
   if scene.is_pointed_at(ray) { line(pen, eye, end, 22.0, "rgb(255 255 255 / 0.75)") }
   if ray.children.first() is some(front) {
-    pen.global_alpha = 0.3
-    line(pen, place_of(front), end, 16.0, brush.shade)
+    stop = eye + (place_of(front) - eye) * reach
+    pen.global_alpha = 0.3 * reach
+    line(pen, stop, end, 16.0, brush.shade)
     pen.global_alpha = 1.0
-    line(pen, eye, place_of(front), 4.5, color)
+    line(pen, eye, stop, 4.5, color)
   } else {
     is_open = ray.spots.any(spot => scene.marks.at(spot) == :blank) and not scene.is_solved
     pen.global_alpha = if scene.is_pointed_at(ray) { 0.9 } else if is_open { 0.5 } else { 0.1 }
@@ -79,7 +86,7 @@ fn draw_ring(pen: Pen, place: Point) {
 }
 
 // What a hint supposes is drawn faintly.
-fn draw_spot(pen: Pen, scene: Scene, spot: Spot) {
+fn draw_spot(pen: Pen, scene: Scene, spot: Spot, now: Motion) {
   imagined = scene.hint?.imagined.at(spot) else :blank
   if imagined != :blank { pen.global_alpha = 0.45 }
   place = place_of(spot)
@@ -91,14 +98,15 @@ fn draw_spot(pen: Pen, scene: Scene, spot: Spot) {
     :nobody => for lean in [-7.0, 7.0] {
       line(pen, place + point(lean, -7.0), place + point(-lean, 7.0), 4.0, "#7d7850")
     }
-    :child => {
-      pose: Pose = if scene.is_hidden(spot) { :crouching } else { :standing }
-      figures.draw_shadow(pen, place, child_height)
-      figures.draw_hider(pen, spot, place, child_height, pose)
-    }
+    :child => figures.draw_hider(pen, spot, place, child_height, pose_at(scene, spot, now), now)
   }
 
   pen.global_alpha = 1.0
+}
+
+fn pose_at(scene: Scene, spot: Spot, now: Motion) -> Pose {
+  if scene.is_hidden(spot) and not now.is_cheering() { return :crouching }
+  if scene.is_solved { :cheering } else { :standing }
 }
 
 fn draw_seeker(pen: Pen, scene: Scene, index: SeekerIndex, place: Point) {

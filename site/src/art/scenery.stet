@@ -1,7 +1,7 @@
 // The sky and the bare ground behind the horizon's children.
 import browser
 import random
-import ./brush { Pen, disc, slab }
+import ./brush { Pen, disc }
 
 pub data Frame { width: F64, height: F64, horizon: F64 }
 
@@ -9,14 +9,21 @@ pub fn Frame.new(width: F64, height: F64) -> Frame {
   Frame { width, height, horizon: (0.6 * height).round() }
 }
 
-// Each seeker has different clouds, so that the view is plainly from somewhere else.
-pub fn draw(pen: Pen, frame: Frame, seeker: Int) {
-  fill_band(pen, frame, 0.0, frame.horizon, "#8cc8ea", "#fbf3d9")
-  draw_sun(pen, 0.7 * frame.width, 0.42 * frame.horizon)
-  draw_clouds(pen, frame, seeker)
+// The ground ends in the page's own color, which is --grass in style.css.
+const grass = "#b9cd74"
 
-  // The ground ends in the page's own color, which is --grass in style.css.
-  fill_band(pen, frame, frame.horizon, frame.height, "#e3df9c", "#b9cd74")
+// The sun goes down as `sunset` goes from 0 to 1.
+pub fn draw(pen: Pen, frame: Frame, seeker: Int, sunset: F64) {
+  fill_band(pen, frame, 0.0, frame.horizon, "#8cc8ea", "#fbf3d9")
+  pen.global_alpha = sunset
+  fill_band(pen, frame, 0.0, frame.horizon, "#c79ad0", "#ffb15e")
+  pen.global_alpha = 1.0
+  draw_sun(pen, 0.72 * frame.width, (0.5 + 0.45 * sunset) * frame.horizon, 1.0 + 0.6 * sunset)
+  draw_clouds(pen, frame, seeker)
+  fill_band(pen, frame, frame.horizon, frame.height, "#e3df9c", grass)
+  pen.global_alpha = sunset
+  fill_band(pen, frame, frame.horizon, frame.height, "#e0a853", grass)
+  pen.global_alpha = 1.0
 }
 
 fn fill_band(pen: Pen, frame: Frame, top: F64, bottom: F64, above: Str, below: Str) {
@@ -27,11 +34,12 @@ fn fill_band(pen: Pen, frame: Frame, top: F64, bottom: F64, above: Str, below: S
   pen.fill_rect(0, top, frame.width + 1.0, bottom - top + 1.0)
 }
 
-fn draw_sun(pen: Pen, x: F64, y: F64) {
-  for radius in [52.0, 36.0] { disc(pen, x, y, radius, "rgb(255 246 200 / 0.28)") }
-  disc(pen, x, y, 22.0, "#fff6c8")
+fn draw_sun(pen: Pen, x: F64, y: F64, size: F64) {
+  for radius in [48.0, 34.0] { disc(pen, x, y, size * radius, "rgb(255 246 200 / 0.28)") }
+  disc(pen, x, y, size * 21.0, "#fff6c8")
 }
 
+// Each seeker has different clouds, so that the view is plainly from somewhere else.
 fn draw_clouds(pen: Pen, frame: Frame, seeker: Int) {
   var rng = random.new(seeker), x = 0.0
   pen.global_alpha = 0.6

@@ -1,12 +1,13 @@
 // Draws the horizon as the selected seeker sees it. A sight line is an upright track on the ground,
 // and its spots are pebbles along that.
 import browser
+import ../motion { Motion }
 import ../names
 import ../panorama { Column, Panorama }
 import ../scene { Scene }
 import ../sight { Spot }
 import ./brush { Pen, Point, disc, line, oval, paper, point, slab }
-import ./figures
+import ./figures { Pose }
 import ./scenery { Frame }
 
 // On a wide screen the lines keep to the middle, above the plain.
@@ -27,19 +28,20 @@ pub fn spot_near(scene: Scene, frame: Frame, x: F64) -> Spot? {
   view_of(scene, frame).column_near(x - left_edge(frame))?.ray.spots.first()
 }
 
-pub fn paint(canvas: HTMLCanvasElement, scene: Scene) {
-  pen = brush.fresh_pen(canvas) else return
+pub fn paint(canvas: HTMLCanvasElement, scene: Scene, now: Motion) {
+  pen = brush.pen_for(canvas) else return
   frame = Frame(F64(canvas.client_width), F64(canvas.client_height))
-  scenery.draw(pen, frame, scene.watcher)
+  scenery.draw(pen, frame, scene.watcher, motion.eased(now.sunset))
 
+  // The view swings into place as the sight lines fan out.
   view = view_of(scene, frame)
-  pen.translate(left_edge(frame), frame.horizon)
+  pen.translate(left_edge(frame) + 90.0 * (1.0 - motion.eased(now.fan)), frame.horizon)
   for column in view.columns {
     draw_track(pen, scene, view, column, frame.height - frame.horizon)
   }
 
   for index, column in view.columns.filter(column => not column.ray.children.is_empty()) {
-    draw_sighting(pen, scene, view, column, index + 1)
+    draw_sighting(pen, scene, view, column, index + 1, now)
   }
 }
 
@@ -65,14 +67,14 @@ fn draw_track(pen: Pen, scene: Scene, view: Panorama, column: Column, length: F6
 
 // Only the child at the front is drawn. The seeker's count is over their head, and a tag at their
 // feet says how many are behind them.
-fn draw_sighting(pen: Pen, scene: Scene, view: Panorama, column: Column, number: Int) {
+fn draw_sighting(pen: Pen, scene: Scene, view: Panorama, column: Column, number: Int, now: Motion) {
   front = column.ray.children[0]
   (feet, height) = (feet_of(view, column, front), view.height_at(front))
-  figures.draw_shadow(pen, feet, height)
-  figures.draw_hider(pen, front, feet, height, :standing)
+  pose: Pose = if scene.is_solved { :cheering } else { :standing }
+  figures.draw_hider(pen, front, feet, height, pose, now)
 
   size = (view.tallest * 0.14).clamp(9.0, 14.0)
-  over_head = feet.y - 1.05 * height - size
+  over_head = feet.y - (1.05 + now.hop_of(front)) * height - size
   disc(pen, feet.x, over_head, 0.75 * size, names.seeker(scene.watcher).color)
   brush.label(pen, "{number}", feet.x, over_head, size, "white")
   behind = column.ray.children.size - 1

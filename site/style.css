@@ -55,7 +55,7 @@ body,
 
 main {
   display: grid;
-  gap: 0.75rem;
+  gap: 0.6rem;
   max-width: 34rem;
   margin: auto;
   padding: 0.25rem 0.75rem 1rem;
@@ -90,10 +90,6 @@ main {
 
   main > .board {
     grid-area: 1 / 1 / -1;
-  }
-
-  main > .seekers {
-    grid-area: 2 / 2;
   }
 }
 

@@ -28,9 +28,9 @@ view Page() {
     <main>
       <Heading/>
       <Board/>
+      <Seekers/>
       <Toolbar/>
       <Coach/>
-      <Seekers/>
     </main>
     <tooltips.Tooltips/>
     if @is_choosing { <Picker on.close={@is_choosing = false}/> }

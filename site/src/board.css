@@ -12,7 +12,7 @@
   aspect-ratio: 1;
 }
 
-canvas {
+.ground {
   position: absolute;
   width: 100%;
   height: 100%;

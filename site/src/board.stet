@@ -4,6 +4,7 @@ import ./animation
 import ./art/ground
 import ./game
 import ./names
+import ./picture { Picture }
 import ./plain
 import ./sight { Spot }
 
@@ -35,7 +36,12 @@ pub view Board() {
       on.pointerup={release()}
       on.pointerleave={leave(event)}
     >
-      <Picture/>
+      <Picture
+        id="plain"
+        class="ground"
+        aria-hidden="true"
+        on.paint={ground.paint(value, game.scene, animation.now)}
+      />
       for spot in plain.grid(@width) key names.spot(spot) { <SpotButton spot={spot}/> }
     </div>
     <RowCounts/>
@@ -43,23 +49,6 @@ pub view Board() {
       for column in 1..=@width { <span>"{column}"</span> }
     </div>
   </div>
-}
-
-view Picture() {
-  var resizes = 0
-
-  task repaint {
-    restart on game.scene, animation.now, @resizes
-
-    await next_draw()
-    ground.paint(document.element("canvas#plain"), game.scene, animation.now)
-  }
-
-  <canvas
-    id="plain"
-    aria-hidden="true"
-    on.mount={ResizeObserver(_ => @resizes += 1).observe(element)}
-  ></canvas>
 }
 
 view SpotButton(spot: Spot) {

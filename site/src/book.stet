@@ -11,7 +11,7 @@ pub fn Level.puzzle(self) -> Puzzle { chart.read(@chart) else panic("a level's c
 pub const levels: List<Level> = [
   Level {
     title: "Single file",
-    tip: "Ada sees just one of the three, so they must all be on one of her sight lines. Click the spots where they stand.",
+    tip: "Three children are hiding, and their only cover is each other. Ada sees just one, so all three are on one of her sight lines. Row A’s number says that it holds nobody. Click the spots where they stand.",
     chart: """
       S . . . 0
       . o . .
@@ -52,7 +52,7 @@ pub const levels: List<Level> = [
   },
   Level {
     title: "Tight squeeze",
-    tip: "Cross out the spots that must be empty, by right-clicking or by dragging over them.",
+    tip: "Cross out the spots that must be empty, with the Empty tool. With a mouse, you can also right-click or drag.",
     chart: """
       . S o o
       . o . o

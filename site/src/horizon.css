@@ -3,7 +3,7 @@ figure {
   margin: 0;
 }
 
-canvas {
+.vista {
   display: block;
   width: 100%;
   height: var(--horizon-height);

@@ -5,29 +5,23 @@ import ./art/scenery { Frame }
 import ./art/vista
 import ./game
 import ./names
+import ./picture { Picture }
 
 pub view Horizon() {
-  var resizes = 0
   live watcher = names.seeker(game.watcher)
 
-  task repaint {
-    restart on game.scene, animation.now, @resizes
-
-    await next_draw()
-    vista.paint(document.element("canvas#horizon"), game.scene, animation.now)
-  }
-
   <figure>
-    <canvas
+    <Picture
       id="horizon"
+      class="vista"
       role="img"
       aria-label={description()}
-      on.mount={ResizeObserver(_ => @resizes += 1).observe(element)}
+      on.paint={vista.paint(value, game.scene, animation.now)}
       on.pointermove={game.point_at(
         vista.spot_near(game.scene, Frame(event.width, event.height), event.x)
       )}
       on.pointerleave={game.point_at(none)}
-    ></canvas>
+    />
     <figcaption style.--seeker={@watcher.color}>
       <b>"{@watcher.title}’s view"</b>
       " “I can see {game.puzzle.sightings[game.watcher]} of you!”"

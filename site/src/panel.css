@@ -1,6 +1,6 @@
 .heading {
   display: grid;
-  gap: 0.4rem;
+  gap: 0.2rem;
   color: var(--on-grass);
 }
 
@@ -25,28 +25,15 @@ h2 {
 
 .total {
   display: grid;
-  gap: 0.3rem;
 }
 
 .total.over {
   color: #7d0c0c;
 }
 
-.pips {
-  display: flex;
-  gap: 4px;
-}
-
-.pips i {
-  flex: 0 1 1.6rem;
-  height: 0.5rem;
-  border-radius: 1rem;
-  background: rgb(255 255 255 / 0.55);
-  transition: background 0.2s;
-}
-
-.pips .filled {
-  background: currentColor;
+.lineup {
+  width: 100%;
+  height: 3rem;
 }
 
 .seekers {
@@ -115,11 +102,35 @@ h2 {
     font-size: 1.3rem;
   }
 
-  .pips {
-    gap: 2px;
+  .lineup {
+    width: 10.5rem;
+    height: 1.6rem;
+  }
+}
+
+/* Where height is scarce, the seekers stand side by side. */
+@media (width < 48rem), (height < 50rem) {
+  .seekers {
+    grid-auto-flow: column;
+    grid-auto-columns: minmax(0, 1fr);
+    gap: 0;
   }
 
-  .pips i {
-    flex: 1;
+  .seeker {
+    grid-template-columns: none;
+    justify-items: center;
+    gap: 0;
+    padding: 0.2rem 0;
+    font-size: 0.8rem;
+    line-height: 1.3;
+  }
+
+  .name :global(svg) {
+    display: none;
+  }
+
+  .now {
+    padding-inline: 0.25rem;
+    font-size: 0.68rem;
   }
 }

@@ -1,8 +1,10 @@
 // The words and figures beside the plain.
 import icons { Icon }
+import ./art/lineup
 import ./book
 import ./game
 import ./names
+import ./picture { Picture }
 import ./plain { SeekerIndex }
 import ./tally { Tally }
 
@@ -16,9 +18,7 @@ pub view Heading() {
     </hgroup>
     <div class="total {@total.standing().name}">
       <p><b>"{@total.have} of {@total.want}"</b>" children placed"</p>
-      <div class="pips" aria-hidden="true">
-        for pip in 0..@total.want { <i class.filled={pip < @total.have}></i> }
-      </div>
+      <Picture class="lineup" aria-hidden="true" on.paint={lineup.paint(value, @total)}/>
     </div>
   </section>
 }
@@ -47,8 +47,8 @@ view SeekerButton(index: SeekerIndex, tally: Tally) {
     <span class="now {tally.standing().name}">
       match tally.standing() {
         :short => "{tally.have} so far"
-        :met => "{tally.have} in view"
-        :over => "{tally.have - tally.want} too many"
+        :met => "{tally.have} seen"
+        :over => "{tally.have - tally.want} over"
       }
     </span>
   </button>

@@ -11,11 +11,11 @@ test "the panel counts the children, and counts each seeker's lines once" {
   // These two are in line for Ada, and apart for Bo.
   click_spots(tab, "B2 D4")
   expect tab.texts(css(".total")) == ["2 of 3 children placed"]
-  expect tab.texts(css(".seeker")) == ["Ada sees 1 1 in view", "Bo sees 3 2 so far"]
+  expect tab.texts(css(".seeker")) == ["Ada sees 1 1 seen", "Bo sees 3 2 so far"]
 
   click_spots(tab, "D2 D3")
   expect tab.texts(css(".total.over")) == ["4 of 3 children placed"]
-  expect tab.texts(css(".seeker")) == ["Ada sees 1 2 too many", "Bo sees 3 2 so far"]
+  expect tab.texts(css(".seeker")) == ["Ada sees 1 2 over", "Bo sees 3 2 so far"]
 }
 
 test "a puzzle opens on the seeker who sees the fewest, and the list selects another" {

@@ -85,7 +85,7 @@ fn for_refutation(given: Puzzle, refutation: Refutation) -> Text {
     if not clues.has(title_of(step.clue)) { clues.push(title_of(step.clue)) }
   }
 
-  "{opening} The faint marks would follow from {names.listed(clues)}, and then {trouble}."
+  "{opening} The marks in blue would follow from {names.listed(clues)}, and then {trouble}."
 }
 
 fn title_of(clue: Clue) -> Text {

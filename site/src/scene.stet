@@ -34,5 +34,6 @@ pub fn Scene.rays(self) -> List<Ray> {
 }
 
 pub fn Scene.is_pointed_at(self, ray: Ray) -> Bool {
-  @pointed is some(spot) and ray.spots.has(spot)
+  is_of_interest = not @is_solved or not ray.children.is_empty()
+  is_of_interest and @pointed is some(spot) and ray.spots.has(spot)
 }

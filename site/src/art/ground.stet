@@ -85,12 +85,14 @@ fn draw_ring(pen: Pen, place: Point) {
   disc(pen, place.x, place.y, 19.5, "#ffe9a3")
 }
 
-// What a hint supposes is drawn faintly.
+// What a hint supposes is drawn on blue. The pencil marks fade once the puzzle is won.
 fn draw_spot(pen: Pen, scene: Scene, spot: Spot, now: Motion) {
   imagined = scene.hint?.imagined.at(spot) else :blank
-  if imagined != :blank { pen.global_alpha = 0.45 }
+  mark = if imagined == :blank { scene.marks.at(spot) } else { imagined }
   place = place_of(spot)
-  match if imagined == :blank { scene.marks.at(spot) } else { imagined } {
+  if imagined != :blank { disc(pen, place.x, place.y, 16.0, "#a5d4f7") }
+  if mark != :child { pen.global_alpha = 1.0 - 0.75 * now.sunset }
+  match mark {
     :blank => {
       disc(pen, place.x, place.y, 8.0, paper)
       disc(pen, place.x, place.y, 5.0, "#75853f")
@@ -118,11 +120,22 @@ fn draw_seeker(pen: Pen, scene: Scene, index: SeekerIndex, place: Point) {
 
   oval(pen, place.x, place.y, 22.0, 10.0, paper)
   figures.draw_seeker(pen, index, place, child_height)
-  draw_bubble(pen, scene, index, place + point(31.5, -24.0))
+
+  // The squares of a wide plain are small, so its bubbles take up more of them.
+  growth = 0.5 + 0.11 * F64(scene.puzzle.plain.width)
+  is_at_edge = place.x + square > F64(scene.puzzle.plain.width) * square
+  pen.save()
+  pen.translate(
+    place.x + (if is_at_edge { -1.0 } else { 1.0 }) * (15.0 + 17.0 * growth),
+    place.y - 26.0,
+  )
+  pen.scale(growth, growth)
+  draw_bubble(pen, scene, index)
+  pen.restore()
 }
 
 // The bubble has the seeker's count, and changes as a row's count does when it's met or passed.
-fn draw_bubble(pen: Pen, scene: Scene, index: SeekerIndex, center: Point) {
+fn draw_bubble(pen: Pen, scene: Scene, index: SeekerIndex) {
   tally = scene.tallies.seekers[index]
   (fill, text, radius) = match tally.standing() {
     :short => (paper, ink, 16.0)
@@ -130,8 +143,8 @@ fn draw_bubble(pen: Pen, scene: Scene, index: SeekerIndex, center: Point) {
     :over => ("#a31515", "white", 3.0)
   }
 
-  slab(pen, center.x, center.y, 35.0, 35.0, radius + 2.0, names.seeker(index).color)
-  slab(pen, center.x, center.y, 32.0, 32.0, radius, fill)
+  slab(pen, 0.0, 0.0, 35.0, 35.0, radius + 2.0, names.seeker(index).color)
+  slab(pen, 0.0, 0.0, 32.0, 32.0, radius, fill)
   size = if tally.want < 10 { 23.0 } else { 19.0 }
-  brush.label(pen, "{tally.want}", center.x, center.y, size, text)
+  brush.label(pen, "{tally.want}", 0.0, 0.0, size, text)
 }

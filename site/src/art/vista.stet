@@ -76,7 +76,14 @@ fn draw_sighting(pen: Pen, scene: Scene, view: Panorama, column: Column, number:
   size = (view.tallest * 0.14).clamp(9.0, 14.0)
   over_head = feet.y - (1.05 + now.hop_of(front)) * height - size
   disc(pen, feet.x, over_head, 0.75 * size, names.seeker(scene.watcher).color)
-  brush.label(pen, "{number}", feet.x, over_head, size, "white")
+  brush.label(
+    pen,
+    "{number}",
+    feet.x,
+    over_head,
+    if number < 10 { size } else { 0.8 * size },
+    "white",
+  )
   behind = column.ray.children.size - 1
   if behind > 0 {
     slab(pen, feet.x, feet.y + size, 2.2 * size, 1.35 * size, size, brush.shade)

@@ -1,6 +1,8 @@
 // The card that talks to the player.
 import icons { Icon }
+import ./fresh { FreshButton }
 import ./game
+import ./generator
 import ./marks { Mark }
 
 pub view Coach() {
@@ -18,17 +20,24 @@ pub view Coach() {
           "Hint"
         }
       </button>
-    } else if game.next_unsolved is some(next) {
+    } else if not game.is_fresh and game.next_unsolved is some(next) {
       <button class="primary" on.click={game.open(next.title)}>
         "Next puzzle"<Icon name={icons.arrow_right}/>
       </button>
+    } else {
+      <FreshButton class="primary" recipe={generator.recipe_like(game.puzzle.plain.width)}>
+        "Make a fresh one"
+      </FreshButton>
     }
   </div>
 }
 
 fn advice() -> Text {
   if game.is_solved {
-    if game.next_unsolved is none { return "That’s every puzzle in the book." }
+    if not game.is_fresh and game.next_unsolved is none {
+      return "That’s every puzzle in the book."
+    }
+
     return "Select each seeker to see who was hiding behind whom."
   }
 

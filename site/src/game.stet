@@ -1,11 +1,13 @@
 // The state of play, and every way to change it.
 import storage
 import extra/undo
-import ./book
+import ./book { Level }
+import ./chart
 import ./hint { Hint }
 import ./marks { Mark, Marks }
 import ./plain { SeekerIndex }
-import ./progress { Progress }
+import ./progress { Progress, fresh_title }
+import ./puzzle { Puzzle }
 import ./scene { Scene }
 import ./sight { Spot }
 import ./tally
@@ -30,11 +32,24 @@ pub var pointed: Spot? = none
 pub var tool = Mark.child
 
 pub live solved_titles = @saved.value.solved
-pub live level_index = book.levels.find_where(level => level.title == @title) else 0
-pub live level = book.levels[@level_index]
+live fresh_chart = @saved.value.fresh_chart
+
+pub live fresh_level =
+  chart.read(@fresh_chart).map(_ => Level { title: fresh_title, chart: @fresh_chart })
+
+live levels = if @fresh_level is some(fresh) { book.levels + [fresh] } else { book.levels }
+pub live level_index = @levels.find_where(level => level.title == @title) else 0
+pub live level = @levels[@level_index]
+pub live is_fresh = @level.title == fresh_title
 pub live puzzle = @level.puzzle()
 pub live marks = @saved.value.marks_for(@level.title)
-pub live watcher = @chosen_seeker else @puzzle.best_start()
+
+// Another tab may swap the fresh puzzle for one that doesn't have the chosen seeker.
+pub live watcher = match @chosen_seeker {
+  some(index) if index < @puzzle.sightings.size => index
+  else => @puzzle.best_start()
+}
+
 pub live tallies = tally.of(@puzzle, @marks)
 pub live has_marks = @marks != Marks()
 pub live can_undo = @history.can_undo()
@@ -66,6 +81,12 @@ pub fn open(title: Str) {
   @pointed = none
   forget_past()
   @saved.change(it => it.last_opened = title)
+}
+
+pub fn open_fresh(made: Puzzle) {
+  written = chart.write(made)
+  @saved.change(it => it.replace_fresh(written))
+  open(fresh_title)
 }
 
 fn forget_past() {

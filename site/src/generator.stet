@@ -13,6 +13,11 @@ pub table Recipe | width: Width | seekers: Int | children: Int | refutations: In
   large  | 7 | 5 | 15 | 2 | 8
 }
 
+// The recipe for a puzzle that's about this wide.
+pub fn recipe_like(width: Width) -> Recipe {
+  Recipe.all.first_where(recipe => recipe.width >= width) else :large
+}
+
 // A search that hasn't succeeded after this many moves seldom does.
 const patience = 2000
 

@@ -13,7 +13,13 @@ pub view Heading() {
 
   <section class="heading">
     <hgroup>
-      <p>"Puzzle {game.level_index + 1} of {book.levels.size}"</p>
+      <p>
+        if game.is_fresh {
+          "Made just for you"
+        } else {
+          "Puzzle {game.level_index + 1} of {book.levels.size}"
+        }
+      </p>
       <h2>{game.level.title}</h2>
     </hgroup>
     <div class="total {@total.standing().name}">

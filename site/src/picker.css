@@ -52,3 +52,18 @@
   background: var(--met);
   color: white;
 }
+
+.recipes {
+  display: grid;
+  grid-template-columns: repeat(auto-fit, minmax(min(9.5rem, 45%), 1fr));
+  gap: 0.4rem;
+}
+
+.recipes > :global(button) {
+  min-height: 3rem;
+  white-space: nowrap;
+}
+
+h3 {
+  font-size: 1.15rem;
+}

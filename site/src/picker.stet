@@ -2,7 +2,9 @@
 import icons { Icon }
 import widgets/dialog
 import ./book { Level }
+import ./fresh { FreshButton }
 import ./game
+import ./generator { Recipe }
 
 pub view Picker(on.close) {
   live solved = book.levels.count(level => game.solved_titles.has(level.title))
@@ -16,20 +18,25 @@ pub view Picker(on.close) {
     </header>
     <div class="levels">
       for index, level in book.levels {
-        <Tile
-          number={index + 1}
-          level={level}
-          on.choose={
-            game.open(level.title)
-            on.close()
-          }
-        />
+        <Tile seal="{index + 1}" level={level} on.open={on.close()}/>
       }
+    </div>
+    <hgroup>
+      <h3>"Or make a fresh one"</h3>
+      <p>"There’s always another. Each takes the place of the last."</p>
+    </hgroup>
+    <div class="recipes">
+      for recipe in Recipe.all {
+        <FreshButton recipe={recipe} on.ready={on.close()}>
+          "New {recipe.width} × {recipe.width}"
+        </FreshButton>
+      }
+      if game.fresh_level is some(level) { <Tile seal="★" level={level} on.open={on.close()}/> }
     </div>
   </dialog.Dialog>
 }
 
-view Tile(number: Int, level: Level, on.choose) {
+view Tile(seal: Str, level: Level, on.open) {
   live is_solved = game.solved_titles.has(level.title)
   live is_open = level.title == game.level.title
   live width = level.chart.lines().size
@@ -40,10 +47,13 @@ view Tile(number: Int, level: Level, on.choose) {
     aria-label="{level.title}{if @is_solved { ", solved" } else { "" }}"
     aria-current={@is_open}
     autofocus={@is_open}
-    on.click={on.choose()}
+    on.click={
+      game.open(level.title)
+      on.open()
+    }
   >
     <span class="seal">
-      if @is_solved { <Icon name={icons.check}/> } else { "{number}" }
+      if @is_solved { <Icon name={icons.check}/> } else { {seal} }
     </span>
     <span><b>{level.title}</b><small>"{@width} × {@width}"</small></span>
   </button>

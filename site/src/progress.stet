@@ -2,11 +2,15 @@
 import json { Json }
 import ./marks { Marks }
 
+pub const fresh_title = "A fresh plain"
+
 pub data Progress {
   last_opened: Text = "",
   marks: Map<Text, Marks> = Map(),
   // A puzzle stays here even if its marks are cleared to play it again.
   solved: List<Text> = [],
+  // The latest puzzle from the generator, if there's been one.
+  fresh_chart: Text = "",
 }
 
 pub Progress is Json
@@ -23,4 +27,14 @@ pub fn Progress.keep(edit self, title: Str, made: Marks, is_solved: Bool) {
 
   @marks[title] = made
   if is_solved and not @solved.has(title) { @solved.push(title) }
+}
+
+pub fn Progress.replace_fresh(edit self, chart: Str) {
+  claim @fresh_chart == chart and not @marks.has(fresh_title) and not @solved.has(fresh_title)
+  claim every other, kept in old @marks { other == fresh_title or @marks.get(other) == kept }
+  claim every won in old @solved { won == fresh_title or @solved.has(won) }
+
+  @fresh_chart = chart
+  _ = @marks.swap_remove(fresh_title)
+  @solved.retain(title => title != fresh_title)
 }

@@ -4,26 +4,35 @@ import widgets/shortcuts
 import widgets/tooltips
 import ./board { Board }
 import ./coach { Coach }
-import ./commands
+import ./commands { Order }
+import ./game
+import ./help { Help }
 import ./horizon { Horizon }
 import ./panel { Heading, Seekers }
 import ./picker { Picker }
 import ./toolbar { Toolbar }
 
-view Page() {
-  var is_choosing = false
-  var keys = shortcuts.Listener()
+type Popup = picker | help
 
+var popup: Popup? = none
+var keys = shortcuts.Listener()
+
+fn obey(order: Order) {
+  match order {
+    :hint => game.take_hint()
+    :undo => game.step_back()
+    :redo => game.step_forward()
+    :help => @popup = :help
+    :watch(index) => game.watch_from(index)
+  }
+}
+
+view Page() {
   <div
     class="page light"
-    on.keydown={if @keys.press(event, commands.all) is some(order) { commands.run(order) }}
+    on.keydown={if @keys.press(event, commands.all) is some(order) { obey(order) }}
   >
-    <header class="masthead">
-      <h1>"Nowhere to Hide"</h1>
-      <button aria-label="Puzzles" on.click={@is_choosing = true}>
-        <Icon name={icons.layout_grid}/><span class="wide-only">"Puzzles"</span>
-      </button>
-    </header>
+    <Masthead/>
     <Horizon/>
     <main>
       <Heading/>
@@ -33,6 +42,19 @@ view Page() {
       <Coach/>
     </main>
     <tooltips.Tooltips/>
-    if @is_choosing { <Picker on.close={@is_choosing = false}/> }
+    if @popup == :picker { <Picker on.close={@popup = none}/> }
+    if @popup == :help { <Help on.close={@popup = none}/> }
   </div>
+}
+
+view Masthead() {
+  <header class="masthead">
+    <h1>"Nowhere to Hide"</h1>
+    <button aria-label="How to play" on.click={@popup = :help}>
+      <Icon name={icons.circle_question_mark}/><span class="wide-only">"How to play"</span>
+    </button>
+    <button aria-label="Puzzles" on.click={@popup = :picker}>
+      <Icon name={icons.layout_grid}/><span class="wide-only">"Puzzles"</span>
+    </button>
+  </header>
 }

@@ -4,12 +4,13 @@ import ./game
 import ./names
 import ./plain { SeekerIndex }
 
-pub type Order = hint | undo | redo | watch(SeekerIndex)
+pub type Order = hint | undo | redo | help | watch(SeekerIndex)
 
 pub live all: List<Command<Order>> = [
   Command { id: Order.hint, label: "Get a hint, and then follow it", keys: "h" },
   Command { id: Order.undo, label: "Undo", keys: "mod+z" },
   Command { id: Order.redo, label: "Redo", keys: "mod+shift+z" },
+  Command { id: Order.help, label: "How to play", keys: "?" },
 ] + List.filled_by(game.puzzle.sightings.size, watch_command)
 
 fn watch_command(index: Int) -> Command<Order> {
@@ -17,14 +18,5 @@ fn watch_command(index: Int) -> Command<Order> {
     id: :watch(index),
     label: "Look from {names.seeker(index).title}’s spot",
     keys: "{index + 1}",
-  }
-}
-
-pub fn run(order: Order) {
-  match order {
-    :hint => game.take_hint()
-    :undo => game.step_back()
-    :redo => game.step_forward()
-    :watch(index) => game.watch_from(index)
   }
 }

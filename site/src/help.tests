@@ -1,0 +1,19 @@
+import test_tabs { css, open_tab }
+import ./helpers
+import ./playing { spots_saying }
+
+test "the example is as its caption says" {
+  expect example().puzzle.total == 4 and example().puzzle.sightings == [3]
+  expect example().children().filter(child => example().is_hidden(child)) == helpers.spots("A4")
+}
+
+test "the help opens by button or key, and keys don't reach the game behind it" with test_tabs {
+  tab = open_tab("/")
+  tab.click("How to play")
+  expect tab.has_text(css("dialog"), "Look from Bo’s spot")
+  tab.press("h")
+  tab.press("escape")
+  expect tab.count(css("dialog")) == 0 and spots_saying(tab, "ringed") == ""
+  tab.press("?")
+  expect tab.count(css("dialog")) == 1
+}

@@ -75,6 +75,30 @@ main {
   }
 }
 
+/* On a phone, the advice comes straight after the plain, and the tools stay under the thumb. */
+@media (width < 48rem) {
+  main {
+    padding-bottom: 0;
+  }
+
+  main > .seekers {
+    order: 1;
+  }
+
+  main > .toolbar {
+    position: sticky;
+    bottom: 0;
+    order: 2;
+    margin-inline: -0.75rem;
+    padding: 0.4rem 0.75rem;
+    background: var(--grass);
+  }
+
+  main:has(.won) > .toolbar {
+    position: static;
+  }
+}
+
 /* Beside the panel, the plain is as large as the window's height allows. */
 @media (width >= 48rem) {
   main {

@@ -1,5 +1,5 @@
-import test_tabs { css, open_tab, role }
-import ./playing { click_spots, spot, spots_saying }
+import test_tabs { css, open_tab }
+import ./playing { click_spots, open_puzzle, spot, spots_saying }
 
 with test_tabs
 
@@ -40,4 +40,18 @@ test "the puzzle is won when every clue is met, and the children then stay put" 
   expect tab.is_visible("Found them all!")
   click_spots(tab, "D4 B1")
   expect spots_saying(tab, "child") == "B2 C3 D4"
+}
+
+test "the largest puzzle fits a small phone, with its tools in reach" {
+  tab = open_tab("/")
+  tab.resize(320, 640)
+  open_puzzle(tab, "Nowhere to hide")
+  expect not tab.overflows_horizontally(css("html"))
+  (field, tools) = (tab.bounding_box(css(".field")), tab.bounding_box(css(".toolbar")))
+  expect not field.overlaps(tools) and tools.y + tools.height <= 640.5
+}
+
+test "no run of clicks, keys and reloads breaks the page" {
+  set_time_limit(3m)
+  open_tab("/").run_random_steps(120)
 }

@@ -6,7 +6,7 @@ import ./generator
 import ./marks { Mark }
 
 pub view Coach() {
-  <div class="coach" class.hinting={game.hint is not none} tabindex="-1">
+  <div class="coach" class.won={game.is_solved} class.hinting={game.hint is not none} tabindex="-1">
     <div role="status">
       if game.is_solved { <h3>"Found them all!"</h3> }
       <p>{advice()}</p>
@@ -38,7 +38,7 @@ fn advice() -> Text {
       return "That’s every puzzle in the book."
     }
 
-    return "Select each seeker to see who was hiding behind whom."
+    return "Have a look from each seeker’s spot."
   }
 
   if game.hint is some(hint) { return hint.words }

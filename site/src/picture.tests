@@ -1,0 +1,96 @@
+// These read the canvases' own pixels, at places that were worked out by hand.
+import test_tabs { BrowserTab, TestColor, css, open_blank_tab, wait }
+import ./playing { click_spots, spot }
+
+with test_tabs
+
+const ada_orange = TestColor { r: 210, g: 80, b: 15, a: 255 }
+const bo_blue = TestColor { r: 36, g: 103, b: 201, a: 255 }
+const tag_navy = TestColor { r: 44, g: 58, b: 82, a: 255 }
+
+// In this window the horizon's canvas is 1040 by 232, and the horizon itself is 139 from its top.
+fn open_page(is_still: Bool = true) -> BrowserTab {
+  tab = open_blank_tab()
+  tab.resize(1040, 800)
+  tab.set_reduced_motion(is_still)
+  tab.visit("/")
+  tab
+}
+
+// The color of the first puzzle's plain, where (0, 0) is the spot A1 and (3, 3) is D4.
+fn on_plain(tab: BrowserTab, column: F64, row: F64) -> TestColor {
+  square = tab.bounding_box(css("#plain")).width / 4.0
+  tab.color_at(css("#plain"), (column + 0.5) * square, (row + 0.72) * square)
+}
+
+fn on_horizon(tab: BrowserTab, x: F64, y: F64) -> TestColor { tab.color_at(css("#horizon"), x, y) }
+
+fn is_shaded(color: TestColor) -> Bool { color.r < 190 and color.g < 195 and color.b > 120 }
+
+test "a sight line is bright up to the first child, and in shadow behind" {
+  tab = open_page()
+  click_spots(tab, "C3")
+  expect on_plain(tab, 1.3, 1.3) == ada_orange and is_shaded(on_plain(tab, 2.5, 2.5))
+  click_spots(tab, "B2")
+  expect on_plain(tab, 0.4, 0.4) == ada_orange and is_shaded(on_plain(tab, 1.3, 1.3))
+
+  // Bo's line to B2 goes up two rows for each column, and Ada's lines are gone.
+  click_spots(tab, "D1")
+  expect on_plain(tab, 0.6, 1.8) == bo_blue
+  expect on_plain(tab, 0.4, 0.4) != ada_orange and not is_shaded(on_plain(tab, 2.5, 2.5))
+}
+
+test "the lines take a moment to fan out" {
+  tab = open_page(is_still: false)
+  click_spots(tab, "B2 D1")
+  expect on_plain(tab, 0.8, 1.4) != bo_blue
+  wait(1s)
+  expect on_plain(tab, 0.8, 1.4) == bo_blue
+}
+
+test "a seeker's bubble is green when their count is met, and red when it's passed" {
+  tab = open_page()
+  expect on_plain(tab, 0.19, -0.26) == TestColor { r: 255, g: 250, b: 240, a: 255 }
+  click_spots(tab, "C1 B1")
+  expect on_plain(tab, 0.19, -0.26) == TestColor { r: 47, g: 125, b: 67, a: 255 }
+  click_spots(tab, "D2")
+  expect on_plain(tab, 0.19, -0.26) == TestColor { r: 163, g: 21, b: 21, a: 255 }
+}
+
+// Ada's diagonal is in the middle of her view. A child at B2 is 79 tall there, with feet at 194.
+test "the horizon draws only the front child of a line, with a tag for those behind" {
+  tab = open_page()
+  chest = (520.0, 160.0)
+  tag = (508.0, 207.0)
+  bare = on_horizon(tab, chest.0, chest.1)
+  click_spots(tab, "B2")
+  jumper = on_horizon(tab, chest.0, chest.1)
+  expect jumper != bare and on_horizon(tab, tag.0, tag.1) != tag_navy
+
+  click_spots(tab, "D4")
+  expect on_horizon(tab, chest.0, chest.1) == jumper and on_horizon(tab, tag.0, tag.1) == tag_navy
+}
+
+test "pointing at a line on the horizon lights it on the plain" {
+  tab = open_page()
+  expect on_plain(tab, 1.55, 1.45).b < 200
+  tab.point_at(css("#horizon"), 525.0, 180.0)
+  expect on_plain(tab, 1.55, 1.45).b > 220
+}
+
+test "the lineup has a child for each who's still to be placed" {
+  tab = open_page()
+  click_spots(tab, "B2")
+
+  // The children stand 31 apart.
+  expect [15.0, 46.0, 77.0].map(x => tab.color_at(css(".lineup"), x, 28.0).a) == [255, 255, 0]
+}
+
+test "the sun sets on a win, and comes back for the next puzzle" {
+  tab = open_page()
+  click_spots(tab, "B2 C3 D4")
+  dusk = on_horizon(tab, 2.0, 2.0)
+  tab.click("Next puzzle")
+  day = on_horizon(tab, 2.0, 2.0)
+  expect dusk.r > dusk.g and day.r < day.g
+}

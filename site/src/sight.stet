@@ -71,9 +71,38 @@ pub proof fn each_occupied_line_counts_once(eye: Spot, children: [Spot], child: 
 
 // Sorts `spots` into the sight lines from `eye`, each with its nearest spot first.
 pub fn lines_from(eye: Spot, spots: [Spot]) -> List<List<Spot>> {
-  seen_from(eye, spots).map(
-    front => spots
-      .filter(spot => share_a_line(eye, front, spot))
-      .sorted_by(spot => spot.offset_from(eye).paces())
-  )
+  // No spot is left out or counted twice.
+  claim every spot in spots {
+    if are_apart(spots) and spot != eye { result.count(line => line.has(spot)) == 1 }
+  } by {
+    each_occupied_line_counts_once(eye, spots, spot)
+  }
+
+  // The spots of a line are all exactly in line, and no other spot is in line with them.
+  claim every line in result {
+    every a in line {
+      every b in spots { line.has(b) == share_a_line(eye, a, b) }
+    }
+  }
+
+  proof any_spot_gives_its_line(eye)
+  seen_from(eye, spots).map(front => line_through(eye, front, spots))
+}
+
+fn line_through(eye: Spot, front: Spot, spots: [Spot]) -> List<Spot> {
+  claim every spot: Spot {
+    result.has(spot) == (spots.has(spot) and share_a_line(eye, front, spot))
+  }
+
+  line = spots.filter(spot => share_a_line(eye, front, spot))
+  line.sorted_by(spot => spot.offset_from(eye).paces())
+}
+
+proof fn any_spot_gives_its_line(eye: Spot) {
+  claim every front: Spot, a: Spot, b: Spot {
+    if share_a_line(eye, front, a) { share_a_line(eye, front, b) == share_a_line(eye, a, b) }
+  } by {
+    offset.lines_never_meet(front.offset_from(eye), a.offset_from(eye), b.offset_from(eye))
+    offset.lines_never_meet(a.offset_from(eye), front.offset_from(eye), b.offset_from(eye))
+  }
 }

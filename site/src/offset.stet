@@ -38,7 +38,6 @@ pub fn blocks(near: Offset, far: Offset) -> Bool {
 proof fn fraction_blocks(near: Offset, far: Offset) {
   claim if is_on_the_way(near, far) { are_in_line(near, far) and near.paces() < far.paces() } by {
     cases near.across
-    cases near.down
   }
 }
 
@@ -46,26 +45,19 @@ proof fn blocker_is_a_fraction(near: Offset, far: Offset) {
   claim if are_in_line(near, far) and near.paces() < far.paces() { is_on_the_way(near, far) }
 
   if not (are_in_line(near, far) and near.paces() < far.paces()) { return }
+
+  // The fraction can be read off the axis along which the two have moved further.
   part = max(near.across.abs(), near.down.abs())
   whole = max(far.across.abs(), far.down.abs())
-  prove 1 <= part < whole and is_fraction_of(near, far, part, whole) by {
-    cases near.across
-    cases near.down
-  }
+  prove 1 <= part < whole and is_fraction_of(near, far, part, whole)
 }
 
 // Two lines that have a spot in common are the same line.
 pub proof fn lines_never_meet(shared: Offset, a: Offset, b: Offset) {
-  claim if are_in_line(a, shared) and are_in_line(b, shared) { are_in_line(a, b) } by {
-    cases a.across
-    cases a.down
-  }
+  claim if are_in_line(a, shared) and are_in_line(b, shared) { are_in_line(a, b) }
 }
 
 // Of two spots on one line, one is the nearer.
 pub proof fn lines_have_no_ties(a: Offset, b: Offset) {
-  claim if are_in_line(a, b) and a.paces() == b.paces() { a == b } by {
-    cases a.across
-    cases a.down
-  }
+  claim if are_in_line(a, b) and a.paces() == b.paces() { a == b }
 }

@@ -60,7 +60,6 @@ pub proof fn each_occupied_line_counts_once(eye: Spot, children: [Spot], child: 
   } by {
     offset.lines_never_meet(to_child, to_front, other.offset_from(eye))
     offset.lines_have_no_ties(to_front, other.offset_from(eye))
-    prove offset.blocks(to_front, other.offset_from(eye))
   }
 
   seen = seen_from(eye, children)

@@ -30,6 +30,12 @@ test "a row's count shows when it's met and when it's passed" {
   expect tab.texts(css(".row-counts .met")) == ["0"]
   tab.click(spot("A3"))
   expect tab.name_of(css(".row-counts .over")) == "Row A holds 0, with 1 marked"
+
+  open_puzzle(tab, "Counting to ten")
+  click_spots(tab, "B1 E1 C1 C2 C3")
+  expect tab.texts(css(".row-counts > div")) == ["", "2", "2", "", "1"]
+  expect tab.texts(css(".count.short")) == ["2"] and tab.texts(css(".count.met")) == ["1"]
+  expect tab.name_of(css(".count.over")) == "Row C holds 2, with 3 marked"
 }
 
 test "the puzzle is won when every clue is met, and the children then stay put" {

@@ -33,6 +33,22 @@ test "a hint says when a row's count shortens a line" {
     .starts_with("Ada sees only 3, so all 7 must fit on 3 sight lines, with just 1 in row A.")
 }
 
+// Dev, at F5, sees 3 of the 10. With a child on the line D4 B3, the other two lines have to be the
+// column and the diagonal, which hold four each. That leaves none for row F, which needs three.
+test "a hint that supposes something says what, and shows what would follow" {
+  given = book.levels[13].puzzle()
+  var known = Marks()
+  while about(given, known) is some(next) and next.imagined == Marks() {
+    known.set_all(next.spots, next.mark)
+  }
+
+  found = about(given, known) else panic("there's no hint")
+  expect found.words
+    == "Suppose a child stood at B3. The marks in blue would follow from Dev’s count, and then row F would have too few spots left. So B3 is empty."
+  expect found.imagined.children(given.plain) == spots("B3")
+  expect found.imagined.count(spots("F1 F2 F3 F4"), :nobody) == 4
+}
+
 test "from any marks at all, hints lead to the win and never make a mistake" (seed: u16) {
   var rng = random.new(seed)
   given = book.levels[rng.below(book.levels.size)].puzzle()

@@ -33,7 +33,7 @@ fn description() -> Text {
   rays = game.scene.rays().filter(ray => not ray.children.is_empty())
   sightings = rays.map(ray => {
     front = names.spot(ray.children[0])
-    if ray.children.size == 1 { front } else { "{front} with {ray.children.size - 1} behind" }
+    if ray.hidden_count() == 0 { front } else { "{front} with {ray.hidden_count()} behind" }
   })
 
   "On the horizon: {if sightings.is_empty() { "nobody yet" } else { names.listed(sightings) }}"

@@ -40,6 +40,31 @@ test "a sight line is bright up to the first child, and in shadow behind" {
   expect on_plain(tab, 0.4, 0.4) != ada_orange and not is_shaded(on_plain(tab, 2.5, 2.5))
 }
 
+test "a child ducks when hidden, and stands when seen" {
+  tab = open_page()
+  grass = on_plain(tab, 3.0, 2.41)
+  click_spots(tab, "D4")
+  expect on_plain(tab, 3.0, 2.41) != grass
+  click_spots(tab, "B2")
+  expect on_plain(tab, 3.0, 2.41) == grass
+}
+
+// Samples the figure in the bubble of the seeker who's at the start of this row.
+fn numeral_in(tab: BrowserTab, row: F64) -> List<Bool> {
+  List.filled_by(
+    12,
+    i => on_plain(tab, 0.27 + 0.04 * F64(i % 3), row - 0.32 + 0.04 * F64(i / 3)).r < 128,
+  )
+}
+
+test "a bubble shows what its seeker says, and not the count so far" {
+  tab = open_page()
+  three = numeral_in(tab, 3.0)
+  expect three != numeral_in(tab, 0.0)
+  click_spots(tab, "B2")
+  expect numeral_in(tab, 3.0) == three
+}
+
 test "the lines take a moment to fan out" {
   tab = open_page(is_still: false)
   click_spots(tab, "B2 D1")

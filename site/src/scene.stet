@@ -20,6 +20,8 @@ pub data Scene {
 // One of the watcher's sight lines. Its spots and its children are in order from the nearest.
 pub data Ray { spots: List<Spot>, children: List<Spot> }
 
+pub fn Ray.hidden_count(self) -> Int { max(@children.size - 1, 0) }
+
 pub fn Scene.eye(self) -> Spot { @puzzle.plain.seekers[@watcher].spot }
 
 pub fn Scene.children(self) -> List<Spot> { @marks.children(@puzzle.plain) }

@@ -84,7 +84,7 @@ fn draw_sighting(pen: Pen, scene: Scene, view: Panorama, column: Column, number:
     if number < 10 { size } else { 0.8 * size },
     "white",
   )
-  behind = column.ray.children.size - 1
+  behind = column.ray.hidden_count()
   if behind > 0 {
     slab(pen, feet.x, feet.y + size, 2.2 * size, 1.35 * size, size, brush.shade)
     brush.label(pen, "+{behind}", feet.x, feet.y + size, 0.9 * size, "white")

@@ -4,7 +4,7 @@ import widgets/shortcuts
 import widgets/tooltips
 import ./board { Board }
 import ./coach { Coach }
-import ./commands { Order }
+import ./commands
 import ./game
 import ./help { Help }
 import ./horizon { Horizon }
@@ -17,9 +17,11 @@ type Popup = picker | help
 var popup: Popup? = none
 var keys = shortcuts.Listener()
 
-fn obey(order: Order) {
+fn press_key(event: KeyEvent) {
+  order = @keys.press(event, commands.all) else return
   match order {
-    :hint => game.take_hint()
+    // A key that's held a moment too long mustn't give the whole puzzle away.
+    :hint => if not event.repeat { game.take_hint() }
     :undo => game.step_back()
     :redo => game.step_forward()
     :help => @popup = :help
@@ -28,10 +30,7 @@ fn obey(order: Order) {
 }
 
 view Page() {
-  <div
-    class="page light"
-    on.keydown={if @keys.press(event, commands.all) is some(order) { obey(order) }}
-  >
+  <div class="page light" on.keydown={press_key(event)}>
     <Masthead/>
     <Horizon/>
     <main>

@@ -30,7 +30,7 @@ pub const levels: List<Level> = [
       """,
   },
   Level {
-    title: "Knight's move",
+    title: "Knight’s move",
     tip: "Sight lines go at any angle. Point at a spot to see which others are exactly in line with it.",
     chart: """
       S . . . .
@@ -72,7 +72,7 @@ pub const levels: List<Level> = [
       """,
   },
   Level {
-    title: "Three's a crowd",
+    title: "Three’s a crowd",
     chart: """
       o o S . .
       . . o o S
@@ -102,7 +102,7 @@ pub const levels: List<Level> = [
       """,
   },
   Level {
-    title: "Long grass",
+    title: "Bare ground",
     chart: """
       . . . o S .
       . . . o . o
@@ -136,7 +136,7 @@ pub const levels: List<Level> = [
   },
   Level {
     title: "Just suppose",
-    tip: "From here on, one clue isn't always enough. Suppose a child stood somewhere, and see what goes wrong.",
+    tip: "From here on, one clue isn’t always enough. Suppose a child stood somewhere, and see what goes wrong.",
     chart: """
       . . S . .
       . . o . .

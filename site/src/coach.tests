@@ -1,5 +1,8 @@
+import json
 import test_tabs { BrowserTab, css, open_tab }
+import ./book
 import ./playing { click_spots, open_puzzle, spot, spots_saying }
+import ./progress { Progress }
 
 with test_tabs
 
@@ -49,4 +52,31 @@ test "placing everyone wrongly, or too many, gets a word of explanation" {
   expect advice_in(tab) == "That’s everyone placed, but the clues don’t all agree yet."
   click_spots(tab, "D4")
   expect advice_in(tab) == "That’s more children than are playing."
+}
+
+test "holding H down gives just one hint" {
+  tab = open_tab("/")
+  tab.key_down("h")
+  for _ in 0..3 { tab.key_repeat("h") }
+  tab.key_up("h")
+  expect spots_saying(tab, "ringed") == "A2 A3 A4" and spots_saying(tab, "crossed out") == ""
+}
+
+// Wins the first puzzle, when it's the only one left in the book.
+fn finish_book(fresh_chart: Str) -> BrowserTab {
+  tab = open_tab("/")
+  solved = book.levels[1..].map(level => level.title)
+  tab.store(:local, "progress", json.encode(Progress { solved, fresh_chart }))
+  click_spots(tab, "B2 C3 D4")
+  tab
+}
+
+test "the end of the book offers a fresh puzzle, unless that would replace an unfinished one" {
+  tab = finish_book("")
+  expect advice_in(tab) == "That’s every puzzle in the book." and tab.is_visible("Make a fresh one")
+  tab.close()
+
+  later = finish_book(book.levels[1].chart)
+  later.click("Next puzzle")
+  expect later.texts(css("h2")) == ["A fresh plain"]
 }

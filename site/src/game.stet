@@ -68,8 +68,8 @@ pub live scene = Scene {
   is_solved: @is_solved,
 }
 
-// The next puzzle in the book that isn't solved yet, going round to the start if need be.
-pub live next_unsolved = (book.levels[@level_index..] + book.levels[..@level_index]).first_where(
+// The next puzzle that isn't solved yet, going round to the start if need be.
+pub live next_unsolved = (@levels[@level_index..] + @levels[..@level_index]).first_where(
   level => not @solved_titles.has(level.title)
 )
 

@@ -21,6 +21,9 @@ pub fn recipe_like(width: Width) -> Recipe {
 // A search that hasn't succeeded after this many moves seldom does.
 const patience = 2000
 
+// One child too many in a row is as bad as this many spots that the solver can't settle.
+const lopsided_penalty = 12
+
 // Returns a puzzle that the solver can finish, or none if this search led nowhere.
 pub fn attempt(recipe: Recipe, edit rng: Rng) -> Puzzle? {
   ground = Frozen.of(any_plain(recipe, edit rng))
@@ -46,7 +49,7 @@ fn line_up(ground: Frozen<Plain>, count: Int, edit rng: Rng) -> List<Spot>? {
     (child, gap) = (rng.below(count), rng.between(count, spots.size - 1))
     spots.swap(child, gap)
     made = Puzzle(ground, spots[..count], all_rows(ground))
-    flaws = solver.solve(made, 0).blanks_left + 12 * lopsidedness(made)
+    flaws = solver.solve(made, 0).blanks_left + lopsided_penalty * lopsidedness(made)
     if flaws == 0 { return spots[..count] }
 
     // The seekers' counts show the way while the solver can't yet make a start. Now and then a

@@ -28,7 +28,7 @@ test "a puzzle opens on the seeker who sees the fewest, and the list selects ano
 
 test "the third seeker doesn't stay selected in a puzzle that has one" {
   tab = open_tab("/")
-  open_puzzle(tab, "Knight's move")
+  open_puzzle(tab, "Knight’s move")
   tab.click("Cleo sees 2 0 so far")
   open_puzzle(tab, "Two queues")
   expect tab.texts(css("figcaption b")) == ["Ada’s view"]

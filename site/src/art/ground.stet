@@ -47,13 +47,8 @@ fn draw_grass(pen: Pen, width: Int) {
   for _ in 0..width * width {
     root = point(rng.float() * side, rng.float() * side)
     for lean in [-1.0, 0.0, 1.0] {
-      line(
-        pen,
-        root + point(lean * 1.5, 0.0),
-        root + point(lean * 4.0, lean.abs() * 2.0 - 7.0),
-        1.2,
-        "#c6d486",
-      )
+      tip = root + point(lean * 4.0, lean.abs() * 2.0 - 7.0)
+      line(pen, root + point(lean * 1.5, 0.0), tip, 1.2, "#c6d486")
     }
   }
 }
@@ -124,11 +119,9 @@ fn draw_seeker(pen: Pen, scene: Scene, index: SeekerIndex, place: Point) {
   // The squares of a wide plain are small, so its bubbles take up more of them.
   growth = 0.5 + 0.11 * F64(scene.puzzle.plain.width)
   is_at_edge = place.x + square > F64(scene.puzzle.plain.width) * square
+  side = if is_at_edge { -1.0 } else { 1.0 }
   pen.save()
-  pen.translate(
-    place.x + (if is_at_edge { -1.0 } else { 1.0 }) * (15.0 + 17.0 * growth),
-    place.y - 26.0,
-  )
+  pen.translate(place.x + side * (15.0 + 17.0 * growth), place.y - 26.0)
   pen.scale(growth, growth)
   draw_bubble(pen, scene, index)
   pen.restore()

@@ -17,8 +17,14 @@ pub type Plain {
 }
   claim 1 <= @seekers.size <= most_seekers
   claim sight.are_apart(@spots)
-  claim every spot in @spots { spot.column < @width and spot.row < @width }
-  claim every seeker in @seekers { not @spots.has(seeker.spot) }
+  claim every seeker in @seekers { seeker.spot.column < @width and seeker.spot.row < @width }
+  // A child could stand on every point of the square that has no seeker, and nowhere else.
+  claim every spot: Spot {
+    @spots.has(spot)
+      == (spot.column < @width
+        and spot.row < @width
+        and @seekers.all(seeker => seeker.spot != spot))
+  }
   // No seeker is in another's way, so it never matters whether a seeker would be cover.
   claim every seeker in @seekers {
     every other in @seekers {
@@ -28,6 +34,12 @@ pub type Plain {
 
 // Returns none if the seekers are off the plain, share a spot, or stand in each other's way.
 pub fn Plain.of(width: Width, posts: [Spot]) -> Plain? {
+  claim if result is some(ground) {
+    ground.width == width
+      and ground.seekers.size == posts.size
+      and every seeker in ground.seekers { posts.has(seeker.spot) }
+  }
+
   if not (1 <= posts.size <= most_seekers) { return none }
   (taken, spots) =
     (grid(width).filter(spot => posts.has(spot)), grid(width).filter(spot => not posts.has(spot)))
@@ -40,15 +52,17 @@ pub fn Plain.of(width: Width, posts: [Spot]) -> Plain? {
 // Every point of a square, in reading order.
 pub fn grid(width: Width) -> List<Spot> {
   claim sight.are_apart(result)
-  claim every spot in result { spot.column < width and spot.row < width }
+  claim every spot: Spot {
+    result.has(spot) == (spot.column < width and spot.row < width)
+  }
 
-  every_spot.filter(spot => spot.column < width and spot.row < width)
+  points = List.filled_by(width * width, i => Spot { column: i % width, row: i / width })
+  prove every spot: Spot {
+    if spot.column < width and spot.row < width { points[spot.row * width + spot.column] == spot }
+  }
+
+  points
 }
-
-const every_spot: List<Spot> = List.filled_by(widest_plain * widest_plain, i => Spot {
-  column: i % widest_plain,
-  row: i / widest_plain,
-})
 
 pub fn Plain.seeker_at(self, spot: Spot) -> SeekerIndex? {
   SeekerIndex.of(try @seekers.find_where(seeker => seeker.spot == spot))

@@ -25,6 +25,7 @@ pub type Plain {
         and spot.row < @width
         and @seekers.all(seeker => seeker.spot != spot))
   }
+  claim every seeker in @seekers { sight.are_the_lines(seeker.spot, @spots, seeker.lines) }
   // No seeker is in another's way, so it never matters whether a seeker would be cover.
   claim every seeker in @seekers {
     every other in @seekers {

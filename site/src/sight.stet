@@ -68,24 +68,39 @@ pub proof fn each_occupied_line_counts_once(eye: Spot, children: [Spot], child: 
   count_differs_at(seen, at, other => share_a_line(eye, other, child), _ => false)
 }
 
-// Sorts `spots` into the sight lines from `eye`, each with its nearest spot first.
+// Each spot of the line stands between the eye and all those that come after it.
+pub spec fn is_nearest_first(eye: Spot, line: [Spot]) -> Bool {
+  every later in 0..line.size {
+    every earlier in 0..later { stands_between(eye, line[earlier], line[later]) }
+  }
+}
+
+// The line's spots are all exactly in line, no other of `spots` is, and the nearest comes first.
+pub spec fn is_a_line(eye: Spot, spots: [Spot], line: [Spot]) -> Bool {
+  line.size > 0 and is_nearest_first(eye, line) and every a in line {
+    spots.has(a) and every b in spots { line.has(b) == share_a_line(eye, a, b) }
+  }
+}
+
+// These are the sight lines from `eye`, and no spot is left out or counted twice.
+pub spec fn are_the_lines(eye: Spot, spots: [Spot], lines: [List<Spot>]) -> Bool {
+  (every line in lines { is_a_line(eye, spots, line) })
+    and every spot in spots { lines.count(line => line.has(spot)) == 1 }
+}
+
+// Sorts `spots` into the sight lines from `eye`.
 pub fn lines_from(eye: Spot, spots: [Spot]) -> List<List<Spot>> {
-  // No spot is left out or counted twice.
-  claim every spot in spots {
-    if are_apart(spots) and spot != eye { result.count(line => line.has(spot)) == 1 }
-  } by {
+  proved require are_apart(spots) and not spots.has(eye)
+  claim are_the_lines(eye, spots, result)
+
+  fronts = seen_from(eye, spots)
+  lines = fronts.map(front => line_through(eye, front, spots))
+  prove every spot in spots { lines.count(line => line.has(spot)) == 1 } by {
     each_occupied_line_counts_once(eye, spots, spot)
+    counts_match(lines, line => line.has(spot), fronts, front => share_a_line(eye, front, spot))
   }
 
-  // The spots of a line are all exactly in line, and no other spot is in line with them.
-  claim every line in result {
-    every a in line {
-      every b in spots { line.has(b) == share_a_line(eye, a, b) }
-    }
-  }
-
-  proof any_spot_gives_its_line(eye)
-  seen_from(eye, spots).map(front => line_through(eye, front, spots))
+  lines
 }
 
 fn line_through(eye: Spot, front: Spot, spots: [Spot]) -> List<Spot> {
@@ -93,8 +108,33 @@ fn line_through(eye: Spot, front: Spot, spots: [Spot]) -> List<Spot> {
     result.has(spot) == (spots.has(spot) and share_a_line(eye, front, spot))
   }
 
-  line = spots.filter(spot => share_a_line(eye, front, spot))
-  line.sorted_by(spot => spot.offset_from(eye).paces())
+  claim if are_apart(spots) and spots.has(front) and front != eye { is_a_line(eye, spots, result) }
+
+  unsorted = spots.filter(spot => share_a_line(eye, front, spot))
+  prove if are_apart(spots) { are_apart(unsorted) }
+  line = unsorted.sorted_by(spot => spot.offset_from(eye).paces())
+  proof any_spot_gives_its_line(eye)
+  prove if are_apart(spots) { are_apart(line) }
+  prove if are_apart(spots) { is_nearest_first(eye, line) } by {
+    prove every later in 0..line.size {
+      every earlier in 0..later { stands_between(eye, line[earlier], line[later]) }
+    } by {
+      nearer_stands_between(eye, line[earlier], line[later])
+    }
+  }
+
+  prove if spots.has(front) and front != eye { line.has(front) }
+  line
+}
+
+proof fn nearer_stands_between(eye: Spot, near: Spot, far: Spot) {
+  claim stands_between(eye, near, far)
+    == (near != far
+      and share_a_line(eye, near, far)
+      and near.offset_from(eye).paces() <= far.offset_from(eye).paces())
+
+  offset.lines_have_no_ties(near.offset_from(eye), far.offset_from(eye))
+  prove offset.blocks(near.offset_from(eye), far.offset_from(eye)) == stands_between(eye, near, far)
 }
 
 proof fn any_spot_gives_its_line(eye: Spot) {
@@ -104,4 +144,11 @@ proof fn any_spot_gives_its_line(eye: Spot) {
     offset.lines_never_meet(front.offset_from(eye), a.offset_from(eye), b.offset_from(eye))
     offset.lines_never_meet(a.offset_from(eye), front.offset_from(eye), b.offset_from(eye))
   }
+}
+
+proof fn counts_match<A: Exact, B: Exact>(a: [A], f: fn(A) -> Bool, b: [B], g: fn(B) -> Bool) {
+  require a.size == b.size, every i in 0..a.size { f(a[i]) == g(b[i]) }
+  claim a.count(f) == b.count(g)
+
+  if a.size > 0 { counts_match(a[..a.size - 1], f, b[..b.size - 1], g) }
 }

@@ -1,6 +1,6 @@
 // A puzzle is a plain and its clues. The clues are always read off a real answer.
 import ./plain { Plain, SeekerIndex }
-import ./sight { Spot }
+import ./sight { Spot, in_view }
 
 pub type Puzzle {
   pub readonly plain: Frozen<Plain>,
@@ -18,10 +18,6 @@ pub type Puzzle {
   claim @total == @answer.size
   claim every i, seeker in @plain.seekers { @sightings[i] == in_view(seeker.spot, @answer) }
   claim every row, count in @row_counts { count is none or count == in_row(row, @answer) }
-
-spec fn in_view(eye: Spot, children: [Spot]) -> Int {
-  children.count(child => not any other in children { sight.stands_between(eye, other, child) })
-}
 
 spec fn in_row(row: Int, children: [Spot]) -> Int { children.count(child => child.row == row) }
 

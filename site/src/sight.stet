@@ -1,5 +1,8 @@
 // Who can see whom on the plain.
+import ./counting
 import ./offset { Offset, widest_plain }
+
+part proofs/sight
 
 pub type Coordinate = Int where 0 <= it < widest_plain
 
@@ -20,12 +23,21 @@ pub spec fn are_apart(spots: [Spot]) -> Bool {
   }
 }
 
+pub spec fn is_covered(eye: Spot, child: Spot, children: [Spot]) -> Bool {
+  any other in children { stands_between(eye, other, child) }
+}
+
+// How many of the children a seeker at `eye` sees.
+pub spec fn in_view(eye: Spot, children: [Spot]) -> Int {
+  children.count(child => not is_covered(eye, child, children))
+}
+
 pub fn share_a_line(eye: Spot, a: Spot, b: Spot) -> Bool {
   offset.are_in_line(a.offset_from(eye), b.offset_from(eye))
 }
 
 pub fn is_hidden(eye: Spot, child: Spot, children: [Spot]) -> Bool {
-  claim result == any other in children { stands_between(eye, other, child) }
+  claim result == is_covered(eye, child, children)
 
   children.any(other => offset.blocks(other.offset_from(eye), child.offset_from(eye)))
 }
@@ -33,9 +45,7 @@ pub fn is_hidden(eye: Spot, child: Spot, children: [Spot]) -> Bool {
 // The children that a seeker at `eye` can see.
 pub fn seen_from(eye: Spot, children: [Spot]) -> List<Spot> {
   claim every child in result { children.has(child) }
-  claim every child in children {
-    result.has(child) == not any other in children { stands_between(eye, other, child) }
-  }
+  claim every child in children { result.has(child) == not is_covered(eye, child, children) }
 
   children.filter(child => not is_hidden(eye, child, children))
 }
@@ -97,7 +107,12 @@ pub fn lines_from(eye: Spot, spots: [Spot]) -> List<List<Spot>> {
   lines = fronts.map(front => line_through(eye, front, spots))
   prove every spot in spots { lines.count(line => line.has(spot)) == 1 } by {
     each_occupied_line_counts_once(eye, spots, spot)
-    counts_match(lines, line => line.has(spot), fronts, front => share_a_line(eye, front, spot))
+    counting.counts_match(
+      lines,
+      line => line.has(spot),
+      fronts,
+      front => share_a_line(eye, front, spot),
+    )
   }
 
   lines
@@ -125,30 +140,4 @@ fn line_through(eye: Spot, front: Spot, spots: [Spot]) -> List<Spot> {
 
   prove if spots.has(front) and front != eye { line.has(front) }
   line
-}
-
-proof fn nearer_stands_between(eye: Spot, near: Spot, far: Spot) {
-  claim stands_between(eye, near, far)
-    == (near != far
-      and share_a_line(eye, near, far)
-      and near.offset_from(eye).paces() <= far.offset_from(eye).paces())
-
-  offset.lines_have_no_ties(near.offset_from(eye), far.offset_from(eye))
-  prove offset.blocks(near.offset_from(eye), far.offset_from(eye)) == stands_between(eye, near, far)
-}
-
-proof fn any_spot_gives_its_line(eye: Spot) {
-  claim every front: Spot, a: Spot, b: Spot {
-    if share_a_line(eye, front, a) { share_a_line(eye, front, b) == share_a_line(eye, a, b) }
-  } by {
-    offset.lines_never_meet(front.offset_from(eye), a.offset_from(eye), b.offset_from(eye))
-    offset.lines_never_meet(a.offset_from(eye), front.offset_from(eye), b.offset_from(eye))
-  }
-}
-
-proof fn counts_match<A: Exact, B: Exact>(a: [A], f: fn(A) -> Bool, b: [B], g: fn(B) -> Bool) {
-  require a.size == b.size, every i in 0..a.size { f(a[i]) == g(b[i]) }
-  claim a.count(f) == b.count(g)
-
-  if a.size > 0 { counts_match(a[..a.size - 1], f, b[..b.size - 1], g) }
 }

@@ -1,0 +1,27 @@
+// Lemmas about counts and sums, which have nothing to do with hide-and-seek.
+
+pub proof fn counts_match<A: Exact, B: Exact>(a: [A], f: fn(A) -> Bool, b: [B], g: fn(B) -> Bool) {
+  require a.size == b.size, every i in 0..a.size { f(a[i]) == g(b[i]) }
+  claim a.count(f) == b.count(g)
+
+  if a.size > 0 { counts_match(a[..a.size - 1], f, b[..b.size - 1], g) }
+}
+
+pub proof fn count_as_sum<T: Exact>(xs: [T], f: fn(T) -> Bool, term: fn(T) -> Int) {
+  require every x in xs { term(x) == Int(f(x)) }
+  claim xs.count(f) == xs.sum(term)
+
+  if xs.size > 0 { count_as_sum(xs[..xs.size - 1], f, term) }
+}
+
+pub proof fn count_of_filter<T: Exact>(
+  xs: [T],
+  keep: fn(T) -> Bool,
+  f: fn(T) -> Bool,
+  both: fn(T) -> Bool,
+) {
+  require every x in xs { both(x) == (keep(x) and f(x)) }
+  claim xs.filter(keep).count(f) == xs.count(both)
+
+  if xs.size > 0 { count_of_filter(xs[..xs.size - 1], keep, f, both) }
+}

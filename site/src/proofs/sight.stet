@@ -1,0 +1,156 @@
+// Lemmas that turn a count of spots into a count along sight lines.
+part of sight
+
+proof fn nearer_stands_between(eye: Spot, near: Spot, far: Spot) {
+  claim stands_between(eye, near, far)
+    == (near != far
+      and share_a_line(eye, near, far)
+      and near.offset_from(eye).paces() <= far.offset_from(eye).paces())
+
+  offset.lines_have_no_ties(near.offset_from(eye), far.offset_from(eye))
+  prove offset.blocks(near.offset_from(eye), far.offset_from(eye)) == stands_between(eye, near, far)
+}
+
+proof fn any_spot_gives_its_line(eye: Spot) {
+  claim every front: Spot, a: Spot, b: Spot {
+    if share_a_line(eye, front, a) { share_a_line(eye, front, b) == share_a_line(eye, a, b) }
+  } by {
+    offset.lines_never_meet(front.offset_from(eye), a.offset_from(eye), b.offset_from(eye))
+    offset.lines_never_meet(a.offset_from(eye), front.offset_from(eye), b.offset_from(eye))
+  }
+}
+
+// Counting line by line counts each spot once.
+pub proof fn lines_add_up(eye: Spot, spots: [Spot], lines: [List<Spot>], counts: fn(Spot) -> Bool) {
+  require are_apart(spots), are_the_lines(eye, spots, lines)
+  claim lines.sum(line => line.count(counts)) == spots.count(counts)
+
+  prove every line in lines {
+    line.count(counts) == spots.sum(spot => Int(line.has(spot) and counts(spot)))
+  } by {
+    prove is_a_line(eye, spots, line)
+    prove are_apart(line)
+    count_among(spots, line, counts)
+    counting.count_as_sum(
+      spots,
+      spot => line.has(spot) and counts(spot),
+      spot => Int(line.has(spot) and counts(spot)),
+    )
+  }
+
+  prove every spot in spots {
+    Int(counts(spot)) == lines.sum(line => Int(line.has(spot) and counts(spot)))
+  } by {
+    counting.count_as_sum(
+      lines,
+      line => line.has(spot) and counts(spot),
+      line => Int(line.has(spot) and counts(spot)),
+    )
+    prove lines.count(line => line.has(spot) and counts(spot)) == Int(counts(spot)) by {
+      cases counts(spot)
+    }
+  }
+
+  sum_by_rows_or_columns(
+    lines,
+    spots,
+    (line, spot) => Int(line.has(spot) and counts(spot)),
+    line => line.count(counts),
+    spot => Int(counts(spot)),
+  )
+  counting.count_as_sum(spots, counts, spot => Int(counts(spot)))
+}
+
+proof fn count_among(spots: [Spot], line: [Spot], counts: fn(Spot) -> Bool) {
+  require are_apart(spots), are_apart(line), every spot in line { spots.has(spot) }
+  claim spots.count(spot => line.has(spot) and counts(spot)) == line.count(counts)
+
+  last = line.last() else return
+  rest = line[..line.size - 1]
+  count_among(spots, rest, counts)
+  at = spots.find(last) else return
+  count_differs_at(
+    spots,
+    at,
+    spot => line.has(spot) and counts(spot),
+    spot => rest.has(spot) and counts(spot),
+  )
+}
+
+// A child is hidden by just those who come before them on their own line.
+pub proof fn cover_is_earlier(eye: Spot, spots: [Spot], line: [Spot], at: Int, other: Spot) {
+  require is_a_line(eye, spots, line), 0 <= at < line.size, spots.has(other)
+  claim stands_between(eye, other, line[at]) == line[..at].has(other)
+
+  nearer_stands_between(eye, other, line[at])
+  nearer_stands_between(eye, line[at], other)
+  prove line.has(other) == share_a_line(eye, line[at], other)
+  if line.find(other) is some(place) {
+    prove if place > at { stands_between(eye, line[at], other) }
+    prove if place < at { stands_between(eye, other, line[at]) }
+    offset.lines_have_no_ties(other.offset_from(eye), line[at].offset_from(eye))
+  }
+}
+
+proof fn first_on_line_is_seen(eye: Spot, spots: [Spot], line: [Spot], children: [Spot]) {
+  require is_a_line(eye, spots, line), every child in children { spots.has(child) }
+  claim line.count(spot => children.has(spot) and not is_covered(eye, spot, children))
+    == Int(line.any(spot => children.has(spot)))
+
+  prove every at in 0..line.size {
+    every other in children {
+      stands_between(eye, other, line[at]) == line[..at].has(other)
+    }
+  } by {
+    cover_is_earlier(eye, spots, line, at, other)
+  }
+
+  front = line.find_where(spot => children.has(spot)) else return
+  prove not is_covered(eye, line[front], children)
+  prove every at in front + 1..line.size { stands_between(eye, line[front], line[at]) }
+  count_differs_at(
+    line,
+    front,
+    spot => children.has(spot) and not is_covered(eye, spot, children),
+    _ => false,
+  )
+}
+
+// A seeker sees as many children as there are occupied sight lines.
+pub proof fn sees_one_on_each_line(
+  eye: Spot,
+  spots: [Spot],
+  lines: [List<Spot>],
+  is_child: fn(Spot) -> Bool,
+) {
+  require are_apart(spots), are_the_lines(eye, spots, lines)
+  claim in_view(eye, spots.filter(is_child)) == lines.count(line => line.any(is_child))
+
+  children = spots.filter(is_child)
+  counting.count_of_filter(
+    spots,
+    is_child,
+    spot => not is_covered(eye, spot, children),
+    spot => children.has(spot) and not is_covered(eye, spot, children),
+  )
+  lines_add_up(
+    eye,
+    spots,
+    lines,
+    spot => children.has(spot) and not is_covered(eye, spot, children),
+  )
+  prove every line in lines {
+    line.count(spot => children.has(spot) and not is_covered(eye, spot, children))
+      == Int(line.any(is_child))
+  } by {
+    prove is_a_line(eye, spots, line)
+    first_on_line_is_seen(eye, spots, line, children)
+    prove every spot in line { children.has(spot) == is_child(spot) }
+  }
+
+  counting.count_as_sum(
+    lines,
+    line => line.any(is_child),
+    line => line.count(spot => children.has(spot) and not is_covered(eye, spot, children)),
+  )
+}

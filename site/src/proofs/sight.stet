@@ -154,3 +154,48 @@ pub proof fn sees_one_on_each_line(
     line => line.count(spot => children.has(spot) and not is_covered(eye, spot, children)),
   )
 }
+
+// The first child on a line is seen, and hides the others on it and nobody else.
+pub proof fn front_hides_the_rest(
+  eye: Spot,
+  spots: [Spot],
+  line: [Spot],
+  is_child: fn(Spot) -> Bool,
+) {
+  require are_apart(spots), is_a_line(eye, spots, line)
+
+  spec children = spots.filter(is_child)
+  spec queue = line.filter(is_child)
+  claim every child in queue {
+    children.has(child) and is_covered(eye, child, children) == (child != queue[0])
+  }
+
+  claim if queue.size > 0 {
+    children.count(child => stands_between(eye, queue[0], child)) == queue.size - 1
+  }
+
+  front = queue.first() else return
+  filter_is(spots, is_child)
+  filter_is(line, is_child)
+  prove is_nearest_first(eye, queue)
+  prove is_a_line(eye, children, queue)
+  prove every other in children { not stands_between(eye, other, front) } by {
+    cover_is_earlier(eye, children, queue, 0, other)
+  }
+
+  behind = queue[1..]
+  prove every child in children { stands_between(eye, front, child) == behind.has(child) } by {
+    nearer_stands_between(eye, front, child)
+    prove queue.has(child) == share_a_line(eye, front, child)
+  }
+
+  prove are_apart(children)
+  prove is_nearest_first(eye, behind)
+  prove are_apart(behind)
+  count_among(children, behind, _ => true)
+  count_same(
+    children,
+    child => stands_between(eye, front, child),
+    child => behind.has(child) and true,
+  )
+}

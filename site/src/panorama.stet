@@ -15,6 +15,11 @@ pub data Column { ray: Ray, x: F64 }
 // `tallest` is the height of a child who's one step away.
 pub data Panorama { eye: Spot, columns: List<Column>, tallest: F64 }
 
+// Wherever the angles put them, each of the watcher's rays has one column.
+pub spec fn Panorama.shows(self, scene: Scene) -> Bool {
+  is_permutation(@columns.map(column => column.ray), scene.rays())
+}
+
 // A true perspective would shrink the furthest child to a speck, so this is gentler.
 pub fn Panorama.height_at(self, spot: Spot) -> F64 { @tallest * nearness(@eye, spot) }
 
@@ -30,6 +35,8 @@ pub fn Panorama.column_near(self, x: F64) -> Column? {
 // Only exact cover counts, so two children who are nearly in line mustn't overlap in the picture.
 // Their lines are eased apart, and if that isn't enough, everyone is drawn smaller.
 pub fn lay_out(scene: Scene, width: F64, tallest: F64) -> Panorama {
+  claim result.shows(scene)
+
   eye = scene.eye()
   turns = in_turning_order(eye, scene.rays())
   bulks =
@@ -43,6 +50,7 @@ pub fn lay_out(scene: Scene, width: F64, tallest: F64) -> Panorama {
   wanted = turns.map(turn => width * (turn.angle + 0.15) / sweep)
   xs = spread(wanted, bulks.map(bulk => bulk * height + line_spacing), width)
   columns = List.filled_by(turns.size, i => Column { ray: turns[i].ray, x: xs[i] })
+  prove identical(columns.map(column => column.ray), turns.map(turn => turn.ray))
   Panorama { eye, columns, tallest: height }
 }
 
@@ -50,19 +58,35 @@ pub data Turn { ray: Ray, angle: F64 }
 
 // The view begins just after the widest stretch that has no line, and angles count from there.
 pub fn in_turning_order(eye: Spot, rays: [Ray]) -> List<Turn> {
+  claim is_permutation(result.map(turn => turn.ray), rays)
+
   var turns = rays.map(ray => Turn { ray, angle: bearing(eye, ray.spots[0]) })
+  spec unsorted = turns
+  prove identical(unsorted.map(turn => turn.ray), rays)
   turns.sort_with((a, b) => a.angle < b.angle)
+  proof permutation_map(turns, unsorted, turn => turn.ray)
+  spec sorted = turns.map(turn => turn.ray)
   var first = 0, widest = 0.0
   for i, turn in turns {
     previous = if i == 0 { turns[turns.size - 1].angle - tau } else { turns[i - 1].angle }
     if turn.angle - previous > widest + 0.001 { (first, widest) = (i, turn.angle - previous) }
   }
 
-  List.filled_by(turns.size, i => {
+  turned = List.filled_by(turns.size, i => {
     turn = turns[(first + i) % turns.size]
     laps = F64((first + i) / turns.size)
     Turn { ray: turn.ray, angle: turn.angle + laps * tau - turns[first].angle }
   })
+
+  prove 0 <= first <= turns.size
+  prove every i in 0..turns.size {
+    (first + i) % turns.size
+      == if first + i < turns.size { first + i } else { first + i - turns.size }
+  }
+
+  prove identical(turned.map(turn => turn.ray), sorted[first..] + sorted[..first])
+  prove is_permutation(sorted[first..] + sorted[..first], sorted)
+  turned
 }
 
 fn bearing(eye: Spot, spot: Spot) -> F64 {

@@ -96,6 +96,26 @@ test "the horizon draws only the front child of a line, with a tag for those beh
   expect on_horizon(tab, chest.0, chest.1) == jumper and on_horizon(tab, tag.0, tag.1) == tag_navy
 }
 
+// Which of the points around this height are white, in the middle of the horizon.
+fn lettering_at(tab: BrowserTab, y: F64) -> List<Bool> {
+  List.filled_by(60, i => on_horizon(tab, 515.0 + F64(i % 12), y - 4.0 + 2.0 * F64(i / 12)).g > 200)
+}
+
+// What the figures say is proved in art/vista.stet. This checks that they reach the canvas.
+test "the number over a child and the tag at their feet show, and each follows its own count" {
+  tab = open_page()
+  click_spots(tab, "B2 C3")
+  (first, one_behind) = (lettering_at(tab, 98.0), lettering_at(tab, 207.0))
+  expect first.has(true) and one_behind.has(true)
+
+  click_spots(tab, "A2")
+  second = lettering_at(tab, 98.0)
+  expect second != first and lettering_at(tab, 207.0) == one_behind
+
+  click_spots(tab, "D4")
+  expect lettering_at(tab, 98.0) == second and lettering_at(tab, 207.0) != one_behind
+}
+
 test "pointing at a line on the horizon lights it on the plain" {
   tab = open_page()
   expect on_plain(tab, 1.55, 1.45).b < 200

@@ -129,6 +129,9 @@ fn draw_seeker(pen: Pen, scene: Scene, index: SeekerIndex, place: Point) {
 
 // The bubble has the seeker's count, and changes as a row's count does when it's met or passed.
 fn draw_bubble(pen: Pen, scene: Scene, index: SeekerIndex) {
+  claim before brush.label(_, text) { text == "{scene.tallies.seekers[index].want}" }
+  claim brush.label.calls.size == 1
+
   tally = scene.tallies.seekers[index]
   (fill, text, radius) = match tally.standing() {
     :short => (paper, ink, 16.0)

@@ -29,6 +29,12 @@ pub fn spot_near(scene: Scene, frame: Frame, x: F64) -> Spot? {
 }
 
 pub fn paint(canvas: HTMLCanvasElement, scene: Scene, now: Motion) {
+  // Children and figures are only drawn by draw_sightings, and from the watcher's own rays.
+  claim never uses brush.label except [draw_sightings]
+  claim never uses figures.draw_hider except [draw_sightings]
+  claim brush.pen_for returned none or draw_sightings.calls.size == 1
+  claim before draw_sightings(_, shown, view, _) { identical(shown, scene) and view.shows(scene) }
+
   pen = brush.pen_for(canvas) else return
   frame = Frame(F64(canvas.client_width), F64(canvas.client_height))
   scenery.draw(pen, frame, scene.watcher, motion.eased(now.sunset))
@@ -39,6 +45,18 @@ pub fn paint(canvas: HTMLCanvasElement, scene: Scene, now: Motion) {
   for column in view.columns {
     draw_track(pen, scene, view, column, frame.height - frame.horizon)
   }
+
+  draw_sightings(pen, scene, view, now)
+}
+
+// The children who are seen are counted off from the left.
+fn draw_sightings(pen: Pen, scene: Scene, view: Panorama, now: Motion) {
+  spec occupied = view.columns.filter(column => not column.ray.children.is_empty())
+  claim before draw_sighting(_, _, _, column, number, _) {
+    number == draw_sighting.calls.size + 1 and identical(column, occupied[number - 1])
+  }
+
+  claim draw_sighting.calls.size == occupied.size
 
   for index, column in view.columns.filter(column => not column.ray.children.is_empty()) {
     draw_sighting(pen, scene, view, column, index + 1, now)
@@ -68,6 +86,15 @@ fn draw_track(pen: Pen, scene: Scene, view: Panorama, column: Column, length: F6
 // Only the child at the front is drawn. The seeker's count is over their head, and a tag at their
 // feet says how many are behind them.
 fn draw_sighting(pen: Pen, scene: Scene, view: Panorama, column: Column, number: Int, now: Motion) {
+  spec hidden = column.ray.hidden_count()
+  claim before figures.draw_hider(_, spot, _, _, _, _) { column.ray.children.first() == spot }
+  claim before brush.label(_, text, _, _, _, _) {
+    text == if brush.label.calls.size == 0 { "{number}" } else { "+{hidden}" }
+  }
+
+  claim figures.draw_hider.calls.size == 1
+    and brush.label.calls.size == if hidden > 0 { 2 } else { 1 }
+
   front = column.ray.children[0]
   (feet, height) = (feet_of(view, column, front), view.height_at(front))
   pose: Pose = if scene.is_solved { :cheering } else { :standing }

@@ -25,3 +25,15 @@ pub proof fn count_of_filter<T: Exact>(
 
   if xs.size > 0 { count_of_filter(xs[..xs.size - 1], keep, f, both) }
 }
+
+pub proof fn count_splits<T: Exact>(
+  xs: [T],
+  whole: fn(T) -> Bool,
+  some_of: fn(T) -> Bool,
+  the_rest: fn(T) -> Bool,
+) {
+  require every x in xs { Int(whole(x)) == Int(some_of(x)) + Int(the_rest(x)) }
+  claim xs.count(whole) == xs.count(some_of) + xs.count(the_rest)
+
+  if xs.size > 0 { count_splits(xs[..xs.size - 1], whole, some_of, the_rest) }
+}

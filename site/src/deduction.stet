@@ -1,8 +1,11 @@
 // What one clue says about the marks so far. This is the reasoning that a person would do, and it
 // never looks at the answer.
+import ./counting
 import ./marks { Mark, Marks }
-import ./puzzle { Puzzle }
+import ./puzzle { Puzzle, mark_in }
 import ./sight { Spot }
+
+part proofs/bands
 
 // The rows that have no number make one clue between them, since the total gives their sum.
 pub type Clue = row(Int) | other_rows | seeker(Int)
@@ -19,6 +22,15 @@ pub table Rule    | mark: Mark {
 }
 
 pub data Step { clue: Clue, rule: Rule, spots: List<Spot> }
+
+pub spec fn Step.holds_in(self, answer: [Spot]) -> Bool {
+  every spot in @spots { mark_in(answer, spot) == @rule.mark }
+}
+
+// It marks at least one of these spots, and none that has a mark already.
+pub spec fn Step.fills_blanks(self, known: Marks, among: [Spot]) -> Bool {
+  @spots.size > 0 and every spot in @spots { among.has(spot) and known.at(spot) == :blank }
+}
 
 pub type Fault = too_many | too_few_spots | too_few_lines | too_many_hidden | too_little_cover
 
@@ -78,8 +90,12 @@ pub fn is_cramped_by_row(given: Puzzle, known: Marks, seeker: Int) -> Bool {
 }
 
 fn bands_of(given: Puzzle, known: Marks) -> List<Band> {
+  claim every band in result { band.is_true(given, known) }
+
   var bands = List<Band>()
   for row, count in given.row_counts {
+    invariant every band in bands { band.is_true(given, known) }
+
     if count is some(wanted) { bands.push(band_of(given, known, :row(row), wanted)) }
   }
 
@@ -88,11 +104,34 @@ fn bands_of(given: Puzzle, known: Marks) -> List<Band> {
 }
 
 fn band_of(given: Puzzle, known: Marks, clue: Clue, wanted: Int) -> Band {
+  proved require says(given, clue, wanted)
+  claim result.is_true(given, known)
+
   spots = given.plain.spots.filter(spot => clue_for_row(given, spot.row) == clue)
+  proof filter_same(
+    given.plain.spots,
+    spot => clue_for_row(given, spot.row) == clue,
+    spot => is_under(given, clue, spot),
+  )
+  proof filter_is(given.plain.spots, spot => is_under(given, clue, spot))
+  prove sight.are_apart(spots)
+  prove every answer: List<Spot> {
+    if given.could_end(known, answer) {
+      wanted - known.count(spots, :child) == newcomers(known, answer, spots)
+    }
+  } by {
+    band_holds_its_count(given, answer, clue, wanted)
+    marked_and_new(given, known, answer, spots)
+  }
+
   Band { clue, missing: wanted - known.count(spots, :child), spots }
 }
 
 fn check_band(band: Band, known: Marks) {
+  claim every answer: List<Spot> {
+    if band.missing == newcomers(known, answer, band.spots) { succeeds }
+  }
+
   if band.missing < 0 { fail Conflict { clue: band.clue, fault: :too_many } }
   if band.missing > known.count(band.spots, :blank) {
     fail Conflict { clue: band.clue, fault: :too_few_spots }
@@ -100,7 +139,20 @@ fn check_band(band: Band, known: Marks) {
 }
 
 fn band_step(band: Band, known: Marks) -> Step? {
+  claim if result is some(step) { step.fills_blanks(known, band.spots) }
+  claim every answer: List<Spot> {
+    if band.missing == newcomers(known, answer, band.spots) and result is some(step) {
+      step.holds_in(answer)
+    }
+  }
+
   spots = known.blanks(band.spots)
+  prove every answer: List<Spot> {
+    newcomers(known, answer, band.spots) == spots.count(spot => answer.has(spot))
+  } by {
+    newcomers_are_on_blanks(known, answer, band.spots)
+  }
+
   if spots.is_empty() { return none }
   if band.missing == 0 { return Step { clue: band.clue, rule: :rows_full, spots } }
   if band.missing == spots.size { return Step { clue: band.clue, rule: :rows_need_all, spots } }

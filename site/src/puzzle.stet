@@ -1,4 +1,5 @@
 // A puzzle is a plain and its clues. The clues are always read off a real answer.
+import ./marks { Mark, Marks }
 import ./plain { Plain, SeekerIndex }
 import ./sight { Spot, in_view }
 
@@ -14,12 +15,18 @@ pub type Puzzle {
 }
   claim @sightings.size == @plain.seekers.size and @row_counts.size == @plain.width
   claim sight.are_apart(@answer) and every child in @answer { @plain.spots.has(child) }
+  claim is_on(@plain, @answer)
   // Every clue is true of the answer.
   claim @total == @answer.size
   claim every i, seeker in @plain.seekers { @sightings[i] == in_view(seeker.spot, @answer) }
   claim every row, count in @row_counts { count is none or count == in_row(row, @answer) }
 
-spec fn in_row(row: Int, children: [Spot]) -> Int { children.count(child => child.row == row) }
+// The children stand on free spots of the plain, and are listed once each, in its order.
+pub spec fn is_on(ground: Plain, children: [Spot]) -> Bool {
+  identical(children, ground.spots.filter(spot => children.has(spot)))
+}
+
+pub spec fn in_row(row: Int, children: [Spot]) -> Int { children.count(child => child.row == row) }
 
 pub fn count_seen(eye: Spot, children: [Spot]) -> Size {
   claim result == in_view(eye, children)
@@ -36,6 +43,7 @@ pub fn count_in_row(row: Int, children: [Spot]) -> Size {
 // Any of `children` who aren't on a free spot of the plain are left out.
 pub fn Puzzle.new(plain: Frozen<Plain>, children: [Spot], numbered_rows: [Int]) -> Puzzle {
   answer = plain.spots.filter(spot => children.has(spot))
+  proof filter_same(plain.spots, spot => children.has(spot), spot => answer.has(spot))
   Puzzle {
     total: answer.size,
     sightings: plain.seekers.map(seeker => count_seen(seeker.spot, answer)),
@@ -49,12 +57,31 @@ pub fn Puzzle.new(plain: Frozen<Plain>, children: [Spot], numbered_rows: [Int]) 
   }
 }
 
+// Every clue is true of these children.
+pub spec fn Puzzle.is_true_of(self, children: [Spot]) -> Bool {
+  children.size == @total
+    and (every i, seeker in @plain.seekers { @sightings[i] == in_view(seeker.spot, children) })
+    and (every row, count in @row_counts { count is none or count == in_row(row, children) })
+}
+
+pub spec fn Puzzle.is_answer(self, children: [Spot]) -> Bool {
+  is_on(@plain, children) and @is_true_of(children)
+}
+
+pub spec fn mark_in(answer: [Spot], spot: Spot) -> Mark {
+  if answer.has(spot) { :child } else { :nobody }
+}
+
+// This is an answer, and none of the marks goes against it.
+pub spec fn Puzzle.could_end(self, known: Marks, answer: [Spot]) -> Bool {
+  @is_answer(answer) and every spot in @plain.spots {
+    known.at(spot) == :blank or known.at(spot) == mark_in(answer, spot)
+  }
+}
+
 // A win is judged by the clues alone, and not by comparing with the answer.
 pub fn Puzzle.is_solved_by(self, children: [Spot]) -> Bool {
-  claim result
-    == (children.size == @total
-      and (every i, seeker in @plain.seekers { @sightings[i] == in_view(seeker.spot, children) })
-      and (every row, count in @row_counts { count is none or count == in_row(row, children) }))
+  claim result == @is_true_of(children)
   claim if children == @answer { result }
 
   if children.size != @total { return false }

@@ -6,6 +6,7 @@ import ./puzzle { Puzzle, mark_in }
 import ./sight { Spot }
 
 part proofs/bands
+part proofs/outlooks
 
 // The rows that have no number make one clue between them, since the total gives their sum.
 pub type Clue = row(Int) | other_rows | seeker(Int)
@@ -160,11 +161,33 @@ fn band_step(band: Band, known: Marks) -> Step? {
 }
 
 fn outlook_of(given: Puzzle, index: Int, known: Marks, bands: [Band]) -> Outlook {
+  proved require every band in bands { band.is_true(given, known) }
+  claim result.is_on_blanks(known, given.plain.spots) and result.is_roomiest_first()
+  claim every answer: List<Spot> {
+    if given.could_end(known, answer) {
+      result.fits(answer, newcomers(known, answer, given.plain.spots))
+    }
+  }
+
   seeker = given.plain.seekers[index]
   own_clue = clue_for_row(given, seeker.spot.row)
   own_band = bands.first_where(band => band.clue == own_clue) else panic("every row has a band")
   var outlook = Outlook { occupied: [], vacant: [], lines_wanted: given.sightings[index] }
-  for line in seeker.lines {
+  for at, line in seeker.lines {
+    invariant outlook.is_on_blanks(known, given.plain.spots)
+    invariant every answer: List<Spot> {
+      if given.could_end(known, answer) {
+        outlook.covers(known, answer, seeker.lines[..at], given.sightings[index])
+      }
+    }
+
+    prove sight.is_a_line(seeker.spot, given.plain.spots, line)
+    prove every answer: List<Spot> {
+      if given.could_end(known, answer) { line_grows_by_its_blanks(known, answer, line) }
+    } by {
+      line_grows(given, known, answer, line)
+    }
+
     is_occupied = line.any(spot => known.at(spot) == :child)
     if is_occupied { outlook.lines_wanted -= 1 }
     blanks = known.blanks(line)
@@ -173,11 +196,36 @@ fn outlook_of(given: Puzzle, index: Int, known: Marks, bands: [Band]) -> Outlook
     // A line along the seeker's own row can't hold more than that row may.
     is_level = blanks[0].row == seeker.spot.row
     room = if is_level { min(blanks.size, own_band.missing) } else { blanks.size }
+    prove every answer: List<Spot> {
+      if given.could_end(known, answer) { joiners(answer, blanks) <= room }
+    } by {
+      prove if is_level { joiners(answer, blanks) <= own_band.missing } by {
+        level_line_is_in_band(given, known, answer, seeker.spot, line, own_band)
+      }
+    }
+
     edit lines = if is_occupied { outlook.occupied } else { outlook.vacant }
     lines.push(OpenLine { blanks, room })
   }
 
+  spec unsorted = outlook
+  prove every answer: List<Spot> {
+    if given.could_end(known, answer) {
+      outlook.fits(answer, newcomers(known, answer, given.plain.spots))
+    }
+  } by {
+    all_lines_fit(given, known, answer, index, outlook)
+  }
+
   outlook.vacant.sort_by(line => -line.room)
+  prove every answer: List<Spot> {
+    if given.could_end(known, answer) {
+      outlook.fits(answer, newcomers(known, answer, given.plain.spots))
+    }
+  } by {
+    order_is_ignored(unsorted, outlook, answer, newcomers(known, answer, given.plain.spots))
+  }
+
   outlook
 }
 

@@ -61,7 +61,7 @@ pub proof fn lines_add_up(eye: Spot, spots: [Spot], lines: [List<Spot>], counts:
   counting.count_as_sum(spots, counts, spot => Int(counts(spot)))
 }
 
-proof fn count_among(spots: [Spot], line: [Spot], counts: fn(Spot) -> Bool) {
+pub proof fn count_among(spots: [Spot], line: [Spot], counts: fn(Spot) -> Bool) {
   require are_apart(spots), are_apart(line), every spot in line { spots.has(spot) }
   claim spots.count(spot => line.has(spot) and counts(spot)) == line.count(counts)
 

@@ -37,3 +37,10 @@ pub proof fn count_splits<T: Exact>(
 
   if xs.size > 0 { count_splits(xs[..xs.size - 1], whole, some_of, the_rest) }
 }
+
+pub proof fn terms_are_within_sum<T: Exact>(xs: [T], term: fn(T) -> Int) {
+  require every x in xs { term(x) >= 0 }
+  claim xs.sum(term) >= 0 and every x in xs { term(x) <= xs.sum(term) }
+
+  if xs.size > 0 { terms_are_within_sum(xs[..xs.size - 1], term) }
+}

@@ -7,6 +7,7 @@ import ./sight { Spot }
 
 part proofs/bands
 part proofs/outlooks
+part proofs/room
 
 // The rows that have no number make one clue between them, since the total gives their sum.
 pub type Clue = row(Int) | other_rows | seeker(Int)
@@ -56,15 +57,37 @@ data Outlook {
 // Returns the easiest step, or none if no clue settles anything by itself. It fails with a Conflict
 // if a clue can no longer come true.
 pub fn next_step(given: Puzzle, known: Marks) -> Step? {
+  // A step holds in every answer that fits the marks, and a conflict means that none fits.
+  claim every answer: List<Spot> {
+    if given.could_end(known, answer) {
+      succeeds and if result is some(step) { step.holds_in(answer) }
+    }
+  }
+
+  claim if succeeds and result is some(step) { step.fills_blanks(known, given.plain.spots) }
+
   bands = bands_of(given, known)
   for band in bands { check_band(band, known) }
   for band in bands {
     if band_step(band, known) is some(step) { return step }
   }
 
-  unplaced = bands.sum(band => band.missing)
+  unplaced = given.total - known.count(given.plain.spots, :child)
+  prove every answer: List<Spot> {
+    if given.could_end(known, answer) { unplaced == newcomers(known, answer, given.plain.spots) }
+  } by {
+    marked_and_new(given, known, answer, given.plain.spots)
+  }
+
   var steps = List<Step>()
   for index in 0..given.sightings.size {
+    invariant every step in steps { step.fills_blanks(known, given.plain.spots) }
+    invariant every answer: List<Spot> {
+      if given.could_end(known, answer) {
+        every step in steps { step.holds_in(answer) }
+      }
+    }
+
     outlook = outlook_of(given, index, known, bands)
     if outlook.fault(unplaced) is some(fault) { fail Conflict { clue: :seeker(index), fault } }
     if outlook.easiest_rule(unplaced) is some((rule, spots)) {
@@ -231,10 +254,19 @@ fn outlook_of(given: Puzzle, index: Int, known: Marks, bands: [Band]) -> Outlook
 
 // The most children that could still be added, by taking the roomiest lines.
 fn Outlook.room(self) -> Int {
+  claim result == @most_room()
+
   @occupied.sum(line => line.room) + @vacant[..@lines_wanted].sum(line => line.room)
 }
 
 fn Outlook.fault(self, unplaced: Int) -> Fault? {
+  proved require @is_roomiest_first()
+  claim every answer: List<Spot> {
+    if @fits(answer, unplaced) { result is none }
+  } by {
+    wanted_lines_suffice(self, answer, unplaced)
+  }
+
   if @lines_wanted < 0 { return :too_many }
   if @lines_wanted > @vacant.size { return :too_few_lines }
   if @lines_wanted > unplaced { return :too_many_hidden }
@@ -243,6 +275,17 @@ fn Outlook.fault(self, unplaced: Int) -> Fault? {
 }
 
 fn Outlook.easiest_rule(self, unplaced: Int) -> (Rule, List<Spot>)? {
+  proved require @is_roomiest_first()
+  claim if result is some((_, spots)) {
+    spots.size > 0 and every spot in spots { @has_blank(spot) }
+  }
+
+  claim every answer: List<Spot> {
+    if @fits(answer, unplaced) and result is some((rule, spots)) {
+      every spot in spots { mark_in(answer, spot) == rule.mark }
+    }
+  }
+
   for rule in Rule.all {
     spots = @lines_settled_by(rule, unplaced).flat_map(line => line.blanks)
     if not spots.is_empty() { return (rule, spots) }
@@ -252,6 +295,14 @@ fn Outlook.easiest_rule(self, unplaced: Int) -> (Rule, List<Spot>)? {
 }
 
 fn Outlook.lines_settled_by(self, rule: Rule, unplaced: Int) -> List<OpenLine> {
+  proved require @is_roomiest_first()
+  claim every line in result { @occupied.has(line) or @vacant.has(line) }
+  claim every answer: List<Spot> {
+    if @fits(answer, unplaced) { all_get(answer, result, rule.mark) }
+  } by {
+    counting_lines_settles(self, answer, unplaced)
+  }
+
   match rule {
     :sees_enough if @lines_wanted == 0 => @vacant
     :none_can_hide if @lines_wanted == unplaced => @occupied
@@ -265,6 +316,14 @@ fn Outlook.lines_settled_by(self, rule: Rule, unplaced: Int) -> List<OpenLine> {
 
 // To use one of these lines, the seeker would have to give up a roomier one that can't be spared.
 fn Outlook.lines_too_short(self, unplaced: Int) -> List<OpenLine> {
+  proved require @is_roomiest_first()
+  claim every line in result { @vacant.has(line) }
+  claim every answer: List<Spot> {
+    if @fits(answer, unplaced) { all_get(answer, result, :nobody) }
+  } by {
+    waste_is_limited(self, answer, unplaced, @vacant[@lines_wanted - 1].room)
+  }
+
   room_on_others = @room() - @vacant[@lines_wanted - 1].room
   @vacant.filter(line => room_on_others + line.room < unplaced)
 }
@@ -272,6 +331,14 @@ fn Outlook.lines_too_short(self, unplaced: Int) -> List<OpenLine> {
 // With no room to spare, the occupied lines fill up, and so does each of the roomiest vacant ones
 // unless another could take its place.
 fn Outlook.lines_to_pack(self) -> List<OpenLine> {
+  proved require @is_roomiest_first()
+  claim every line in result { @occupied.has(line) or @vacant.has(line) }
+  claim every answer: List<Spot> {
+    if @fits(answer, @most_room()) { all_get(answer, result, :child) }
+  } by {
+    waste_is_limited(self, answer, @most_room(), @vacant.get(@lines_wanted)?.room else 0)
+  }
+
   runner_up = @vacant.get(@lines_wanted)?.room else 0
   needed = @occupied + @vacant.filter(line => line.room > runner_up)
   needed.filter(line => line.room == line.blanks.size)

@@ -2,7 +2,7 @@
 import ./deduction { Clue }
 import ./marks { Mark, Marks }
 import ./plain { SeekerIndex }
-import ./puzzle { Puzzle }
+import ./puzzle { Puzzle, mark_in }
 import ./reasons
 import ./sight { Spot }
 import ./solver { Move }
@@ -22,6 +22,28 @@ pub data Hint {
 
 // Returns none if there's nothing left to settle.
 pub fn about(given: Puzzle, known: Marks) -> Hint? {
+  spec answer = given.own_answer()
+
+  // If any marks are wrong, it says to rub out exactly those.
+  claim if not given.could_end(known, answer) {
+    result is some(hint) and hint.mark == :blank and every spot: Spot {
+      hint.spots.has(spot)
+        == (given.plain.spots.has(spot)
+          and known.at(spot) != :blank
+          and known.at(spot) != mark_in(answer, spot))
+    }
+  }
+
+  // Otherwise it only says what follows from the clues and the marks.
+  claim if given.could_end(known, answer) and result is some(hint) {
+    solver.are_forced(given, known, hint.spots, hint.mark)
+  }
+
+  // Whatever the marks were, none is wrong once the hint has been followed.
+  claim if result is some(hint) {
+    given.could_end(known.painted(hint.spots, hint.mark), answer)
+  }
+
   wrong = mistakes(given, known)
   if not wrong.is_empty() {
     return Hint {

@@ -28,6 +28,10 @@ pub fn Marks.set(edit self, spot: Spot, mark: Mark) {
 }
 
 pub fn Marks.set_all(edit self, spots: [Spot], mark: Mark) {
+  claim every other: Spot {
+    @at(other) == if spots.has(other) { mark } else { old @at(other) }
+  }
+
   for spot in spots { @set(spot, mark) }
 }
 

@@ -68,6 +68,19 @@ pub spec fn Puzzle.is_answer(self, children: [Spot]) -> Bool {
   is_on(@plain, children) and @is_true_of(children)
 }
 
+// The answer that the clues were read off.
+pub spec fn Puzzle.own_answer(self) -> List<Spot> {
+  claim @is_answer(result)
+
+  @answer
+}
+
+pub spec fn Puzzle.has_one_answer(self) -> Bool {
+  every other: List<Spot> {
+    if @is_answer(other) { other == @answer }
+  }
+}
+
 pub spec fn mark_in(answer: [Spot], spot: Spot) -> Mark {
   if answer.has(spot) { :child } else { :nobody }
 }
@@ -94,6 +107,37 @@ pub fn Puzzle.is_solved_by(self, children: [Spot]) -> Bool {
   }
 
   true
+}
+
+// If a puzzle has one answer, marks win exactly when they put the children there.
+pub proof fn only_the_answer_wins(given: Puzzle, known: Marks) {
+  require given.has_one_answer()
+  claim given.is_solved_by(known.children(given.plain))
+    == every spot in given.plain.spots { (known.at(spot) == :child) == given.peek(spot) }
+
+  children = known.children(given.plain)
+  filter_same(given.plain.spots, spot => known.at(spot) == :child, spot => children.has(spot))
+  if every spot in given.plain.spots { (known.at(spot) == :child) == given.peek(spot) } {
+    filter_same(given.plain.spots, spot => known.at(spot) == :child, spot => given.answer.has(spot))
+  }
+}
+
+// If every answer agrees with marks that leave no spot blank, there's only one.
+pub proof fn full_marks_leave_one_answer(given: Puzzle, known: Marks) {
+  require every answer: List<Spot> {
+    if given.is_answer(answer) { given.could_end(known, answer) }
+  }
+
+  claim if known.count(given.plain.spots, :blank) == 0 { given.has_one_answer() }
+
+  if known.count(given.plain.spots, :blank) > 0 { return }
+  prove given.could_end(known, given.answer)
+  prove every other: List<Spot> {
+    if given.is_answer(other) { other == given.answer }
+  } by {
+    prove given.could_end(known, other)
+    filter_same(given.plain.spots, spot => other.has(spot), spot => given.answer.has(spot))
+  }
 }
 
 // Whether a child stands here in the answer.

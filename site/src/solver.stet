@@ -2,7 +2,7 @@
 // puzzle that this finishes has only one.
 import ./deduction { Conflict, Step }
 import ./marks { Mark, Marks }
-import ./puzzle { Puzzle }
+import ./puzzle { Puzzle, mark_in }
 import ./sight { Spot }
 
 // If `spot` had the mark `supposed`, the steps of `chain` would follow, and end in `conflict`.
@@ -24,6 +24,27 @@ pub fn Move.mark(self) -> Mark {
   }
 }
 
+// These spots are blank, and have this mark in every answer that fits the marks so far.
+pub spec fn are_forced(given: Puzzle, known: Marks, spots: [Spot], mark: Mark) -> Bool {
+  spots.size > 0
+    and (every spot in spots { given.plain.spots.has(spot) and known.at(spot) == :blank })
+    and every answer: List<Spot> {
+      if given.could_end(known, answer) {
+        every spot in spots { mark_in(answer, spot) == mark }
+      }
+    }
+}
+
+// No answer that fits the marks has what this supposes, on a spot that's still blank.
+spec fn Refutation.is_true(self, given: Puzzle, known: Marks) -> Bool {
+  @supposed != :blank
+    and given.plain.spots.has(@spot)
+    and known.at(@spot) == :blank
+    and every answer: List<Spot> {
+      if given.could_end(known, answer) { mark_in(answer, @spot) != @supposed }
+    }
+}
+
 // A puzzle never asks anyone to hold more than this many steps in their head.
 const longest_fair_chain = 2
 
@@ -31,8 +52,14 @@ pub data Attempt { moves: List<Move>, blanks_left: Int }
 
 // Goes as far as it can with no more than this many refutations.
 pub fn solve(given: Puzzle, refutations: Int) -> Attempt {
+  claim if result.blanks_left == 0 { given.has_one_answer() }
+
   var known = Marks(), moves = List<Move>(), refutations_left = refutations
   loop {
+    invariant every answer: List<Spot> {
+      if given.is_answer(answer) { given.could_end(known, answer) }
+    }
+
     longest_chain = if refutations_left > 0 { longest_fair_chain } else { 0 }
     move = next_move(given, known, longest_chain) else break
     if move is :refutation(_) { refutations_left -= 1 }
@@ -40,11 +67,15 @@ pub fn solve(given: Puzzle, refutations: Int) -> Attempt {
     moves.push(move)
   }
 
+  proof puzzle.full_marks_leave_one_answer(given, known)
   Attempt { moves, blanks_left: known.count(given.plain.spots, :blank) }
 }
 
 // Returns the easiest move, for marks that have no mistake in them.
 pub fn next_move(given: Puzzle, known: Marks, longest_chain: Int) -> Move? {
+  proved require given.could_end(known, given.own_answer())
+  claim if result is some(move) { are_forced(given, known, move.spots(), move.mark()) }
+
   found = deduction.next_step(given, known) catch _ { panic("the answer fits these marks") }
   if found is some(step) { return :step(step) }
   if longest_chain == 0 { return none }
@@ -52,6 +83,8 @@ pub fn next_move(given: Puzzle, known: Marks, longest_chain: Int) -> Move? {
 }
 
 fn shortest_refutation(given: Puzzle, known: Marks, longest_chain: Int) -> Refutation? {
+  claim if result is some(found) { found.is_true(given, known) }
+
   var best: Refutation? = none, limit = longest_chain
   for supposed in [Mark.child, Mark.nobody] {
     for spot in known.blanks(given.plain.spots) {
@@ -66,9 +99,18 @@ fn shortest_refutation(given: Puzzle, known: Marks, longest_chain: Int) -> Refut
 }
 
 fn refute(given: Puzzle, known: Marks, spot: Spot, supposed: Mark, limit: Int) -> Refutation? {
+  proved require supposed != :blank and given.plain.spots.has(spot) and known.at(spot) == :blank
+  claim if result is some(found) { found.is_true(given, known) }
+
   var trial = copy known, chain = List<Step>()
   trial.set(spot, supposed)
   loop {
+    invariant every answer: List<Spot> {
+      if given.could_end(known, answer) and mark_in(answer, spot) == supposed {
+        given.could_end(trial, answer)
+      }
+    }
+
     found = deduction.next_step(given, trial) catch conflict {
       return Refutation { spot, supposed, chain, conflict }
     }

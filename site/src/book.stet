@@ -2,11 +2,23 @@
 // picked by hand. chart.stet explains how they're written.
 import ./chart
 import ./puzzle { Puzzle }
+import ./solver
 
 // Progress is saved under a level's title, so a changed chart needs a new title.
 pub data Level { key title: Text, tip: Text = "", chart: Text }
 
 pub fn Level.puzzle(self) -> Puzzle { chart.read(@chart) else panic("a level's chart is wrong") }
+
+fn is_solvable(level: Level) -> Bool {
+  claim if result { level.puzzle().has_one_answer() }
+
+  solver.solve(level.puzzle(), 2).blanks_left == 0
+}
+
+// The build runs the solver on every level, so a chart with two answers can't be released.
+const are_all_solvable = levels.all(is_solvable)
+
+pub proof fn every_level_has_one_answer() { claim are_all_solvable }
 
 pub const levels: List<Level> = [
   Level {

@@ -26,10 +26,15 @@ const lopsided_penalty = 12
 
 // Returns a puzzle that the solver can finish, or none if this search led nowhere.
 pub fn attempt(recipe: Recipe, edit rng: Rng) -> Puzzle? {
+  claim if result is some(made) { made.has_one_answer() }
+
   ground = Frozen.of(any_plain(recipe, edit rng))
   children = try line_up(ground, recipe.children, edit rng)
   made = with_fewest_counts(ground, children, recipe.refutations, edit rng)
-  if solver.solve(made, recipe.refutations).moves.size < recipe.fewest_moves { return none }
+
+  // The search only proposes a puzzle, and this decides.
+  solved = solver.solve(made, recipe.refutations)
+  if solved.blanks_left > 0 or solved.moves.size < recipe.fewest_moves { return none }
   made
 }
 

@@ -48,7 +48,7 @@ spec fn Refutation.is_true(self, given: Puzzle, known: Marks) -> Bool {
 // A puzzle never asks anyone to hold more than this many steps in their head.
 const longest_fair_chain = 2
 
-pub data Attempt { moves: List<Move>, blanks_left: Int }
+pub data Attempt { moves: List<Move>, blanks_left: Size }
 
 // Goes as far as it can with no more than this many refutations.
 pub fn solve(given: Puzzle, refutations: Int) -> Attempt {

@@ -1,5 +1,5 @@
 import random
-import ./helpers { marked, puzzle_of, spots }
+import ./helpers { any_puzzle, marked, puzzle_of, spots }
 import ./search { all_answers }
 import ./plain { Plain }
 
@@ -70,11 +70,7 @@ fn any_small_puzzle(edit rng: random.Rng) -> Puzzle {
   }
 }
 
-test "a step holds in every answer that fits the marks, and a conflict means that none fits" (
-  seed: u32,
-) {
-  var rng = random.new(seed)
-  given = any_small_puzzle(edit rng)
+fn expect_steps_match_search(given: Puzzle, edit rng: random.Rng) {
   var known = Marks(), answers = all_answers(given)
   while rng.choice(known.blanks(given.plain.spots)) is some(guess) {
     found = next_step(given, known) catch _ {
@@ -93,5 +89,21 @@ test "a step holds in every answer that fits the marks, and a conflict means tha
       known.set(guess, if is_child { :child } else { :nobody })
       answers.retain(answer => answer.has(guess) == is_child)
     }
+  }
+}
+
+test "a step holds in every answer that fits the marks, and a conflict means that none fits" (
+  seed: u32,
+) {
+  var rng = random.new(seed)
+  expect_steps_match_search(any_small_puzzle(edit rng), edit rng)
+}
+
+// The widest plains have fewer children, so that the search for every answer stays short.
+test "so it does on plains of every width, with up to five seekers" (seed: u32) {
+  set_time_limit(2m)
+  var rng = random.new(seed)
+  for (width, most_children) in [(2, 3), (3, 7), (5, 8), (6, 6), (7, 5)] {
+    expect_steps_match_search(any_puzzle(width, most_children, edit rng), edit rng)
   }
 }

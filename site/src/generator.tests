@@ -1,16 +1,9 @@
+import ./helpers { fresh_puzzle }
 import ./search { all_answers }
 
-fn first_made(recipe: Recipe, seed: Int) -> Puzzle {
-  var rng = random.new(seed)
-  for _ in 0..200 {
-    if attempt(recipe, edit rng) is some(made) { return made }
-  }
-
-  panic("200 searches in a row led nowhere")
-}
-
 fn expect_sound(recipe: Recipe, seed: Int) {
-  made = first_made(recipe, seed)
+  var rng = random.new(seed)
+  made = fresh_puzzle(recipe, edit rng)
   expect made.plain.width == recipe.width and made.plain.seekers.size == recipe.seekers
   expect made.total == recipe.children
   expect made.row_counts.any(count => count is none)

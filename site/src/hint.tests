@@ -1,6 +1,7 @@
 import random
 import ./book
-import ./helpers { marked, puzzle_of, spots }
+import ./generator { Recipe }
+import ./helpers { any_marks, fresh_puzzle, marked, puzzle_of, spots }
 
 fn words_for(lines: [Str], children: Str = "", nobody: Str = "") -> Text {
   about(puzzle_of(lines), marked(children, nobody: nobody))?.words else ""
@@ -49,14 +50,8 @@ test "a hint that supposes something says what, and shows what would follow" {
   expect found.imagined.count(spots("F1 F2 F3 F4"), :nobody) == 4
 }
 
-test "from any marks at all, hints lead to the win and never make a mistake" (seed: u16) {
-  var rng = random.new(seed)
-  given = book.levels[rng.below(book.levels.size)].puzzle()
-  var known = Marks()
-  for spot in rng.sample(given.plain.spots, rng.below(8)) {
-    known.set(spot, if given.peek(spot) != rng.chance(0.2) { :child } else { :nobody })
-  }
-
+fn expect_hints_to_win(given: Puzzle, start: Marks) {
+  var known = copy start
   for _ in 0..=given.plain.spots.size {
     if given.is_solved_by(known.children(given.plain)) { return }
     next = about(given, known) else panic("the hints ran out")
@@ -66,4 +61,22 @@ test "from any marks at all, hints lead to the win and never make a mistake" (se
   }
 
   panic("the hints went round in circles")
+}
+
+test "from any marks at all, hints lead to the win and never make a mistake" (seed: u16) {
+  var rng = random.new(seed)
+  given = book.levels[rng.below(book.levels.size)].puzzle()
+  expect_hints_to_win(given, any_marks(given, rng.below(8), 0.2, edit rng))
+}
+
+test "so they do on fresh puzzles of each size, however much has been marked" {
+  set_time_limit(3m)
+  (recipe, puzzles) = each((Recipe.small, 20), (Recipe.medium, 6), (Recipe.large, 2))
+  var rng = random.new(puzzles)
+  for _ in 0..puzzles {
+    given = fresh_puzzle(recipe, edit rng)
+    for count in 0..=given.plain.spots.size {
+      expect_hints_to_win(given, any_marks(given, count, 0.2, edit rng))
+    }
+  }
 }

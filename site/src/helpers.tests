@@ -30,7 +30,10 @@ pub fn any_puzzle(width: Width, most_children: Int, edit rng: Rng) -> Puzzle {
     ground = Plain.of(width, rng.sample(plain.grid(width), seekers)) else continue
     lines = ground.seekers[0].lines
     places = if rng.chance(0.5) {
-      rng.sample(lines, lines.size).sorted_by(line => line.size == 1).flat_map(line => line).filter(_ => rng.chance(0.8))
+      rng.sample(lines, lines.size)
+        .sorted_by(line => line.size == 1)
+        .flat_map(line => line)
+        .filter(_ => rng.chance(0.8))
     } else {
       rng.sample(ground.spots, ground.spots.size)
     }

@@ -24,6 +24,10 @@ pub fn Progress.keep(edit self, title: Str, made: Marks, is_solved: Bool) {
   // Playing one puzzle never loses the work on another, or a win.
   claim every other, kept in old @marks { other == title or @marks.get(other) == kept }
   claim every won in old @solved { @solved.has(won) }
+  claim @fresh_chart == old @fresh_chart
+
+  // Nor does it tick another off.
+  claim every won in @solved { won == title or old @solved.has(won) }
 
   @marks[title] = made
   if is_solved and not @solved.has(title) { @solved.push(title) }
@@ -33,6 +37,7 @@ pub fn Progress.replace_fresh(edit self, chart: Str) {
   claim @fresh_chart == chart and not @marks.has(fresh_title) and not @solved.has(fresh_title)
   claim every other, kept in old @marks { other == fresh_title or @marks.get(other) == kept }
   claim every won in old @solved { won == fresh_title or @solved.has(won) }
+  claim every won in @solved { old @solved.has(won) }
 
   @fresh_chart = chart
   _ = @marks.swap_remove(fresh_title)

@@ -1,6 +1,7 @@
 // How each clue compares with the children that have been marked so far.
 import ./marks { Marks }
 import ./puzzle { Puzzle }
+import ./sight
 
 pub data Tally { have: Int, want: Int }
 
@@ -13,6 +14,22 @@ pub fn Tally.standing(self) -> Standing {
 pub data Tallies { total: Tally, seekers: List<Tally>, rows: List<Tally?> }
 
 pub fn of(given: Puzzle, known: Marks) -> Tallies {
+  // Each tally sets a clue beside the true count of what's been marked.
+  spec placed = known.children(given.plain)
+  claim result.total.want == given.total and result.total.have == placed.size
+  claim result.seekers.size == given.sightings.size and every i, tally in result.seekers {
+    tally.want == given.sightings[i]
+      and tally.have == sight.in_view(given.plain.seekers[i].spot, placed)
+  }
+
+  claim result.rows.size == given.row_counts.size and every row, count in given.row_counts {
+    if result.rows[row] is some(tally) {
+      count == tally.want and tally.have == puzzle.in_row(row, placed)
+    } else {
+      count is none
+    }
+  }
+
   // The page never shows every clue as met without a win, nor a win with a clue unmet.
   claim given.is_solved_by(known.children(given.plain))
     == (result.total.standing() == :met

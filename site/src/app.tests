@@ -48,6 +48,16 @@ test "the puzzle is won when every clue is met, and the children then stay put" 
   expect spots_saying(tab, "child") == "B2 C3 D4"
 }
 
+test "a won puzzle takes no crosses either, from a right click, a drag, a key or a hint" {
+  tab = open_tab("/")
+  click_spots(tab, "B2 C3 D4")
+  tab.right_click(spot("B2"))
+  tab.drag(spot("B3"), spot("B4"))
+  tab.press_in(spot("C1"), "x")
+  for _ in 0..2 { tab.press("h") }
+  expect spots_saying(tab, "child") == "B2 C3 D4" and spots_saying(tab, "crossed out") == ""
+}
+
 test "the largest puzzle fits a small phone, with its tools in reach" {
   tab = open_tab("/")
   tab.resize(320, 640)

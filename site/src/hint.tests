@@ -50,6 +50,19 @@ test "a hint that supposes something says what, and shows what would follow" {
   expect found.imagined.count(spots("F1 F2 F3 F4"), :nobody) == 4
 }
 
+test "a hint looks from the spot of the seeker whose count settles it, and from nobody else's" {
+  given = each(book.levels).puzzle()
+  var known = Marks()
+  while about(given, known) is some(next) {
+    // A hint that supposes something may name several on the way to the one that matters.
+    (first, last) = next.words.cut_text("and then")
+    named =
+      ["Ada", "Bo", "Cleo", "Dev", "Esme"].find_where(name => (last else first).contains(name))
+    expect next.seeker == named
+    known.set_all(next.spots, next.mark)
+  }
+}
+
 fn expect_hints_to_win(given: Puzzle, start: Marks) {
   var known = copy start
   for _ in 0..=given.plain.spots.size {

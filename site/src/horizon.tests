@@ -14,3 +14,9 @@ test "the horizon shows the front child of each line, from the selected seeker's
   expect tab.name_of(css("#horizon")) == "On the horizon: C3 and D2 with 1 behind"
   expect tab.texts(css("figcaption")) == ["Bo’s view “I can see 3 of you!”"]
 }
+
+test "the description counts everyone who's behind the front child" {
+  tab = open_tab("/")
+  click_spots(tab, "A2 A3 A4")
+  expect tab.name_of(css("#horizon")) == "On the horizon: A2 with 2 behind"
+}

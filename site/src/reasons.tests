@@ -3,7 +3,7 @@
 import random
 import ./deduction { Step }
 import ./book
-import ./helpers { any_marks, any_puzzle, marked, puzzle_of }
+import ./helpers { any_marks, any_puzzle, at, marked, puzzle_of }
 import ./hint
 import ./marks { Mark }
 
@@ -63,6 +63,13 @@ test "so does each way for a row's" {
     == "the rows with no number would have too many children"
   expect words_for(lines, nobody: "A2 A3 C1 C2")
     == "the rows with no number would have too few spots left"
+}
+
+test "a supposition that goes wrong at once doesn't speak of blue marks" {
+  conflict = Conflict { clue: :seeker(0), fault: :too_little_cover }
+  told = Refutation { spot: at("B3"), supposed: :child, chain: [], conflict }
+  expect for_move(puzzle_of(crowded), Marks(), :refutation(told))
+    == "Suppose a child stood at B3. Then there’d be too little cover for Ada to see only 2. So B3 is empty."
 }
 
 const letters = ["A", "B", "C", "D", "E", "F", "G"]

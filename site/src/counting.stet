@@ -7,13 +7,6 @@ pub proof fn counts_match<A: Exact, B: Exact>(a: [A], f: fn(A) -> Bool, b: [B], 
   if a.size > 0 { counts_match(a[..a.size - 1], f, b[..b.size - 1], g) }
 }
 
-pub proof fn count_as_sum<T: Exact>(xs: [T], f: fn(T) -> Bool, term: fn(T) -> Int) {
-  require every x in xs { term(x) == Int(f(x)) }
-  claim xs.count(f) == xs.sum(term)
-
-  if xs.size > 0 { count_as_sum(xs[..xs.size - 1], f, term) }
-}
-
 pub proof fn count_of_filter<T: Exact>(
   xs: [T],
   keep: fn(T) -> Bool,

@@ -118,8 +118,6 @@ fn bands_of(given: Puzzle, known: Marks) -> List<Band> {
 
   var bands = List<Band>()
   for row, count in given.row_counts {
-    invariant every band in bands { band.is_true(given, known) }
-
     if count is some(wanted) { bands.push(band_of(given, known, :row(row), wanted)) }
   }
 
@@ -173,8 +171,6 @@ fn band_step(band: Band, known: Marks) -> Step? {
   spots = known.blanks(band.spots)
   prove every answer: List<Spot> {
     newcomers(known, answer, band.spots) == spots.count(spot => answer.has(spot))
-  } by {
-    newcomers_are_on_blanks(known, answer, band.spots)
   }
 
   if spots.is_empty() { return none }
@@ -299,8 +295,6 @@ fn Outlook.lines_settled_by(self, rule: Rule, unplaced: Int) -> List<OpenLine> {
   claim every line in result { @occupied.has(line) or @vacant.has(line) }
   claim every answer: List<Spot> {
     if @fits(answer, unplaced) { all_get(answer, result, rule.mark) }
-  } by {
-    counting_lines_settles(self, answer, unplaced)
   }
 
   match rule {

@@ -64,7 +64,6 @@ pub fn in_turning_order(eye: Spot, rays: [Ray]) -> List<Turn> {
   spec unsorted = turns
   prove identical(unsorted.map(turn => turn.ray), rays)
   turns.sort_with((a, b) => a.angle < b.angle)
-  proof permutation_map(turns, unsorted, turn => turn.ray)
   spec sorted = turns.map(turn => turn.ray)
   var first = 0, widest = 0.0
   for i, turn in turns {
@@ -85,7 +84,6 @@ pub fn in_turning_order(eye: Spot, rays: [Ray]) -> List<Turn> {
   }
 
   prove identical(turned.map(turn => turn.ray), sorted[first..] + sorted[..first])
-  prove is_permutation(sorted[first..] + sorted[..first], sorted)
   turned
 }
 

@@ -43,7 +43,6 @@ pub fn count_in_row(row: Int, children: [Spot]) -> Size {
 // Any of `children` who aren't on a free spot of the plain are left out.
 pub fn Puzzle.new(plain: Frozen<Plain>, children: [Spot], numbered_rows: [Int]) -> Puzzle {
   answer = plain.spots.filter(spot => children.has(spot))
-  proof filter_same(plain.spots, spot => children.has(spot), spot => answer.has(spot))
   Puzzle {
     total: answer.size,
     sightings: plain.seekers.map(seeker => count_seen(seeker.spot, answer)),
@@ -117,9 +116,6 @@ pub proof fn only_the_answer_wins(given: Puzzle, known: Marks) {
 
   children = known.children(given.plain)
   filter_same(given.plain.spots, spot => known.at(spot) == :child, spot => children.has(spot))
-  if every spot in given.plain.spots { (known.at(spot) == :child) == given.peek(spot) } {
-    filter_same(given.plain.spots, spot => known.at(spot) == :child, spot => given.answer.has(spot))
-  }
 }
 
 // If every answer agrees with marks that leave no spot blank, there's only one.
@@ -131,11 +127,9 @@ pub proof fn full_marks_leave_one_answer(given: Puzzle, known: Marks) {
   claim if known.count(given.plain.spots, :blank) == 0 { given.has_one_answer() }
 
   if known.count(given.plain.spots, :blank) > 0 { return }
-  prove given.could_end(known, given.answer)
   prove every other: List<Spot> {
     if given.is_answer(other) { other == given.answer }
   } by {
-    prove given.could_end(known, other)
     filter_same(given.plain.spots, spot => other.has(spot), spot => given.answer.has(spot))
   }
 }

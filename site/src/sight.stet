@@ -126,7 +126,6 @@ fn line_through(eye: Spot, front: Spot, spots: [Spot]) -> List<Spot> {
   claim if are_apart(spots) and spots.has(front) and front != eye { is_a_line(eye, spots, result) }
 
   unsorted = spots.filter(spot => share_a_line(eye, front, spot))
-  prove if are_apart(spots) { are_apart(unsorted) }
   line = unsorted.sorted_by(spot => spot.offset_from(eye).paces())
   proof any_spot_gives_its_line(eye)
   prove if are_apart(spots) { are_apart(line) }

@@ -56,6 +56,7 @@ pub fn solve(given: Puzzle, refutations: Int) -> Attempt {
 
   var known = Marks(), moves = List<Move>(), refutations_left = refutations
   loop {
+    // The marks never rule an answer out, so once they're complete, all the answers are the same.
     invariant every answer: List<Spot> {
       if given.is_answer(answer) { given.could_end(known, answer) }
     }
@@ -105,6 +106,7 @@ fn refute(given: Puzzle, known: Marks, spot: Spot, supposed: Mark, limit: Int) -
   var trial = copy known, chain = List<Step>()
   trial.set(spot, supposed)
   loop {
+    // An answer that had what's supposed would fit the whole chain, so a conflict rules it out.
     invariant every answer: List<Spot> {
       if given.could_end(known, answer) and mark_in(answer, spot) == supposed {
         given.could_end(trial, answer)

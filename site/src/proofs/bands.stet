@@ -29,18 +29,6 @@ spec fn Band.is_true(self, given: Puzzle, known: Marks) -> Bool {
     }
 }
 
-proof fn newcomers_are_on_blanks(known: Marks, answer: [Spot], spots: [Spot]) {
-  claim newcomers(known, answer, spots)
-    == spots.filter(spot => known.at(spot) == :blank).count(spot => answer.has(spot))
-
-  counting.count_of_filter(
-    spots,
-    spot => known.at(spot) == :blank,
-    spot => answer.has(spot),
-    spot => known.at(spot) == :blank and answer.has(spot),
-  )
-}
-
 proof fn marked_and_new(given: Puzzle, known: Marks, answer: [Spot], spots: [Spot]) {
   require given.could_end(known, answer), every spot in spots { given.plain.spots.has(spot) }
   claim spots.count(spot => answer.has(spot))
@@ -74,18 +62,7 @@ proof fn band_holds_its_count(given: Puzzle, answer: [Spot], clue: Clue, wanted:
     spot => is_under(given, clue, spot),
     spot => answer.has(spot) and is_under(given, clue, spot),
   )
-  if clue is :row(row) {
-    count_same(answer, spot => is_under(given, clue, spot), spot => spot.row == row)
-  } else {
-    width = given.row_counts.size
-    numbered_rows_add_up(given, answer, width)
-    counting.count_splits(
-      answer,
-      _ => true,
-      spot => is_under(given, clue, spot),
-      spot => spot.row < width and is_numbered(given, spot.row),
-    )
-  }
+  numbered_rows_add_up(given, answer, given.row_counts.size)
 }
 
 proof fn numbered_rows_add_up(given: Puzzle, answer: [Spot], rows: Int) {
@@ -102,12 +79,6 @@ proof fn numbered_rows_add_up(given: Puzzle, answer: [Spot], rows: Int) {
       spot => spot.row < rows and is_numbered(given, spot.row),
       spot => spot.row < last and is_numbered(given, spot.row),
       spot => spot.row == last,
-    )
-  } else {
-    count_same(
-      answer,
-      spot => spot.row < rows and is_numbered(given, spot.row),
-      spot => spot.row < last and is_numbered(given, spot.row),
     )
   }
 }

@@ -62,8 +62,6 @@ spec fn line_grows_by_its_blanks(known: Marks, answer: [Spot], line: [Spot]) -> 
 proof fn line_grows(given: Puzzle, known: Marks, answer: [Spot], line: [Spot]) {
   require given.could_end(known, answer), every spot in line { given.plain.spots.has(spot) }
   claim line_grows_by_its_blanks(known, answer, line)
-
-  newcomers_are_on_blanks(known, answer, line)
 }
 
 proof fn level_line_is_in_band(

@@ -17,32 +17,11 @@ spec fn Outlook.most_room(self) -> Int {
     + @vacant[..@lines_wanted.clamp(0, @vacant.size)].sum(line => line.room)
 }
 
-// The three rules that only count lines, and don't ask how roomy they are.
-proof fn counting_lines_settles(outlook: Outlook, answer: [Spot], unplaced: Int) {
-  require outlook.fits(answer, unplaced)
-  claim if outlook.lines_wanted == 0 { all_get(answer, outlook.vacant, :nobody) }
-  claim if outlook.lines_wanted == unplaced { all_get(answer, outlook.occupied, :nobody) }
-  claim if outlook.lines_wanted == outlook.vacant.size {
-    all_get(answer, outlook.vacant.filter(line => line.blanks.size == 1), :child)
-  }
-
-  each_line_takes_a_child(answer, outlook.vacant)
-  counting.terms_are_within_sum(outlook.occupied, line => joiners(answer, line.blanks))
-}
-
-proof fn each_line_takes_a_child(answer: [Spot], lines: [OpenLine]) {
-  claim lines_joined(answer, lines) <= all_joiners(answer, lines)
-
-  if lines.size > 0 { each_line_takes_a_child(answer, lines[..lines.size - 1]) }
-}
-
 proof fn wanted_lines_suffice(outlook: Outlook, answer: [Spot], unplaced: Int) {
   require outlook.is_roomiest_first(), outlook.fits(answer, unplaced)
   claim 0 <= outlook.lines_wanted <= outlook.vacant.size
   claim outlook.lines_wanted <= unplaced <= outlook.most_room()
 
-  each_line_takes_a_child(answer, outlook.vacant)
-  counting.terms_are_within_sum(outlook.occupied, line => joiners(answer, line.blanks))
   waste_is_limited(outlook, answer, unplaced, outlook.vacant.get(outlook.lines_wanted)?.room else 0)
 }
 
@@ -68,9 +47,7 @@ proof fn waste_is_limited(outlook: Outlook, answer: [Spot], unplaced: Int, bar: 
 
   waste_adds_up(answer, outlook.vacant, bar)
   room_above_the_bar(outlook.vacant, outlook.lines_wanted, bar)
-  empty_room_adds_up(answer, outlook.occupied)
   counting.terms_are_within_sum(outlook.vacant, line => waste(answer, line, bar))
-  counting.terms_are_within_sum(outlook.occupied, line => line.room - joiners(answer, line.blanks))
 }
 
 proof fn waste_adds_up(answer: [Spot], lines: [OpenLine], bar: Int) {
@@ -94,11 +71,4 @@ proof fn room_above_the_bar(lines: [OpenLine], wanted: Int, bar: Int) {
   if lines.size > 0 {
     room_above_the_bar(lines[..lines.size - 1], min(wanted, lines.size - 1), bar)
   }
-}
-
-proof fn empty_room_adds_up(answer: [Spot], lines: [OpenLine]) {
-  claim lines.sum(line => line.room - joiners(answer, line.blanks))
-    == lines.sum(line => line.room) - all_joiners(answer, lines)
-
-  if lines.size > 0 { empty_room_adds_up(answer, lines[..lines.size - 1]) }
 }

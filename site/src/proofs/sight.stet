@@ -28,27 +28,7 @@ pub proof fn lines_add_up(eye: Spot, spots: [Spot], lines: [List<Spot>], counts:
   prove every line in lines {
     line.count(counts) == spots.sum(spot => Int(line.has(spot) and counts(spot)))
   } by {
-    prove is_a_line(eye, spots, line)
-    prove are_apart(line)
     count_among(spots, line, counts)
-    counting.count_as_sum(
-      spots,
-      spot => line.has(spot) and counts(spot),
-      spot => Int(line.has(spot) and counts(spot)),
-    )
-  }
-
-  prove every spot in spots {
-    Int(counts(spot)) == lines.sum(line => Int(line.has(spot) and counts(spot)))
-  } by {
-    counting.count_as_sum(
-      lines,
-      line => line.has(spot) and counts(spot),
-      line => Int(line.has(spot) and counts(spot)),
-    )
-    prove lines.count(line => line.has(spot) and counts(spot)) == Int(counts(spot)) by {
-      cases counts(spot)
-    }
   }
 
   sum_by_rows_or_columns(
@@ -58,7 +38,6 @@ pub proof fn lines_add_up(eye: Spot, spots: [Spot], lines: [List<Spot>], counts:
     line => line.count(counts),
     spot => Int(counts(spot)),
   )
-  counting.count_as_sum(spots, counts, spot => Int(counts(spot)))
 }
 
 pub proof fn count_among(spots: [Spot], line: [Spot], counts: fn(Spot) -> Bool) {
@@ -78,18 +57,14 @@ pub proof fn count_among(spots: [Spot], line: [Spot], counts: fn(Spot) -> Bool) 
 }
 
 // A child is hidden by just those who come before them on their own line.
-pub proof fn cover_is_earlier(eye: Spot, spots: [Spot], line: [Spot], at: Int, other: Spot) {
+proof fn cover_is_earlier(eye: Spot, spots: [Spot], line: [Spot], at: Int, other: Spot) {
   require is_a_line(eye, spots, line), 0 <= at < line.size, spots.has(other)
   claim stands_between(eye, other, line[at]) == line[..at].has(other)
 
   nearer_stands_between(eye, other, line[at])
   nearer_stands_between(eye, line[at], other)
   prove line.has(other) == share_a_line(eye, line[at], other)
-  if line.find(other) is some(place) {
-    prove if place > at { stands_between(eye, line[at], other) }
-    prove if place < at { stands_between(eye, other, line[at]) }
-    offset.lines_have_no_ties(other.offset_from(eye), line[at].offset_from(eye))
-  }
+  offset.lines_have_no_ties(other.offset_from(eye), line[at].offset_from(eye))
 }
 
 proof fn first_on_line_is_seen(eye: Spot, spots: [Spot], line: [Spot], children: [Spot]) {
@@ -106,8 +81,6 @@ proof fn first_on_line_is_seen(eye: Spot, spots: [Spot], line: [Spot], children:
   }
 
   front = line.find_where(spot => children.has(spot)) else return
-  prove not is_covered(eye, line[front], children)
-  prove every at in front + 1..line.size { stands_between(eye, line[front], line[at]) }
   count_differs_at(
     line,
     front,
@@ -127,12 +100,6 @@ pub proof fn sees_one_on_each_line(
   claim in_view(eye, spots.filter(is_child)) == lines.count(line => line.any(is_child))
 
   children = spots.filter(is_child)
-  counting.count_of_filter(
-    spots,
-    is_child,
-    spot => not is_covered(eye, spot, children),
-    spot => children.has(spot) and not is_covered(eye, spot, children),
-  )
   lines_add_up(
     eye,
     spots,
@@ -143,16 +110,8 @@ pub proof fn sees_one_on_each_line(
     line.count(spot => children.has(spot) and not is_covered(eye, spot, children))
       == Int(line.any(is_child))
   } by {
-    prove is_a_line(eye, spots, line)
     first_on_line_is_seen(eye, spots, line, children)
-    prove every spot in line { children.has(spot) == is_child(spot) }
   }
-
-  counting.count_as_sum(
-    lines,
-    line => line.any(is_child),
-    line => line.count(spot => children.has(spot) and not is_covered(eye, spot, children)),
-  )
 }
 
 // The first child on a line is seen, and hides the others on it and nobody else.

@@ -62,7 +62,20 @@ proof fn band_holds_its_count(given: Puzzle, answer: [Spot], clue: Clue, wanted:
     spot => is_under(given, clue, spot),
     spot => answer.has(spot) and is_under(given, clue, spot),
   )
-  numbered_rows_add_up(given, answer, given.row_counts.size)
+  if clue is :row(row) {
+    // A numbered row's count is a clue as it stands.
+    count_same(answer, spot => is_under(given, clue, spot), spot => spot.row == row)
+  } else {
+    // The other rows hold whoever isn't in a numbered one.
+    width = given.row_counts.size
+    numbered_rows_add_up(given, answer, width)
+    counting.count_splits(
+      answer,
+      _ => true,
+      spot => is_under(given, clue, spot),
+      spot => spot.row < width and is_numbered(given, spot.row),
+    )
+  }
 }
 
 proof fn numbered_rows_add_up(given: Puzzle, answer: [Spot], rows: Int) {

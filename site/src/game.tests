@@ -1,7 +1,7 @@
 import json
 import test_tabs { BrowserTab, css, open_blank_tab }
 import ./helpers { marked }
-import ./playing { click_spots, spots_saying }
+import ./playing { click_spots, spot, spots_saying }
 
 with test_tabs
 
@@ -34,4 +34,76 @@ test "winning a fresh puzzle that has been replaced doesn't tick off the new one
   tab.click("Puzzles")
   expect tab.count(css(".tile.solved")) == 0
   expect tab.texts(css(".total")) == ["0 of 9 children placed"]
+}
+
+type Play = click | right_click | key | drag | hint | undo | redo | start_over
+
+// Leaves a child at B2, something to undo and to redo, and a hint to follow.
+fn mid_game() -> BrowserTab {
+  tab = open_with(Progress { last_opened: fresh_title, fresh_chart: book.levels[0].chart })
+  click_spots(tab, "B2 C3")
+  tab.click("Undo")
+  tab.click("Hint")
+  tab
+}
+
+fn make(tab: BrowserTab, play: Play) {
+  match play {
+    :click => tab.click(spot("C3"))
+    :right_click => tab.right_click(spot("C1"))
+    :key => tab.press_in(spot("C1"), "x")
+    :drag => tab.drag(spot("B2"), spot("B3"))
+    :hint => tab.click("Cross them out")
+    :undo => tab.click("Undo")
+    :redo => tab.click("Redo")
+    :start_over => tab.click("Start over")
+  }
+}
+
+fn saved_in(tab: BrowserTab) -> Progress {
+  json.decode<Progress>(tab.stored(:local, "progress") else panic("nothing is saved"))
+}
+
+test "no move changes a puzzle that the player hasn't seen as it now stands" {
+  set_time_limit(2m)
+  (play, is_replaced) = (each(Play.all), each(false, true))
+  tab = mid_game()
+  var newer = saved_in(tab)
+  if is_replaced {
+    newer.fresh_chart = book.levels[8].chart
+  } else {
+    newer.marks[fresh_title] = marked("B2 D4")
+  }
+
+  miss(tab, newer)
+  make(tab, play)
+  expect saved_in(tab) == newer
+}
+
+test "every move is still saved when the missed save was of another puzzle" {
+  set_time_limit(2m)
+  play = each(Play.all)
+  tab = mid_game()
+  var newer = saved_in(tab)
+  newer.marks["Two queues"] = marked("A3")
+  miss(tab, newer)
+  make(tab, play)
+  expect saved_in(tab).marks_for("Two queues") == marked("A3")
+  expect saved_in(tab).marks_for(fresh_title) == match play {
+    :click | :redo => marked("B2 C3")
+    :right_click | :key => marked("B2", nobody: "C1")
+    :drag => marked("B2", nobody: "B3")
+    :hint => marked("B2", nobody: "A2 A3 A4")
+    :undo | :start_over => Marks()
+  }
+}
+
+test "marks that couldn't be saved are saved by the next move that can be" {
+  tab = open_with(Progress {})
+  click_spots(tab, "B2")
+  tab.set_storage_full(true)
+  click_spots(tab, "C3")
+  tab.set_storage_full(false)
+  click_spots(tab, "C4")
+  expect saved_in(tab).marks_for("Single file") == marked("B2 C3 C4")
 }

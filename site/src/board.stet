@@ -18,6 +18,13 @@ var last_focused = Spot { column: 0, row: 0 }
 live width = game.puzzle.plain.width
 live tab_stop = nearest_spot(@last_focused.column, @last_focused.row)
 
+// A drag doesn't carry on into a puzzle that another tab has put in this one's place.
+task end_drag {
+  restart on game.puzzle
+
+  release()
+}
+
 fn nearest_spot(column: Int, row: Int) -> Spot {
   Spot { column: column.clamp(0, @width - 1), row: row.clamp(0, @width - 1) }
 }

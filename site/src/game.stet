@@ -145,6 +145,6 @@ fn make_step(made: Marks) {
 
 fn save(made: Marks) {
   @is_sweeping = false
-  (open_title, is_won) = (copy @level.title, is_won_by(made))
-  @saved.change(it => it.keep(open_title, made, is_won))
+  (shown, open_title, is_won) = (copy @saved.value, copy @level.title, is_won_by(made))
+  @saved.change(it => it.keep(shown, open_title, made, is_won))
 }

@@ -7,6 +7,7 @@ with test_tabs
 
 fn open_with(saved: Progress) -> BrowserTab {
   tab = open_blank_tab()
+  tab.set_reduced_motion(true)
   tab.store(:local, "progress", json.encode(saved))
   tab.visit("/")
   tab

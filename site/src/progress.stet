@@ -17,9 +17,26 @@ pub Progress is Json
 
 pub fn Progress.marks_for(self, title: Str) -> Marks { @marks.get(title) else Marks() }
 
-pub fn Progress.keep(edit self, title: Str, made: Marks, is_solved: Bool) {
-  claim @marks.get(title) == made
-  claim @solved.has(title) == (is_solved or old @solved.has(title))
+// Whether both have the same puzzle under this title, with the same marks.
+fn Progress.agrees_with(self, other: Progress, title: Str) -> Bool {
+  claim if identical(self, other) { result }
+
+  @marks_for(title) == other.marks_for(title)
+    and (title != fresh_title or @fresh_chart == other.fresh_chart)
+}
+
+// Records a move that was made while the page was showing `shown`.
+pub fn Progress.keep(edit self, shown: Progress, title: Str, made: Marks, is_solved: Bool) {
+  claim if (old self).agrees_with(shown, title) {
+    @marks.get(title) == made and @solved.has(title) == (is_solved or old @solved.has(title))
+  }
+
+  // Marks that the player hasn't seen are never overwritten, nor is a puzzle that they haven't seen
+  // marked or ticked off.
+  claim if old @marks_for(title) != shown.marks_for(title) { identical(self, old self) }
+  claim if title == fresh_title and old @fresh_chart != shown.fresh_chart {
+    identical(self, old self)
+  }
 
   // Playing one puzzle never loses the work on another, or a win.
   claim every other, kept in old @marks { other == title or @marks.get(other) == kept }
@@ -29,6 +46,7 @@ pub fn Progress.keep(edit self, title: Str, made: Marks, is_solved: Bool) {
   // Nor does it tick another off.
   claim every won in @solved { won == title or old @solved.has(won) }
 
+  if not @agrees_with(shown, title) { return }
   @marks[title] = made
   if is_solved and not @solved.has(title) { @solved.push(title) }
 }

@@ -55,3 +55,14 @@ test "a saved fresh puzzle that can't be read gives way to the book" {
   tab.reload()
   expect tab.is_visible("Puzzle 1 of 18")
 }
+
+test "so does one that has more than one answer" {
+  tab = open_tab("/")
+  tab.store(
+    :local,
+    "progress",
+    `{"last_opened":"A fresh plain","fresh_chart":"S o o\n. . .\n. . ."}`,
+  )
+  tab.reload()
+  expect tab.is_visible("Puzzle 1 of 18")
+}

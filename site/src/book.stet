@@ -15,6 +15,13 @@ fn is_solvable(level: Level) -> Bool {
   solver.solve(level.puzzle(), 2).blanks_left == 0
 }
 
+// A chart from outside the book, such as one that was saved, may be any text at all.
+pub fn Level.of(title: Str, written: Str) -> Level? {
+  claim if result is some(level) { level.puzzle().has_one_answer() }
+
+  chart.read(written).map(_ => Level { title, chart: written })
+}
+
 // The build runs the solver on every level, so a chart with two answers can't be released.
 const are_all_solvable = levels.all(is_solvable)
 

@@ -34,8 +34,7 @@ pub var tool = Mark.child
 pub live solved_titles = @saved.value.solved
 live fresh_chart = @saved.value.fresh_chart
 
-pub live fresh_level =
-  chart.read(@fresh_chart).map(_ => Level { title: fresh_title, chart: @fresh_chart })
+pub live fresh_level = Level.of(fresh_title, @fresh_chart)
 
 live levels = if @fresh_level is some(fresh) { book.levels + [fresh] } else { book.levels }
 pub live level_index = @levels.find_where(level => level.title == @title) else 0

@@ -19,7 +19,8 @@ fn is_solvable(level: Level) -> Bool {
 pub fn Level.of(title: Str, written: Str) -> Level? {
   claim if result is some(level) { level.puzzle().has_one_answer() }
 
-  chart.read(written).map(_ => Level { title, chart: written })
+  level = Level { title, chart: written }
+  if chart.read(written) is not none and is_solvable(level) { level } else { none }
 }
 
 // The build runs the solver on every level, so a chart with two answers can't be released.

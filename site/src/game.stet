@@ -121,7 +121,7 @@ pub fn end_sweep() { @is_sweeping = false }
 pub fn take_hint() {
   if @is_solved { return }
   if @hint is some(shown) { return make_step(@marks.painted(shown.spots, shown.mark)) }
-  @last_hint = hint.about(@puzzle, @marks)
+  @last_hint = hint.about(@puzzle, @marks) else panic("an unsolved level always has a next move")
   if @last_hint?.seeker is some(index) { watch_from(index) }
 }
 

@@ -1,3 +1,5 @@
+import ./book
+import ./chart
 import ./helpers { fresh_puzzle }
 import ./search { all_answers }
 
@@ -9,6 +11,7 @@ fn expect_sound(recipe: Recipe, seed: Int) {
   expect made.row_counts.any(count => count is none)
     and made.row_counts.any(count => count is not none)
   expect all_answers(made).size == 1
+  expect book.Level.of("Saved", chart.write(made))?.puzzle() == made
 }
 
 test "a small puzzle follows its recipe and has one answer" { expect_sound(:small, each(0..40)) }

@@ -25,6 +25,13 @@ test "a drag crosses out blank spots, spares children, and is one step to undo" 
   expect spots_saying(tab, "crossed out") == "" and spots_saying(tab, "child") == "B3"
 }
 
+test "a quick drag along a row misses none of its spots" {
+  tab = open_tab("/")
+  drag_through(tab, "B1 B4")
+  tab.pointer_up()
+  expect spots_saying(tab, "crossed out") == "B1 B2 B3 B4"
+}
+
 test "a drag that comes back to its start places no child, and the next click still does" {
   tab = open_tab("/")
   drag_through(tab, "B1 B2 B1")

@@ -32,6 +32,27 @@ test "a quick drag along a row misses none of its spots" {
   expect spots_saying(tab, "crossed out") == "B1 B2 B3 B4"
 }
 
+test "a drag crosses out the same spots, however few of them it's reported on" {
+  set_time_limit(2m)
+  (reported, crossed) = each(
+    ("C7 C4 C1", "C1 C2 C3 C4 C5 C6 C7"),
+    ("A7 D7", "A7 B7 C7 D7"),
+    ("F1 B5", "C4 D3 E2 F1"),
+    ("A1 E3", "A1 C2 E3"),
+    ("G1 G5", "G1 G2 G4 G5"),
+    // Nothing is crossed out between the two ends of a drag that turns a corner.
+    ("D3 D5 F5", "D3 D4 D5 E5 F5"),
+  )
+
+  tab = open_tab("/")
+  open_puzzle(tab, "Nowhere to hide")
+  drag_through(tab, reported)
+  tab.pointer_up()
+  expect spots_saying(tab, "crossed out") == crossed
+  tab.click("Undo")
+  expect tab.is_disabled("Start over")
+}
+
 test "a drag that comes back to its start places no child, and the next click still does" {
   tab = open_tab("/")
   drag_through(tab, "B1 B2 B1")

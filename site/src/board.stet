@@ -4,11 +4,12 @@ import ./animation
 import ./art/ground
 import ./game
 import ./names
+import ./offset
 import ./picture { Picture }
 import ./plain
 import ./sight { Spot }
 
-// Where the mouse button went down, while it's held, and whether it has been to another spot since.
+// Where the mouse was last, while its button is held, and whether it has been to another spot.
 var pressed: Spot? = none
 var has_dragged = false
 
@@ -94,9 +95,15 @@ fn enter(spot: Spot, event: PointerEvent) {
 
   // The button may have been let go where the page couldn't hear it.
   if event.pressure == 0.0 { release() }
-  start = @pressed else return
+  last = @pressed else return
+  @pressed = spot
   @has_dragged = true
-  game.sweep([start, spot])
+  game.sweep([last, spot] + spots_between(last, spot))
+}
+
+// A quick drag is only reported now and then, but it must have passed over these.
+fn spots_between(from: Spot, to: Spot) -> List<Spot> {
+  plain.grid(@width).filter(spot => offset.blocks(spot.offset_from(from), to.offset_from(from)))
 }
 
 fn release() {

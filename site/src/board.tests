@@ -101,3 +101,12 @@ test "Tab can still reach the plain after a larger one" {
   open_puzzle(tab, "Single file")
   expect tab.name_of(css(".spot[tabindex='0']")) == "D4, unmarked"
 }
+
+test "in a narrow window, the arrow keys don't take the focus under the toolbar" {
+  tab = open_tab("/")
+  open_puzzle(tab, "Nowhere to hide")
+  tab.resize(683, 600)
+  tab.focus(spot("A1"))
+  for _ in 0..6 { tab.press("down") }
+  expect not tab.bounding_box(spot("G1")).overlaps(tab.bounding_box(css(".toolbar")))
+}

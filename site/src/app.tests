@@ -67,6 +67,26 @@ test "the largest puzzle fits a small phone, with its tools in reach" {
   expect not field.overlaps(tools) and tools.y + tools.height <= 640.5
 }
 
+test "whatever the window, each control can be seen when the keys reach it" {
+  set_time_limit(2m)
+  (width, height) = each((320, 640), (683, 600), (683, 340), (844, 390))
+  tab = open_tab("/")
+  open_puzzle(tab, "Nowhere to hide")
+  tab.resize(width, height)
+  tab.focus(spot("A1"))
+
+  // These go down the plain, past five seekers and two tools to Hint, and back up again.
+  for key in (
+    "down ".repeat(6) + "tab ".repeat(8) + "shift+tab ".repeat(8) + "up ".repeat(6)
+  ).words() {
+    tab.press(key)
+    focused = tab.bounding_box(css(":focus"))
+    expect focused.y + focused.height / 2.0 > 0.0 and focused.y + focused.height / 2.0 < F64(height)
+    expect tab.count(css(".toolbar :focus")) == 1
+      or not focused.overlaps(tab.bounding_box(css(".toolbar")))
+  }
+}
+
 test "no run of clicks, keys and reloads breaks the page" {
   set_time_limit(3m)
   open_tab("/").run_random_steps(120)

@@ -77,6 +77,11 @@ main {
 
 /* On a phone, the advice comes straight after the plain, and the tools stay under the thumb. */
 @media (width < 48rem) {
+  /* Whatever takes the focus is scrolled clear of the tools. */
+  html {
+    scroll-padding-bottom: 4rem;
+  }
+
   main {
     padding-bottom: 0;
   }

@@ -17,3 +17,10 @@ test "the help opens by button or key, and keys don't reach the game behind it" 
   tab.press("?")
   expect tab.count(css("dialog")) == 1
 }
+
+test "? lists the keys in a laptop's window that's zoomed to 200%" with test_tabs {
+  tab = open_tab("/")
+  tab.resize(683, 384)
+  tab.press("?")
+  expect tab.is_visible("On the plain, the arrow keys move, Space marks and X crosses out.")
+}

@@ -24,3 +24,13 @@ test "? lists the keys in a laptop's window that's zoomed to 200%" with test_tab
   tab.press("?")
   expect tab.is_visible("On the plain, the arrow keys move, Space marks and X crosses out.")
 }
+
+test "the help says the same in a window of any width" with test_tabs {
+  tab = open_tab("/")
+  tab.press("?")
+  in_full = tab.texts(css("dialog"))
+  for width in [320, 480, 767, 768, 1920] {
+    tab.resize(width, 640)
+    expect tab.texts(css("dialog")) == in_full and not tab.overflows_horizontally(css("dialog"))
+  }
+}

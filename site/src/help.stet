@@ -47,7 +47,7 @@ pub view Help(on.close) {
     </div>
     <div class="spread">
       <Controls/>
-      <shortcuts.Sheet class="wide-only" commands={commands.all}/>
+      <shortcuts.Sheet commands={commands.all}/>
     </div>
   </dialog.Dialog>
 }
@@ -78,6 +78,6 @@ view Controls() {
     <li>
       "Click a seeker for their sight lines and their horizon. There, +2 means that two more are behind."
     </li>
-    <li class="wide-only">"On the plain, the arrow keys move, Space marks and X crosses out."</li>
+    <li>"On the plain, the arrow keys move, Space marks and X crosses out."</li>
   </ul>
 }

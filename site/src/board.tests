@@ -110,3 +110,12 @@ test "in a narrow window, the arrow keys don't take the focus under the toolbar"
   for _ in 0..6 { tab.press("down") }
   expect not tab.bounding_box(spot("G1")).overlaps(tab.bounding_box(css(".toolbar")))
 }
+
+test "holding X down leaves its cross" {
+  tab = open_tab("/")
+  tab.focus(spot("B1"))
+  tab.key_down("x")
+  tab.key_repeat("x")
+  tab.key_up("x")
+  expect spots_saying(tab, "crossed out") == "B1"
+}

@@ -119,3 +119,17 @@ test "holding X down leaves its cross" {
   tab.key_up("x")
   expect spots_saying(tab, "crossed out") == "B1"
 }
+
+test "a key that marks the plain makes one move, however long it's held" {
+  key = each("x", "h", "enter", "space")
+  (tapped, held) = (open_tab("/"), open_tab("/", browser: "other"))
+  tapped.press_in(spot("B1"), key)
+  held.focus(spot("B1"))
+  held.key_down(key)
+  for _ in 0..3 { held.key_repeat(key) }
+
+  held.key_up(key)
+  expect held.screen() == tapped.screen()
+  held.press("ctrl+z")
+  expect held.is_disabled("Undo")
+}

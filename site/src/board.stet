@@ -124,7 +124,7 @@ fn press_key(spot: Spot, event: KeyEvent) {
     "ArrowRight" => move_focus(spot, 1, 0)
     "ArrowUp" => move_focus(spot, 0, -1)
     "ArrowDown" => move_focus(spot, 0, 1)
-    "x" | "X" => game.toggle(spot, :nobody)
+    "x" | "X" => if not event.repeat { game.toggle(spot, :nobody) }
     else => return
   }
 

@@ -17,25 +17,16 @@ pub Progress is Json
 
 pub fn Progress.marks_for(self, title: Str) -> Marks { @marks.get(title) else Marks() }
 
-// Whether both have the same puzzle under this title, with the same marks.
-fn Progress.agrees_with(self, other: Progress, title: Str) -> Bool {
-  claim if identical(self, other) { result }
-
-  @marks_for(title) == other.marks_for(title)
-    and (title != fresh_title or @fresh_chart == other.fresh_chart)
-}
-
 // Records a move that was made while the page was showing `shown`.
 pub fn Progress.keep(edit self, shown: Progress, title: Str, made: Marks, is_solved: Bool) {
-  claim if (old self).agrees_with(shown, title) {
-    @marks.get(title) == made and @solved.has(title) == (is_solved or old @solved.has(title))
-  }
-
   // Marks that the player hasn't seen are never overwritten, nor is a puzzle that they haven't seen
-  // marked or ticked off.
-  claim if old @marks_for(title) != shown.marks_for(title) { identical(self, old self) }
-  claim if title == fresh_title and old @fresh_chart != shown.fresh_chart {
+  // marked or ticked off. Every other move is recorded.
+  spec has_unseen_marks = old @marks_for(title) != shown.marks_for(title)
+  spec is_unseen_puzzle = title == fresh_title and old @fresh_chart != shown.fresh_chart
+  claim if has_unseen_marks or is_unseen_puzzle {
     identical(self, old self)
+  } else {
+    @marks.get(title) == made and @solved.has(title) == (is_solved or old @solved.has(title))
   }
 
   // Playing one puzzle never loses the work on another, or a win.
@@ -46,7 +37,8 @@ pub fn Progress.keep(edit self, shown: Progress, title: Str, made: Marks, is_sol
   // Nor does it tick another off.
   claim every won in @solved { won == title or old @solved.has(won) }
 
-  if not @agrees_with(shown, title) { return }
+  if @marks_for(title) != shown.marks_for(title) { return }
+  if title == fresh_title and @fresh_chart != shown.fresh_chart { return }
   @marks[title] = made
   if is_solved and not @solved.has(title) { @solved.push(title) }
 }

@@ -96,6 +96,13 @@ pub fn Hint.left_to_do(self, known: Marks) -> List<Spot> {
 
 // A hint stays while the player follows it by hand, and goes when they finish or do something else.
 pub fn Hint.still_applies(self, known: Marks) -> Bool {
+  // Following it late leaves the same marks as following it at once would have.
+  claim if result {
+    every spot: Spot {
+      known.painted(@spots, @mark).at(spot) == @asked_about.painted(@spots, @mark).at(spot)
+    }
+  }
+
   done = @spots.filter(spot => known.at(spot) == @mark)
   done.size < @spots.size and known == @asked_about.painted(done, @mark)
 }

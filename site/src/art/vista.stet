@@ -57,6 +57,8 @@ fn draw_sightings(pen: Pen, scene: Scene, view: Panorama, now: Motion) {
   }
 
   claim draw_sighting.calls.size == occupied.size
+  claim never uses brush.label except [draw_sighting]
+  claim never uses figures.draw_hider except [draw_sighting]
 
   for index, column in view.columns.filter(column => not column.ray.children.is_empty()) {
     draw_sighting(pen, scene, view, column, index + 1, now)

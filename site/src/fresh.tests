@@ -1,22 +1,25 @@
 import test_tabs { BrowserTab, becomes_true, css, open_tab, wait }
-import ./playing { click_spots, open_puzzle, spots_saying }
+import ./playing { agree, decline, is_asking, open_puzzle, spot, spots_saying, win_by_hints }
 
 with test_tabs
 
 fn make(tab: BrowserTab, button: Str) {
   tab.click("Puzzles")
   tab.click(button)
+  wait_for_puzzle(tab)
+}
+
+fn wait_for_puzzle(tab: BrowserTab) {
   expect becomes_true(10s, () => tab.count(css("dialog")) == 0)
 }
+
+fn first_blank(tab: BrowserTab) -> Text { spots_saying(tab, "unmarked").first_bytes(2) }
 
 test "a fresh puzzle can be won by hints, outlasts a reload, and leads to another" {
   tab = open_tab("/")
   make(tab, "New 5 × 5")
   expect tab.count(css(".spot")) == 25 and tab.texts(css(".total")) == ["0 of 7 children placed"]
-  for _ in 0..50 {
-    if not tab.is_visible("Found them all!") { tab.press("h") }
-  }
-
+  win_by_hints(tab)
   answer = spots_saying(tab, "child")
   tab.reload()
   expect tab.is_visible("Found them all!") and spots_saying(tab, "child") == answer
@@ -65,4 +68,48 @@ test "so does one that has more than one answer" {
   )
   tab.reload()
   expect tab.is_visible("Puzzle 1 of 18")
+}
+
+test "a new puzzle asks before it replaces a half-played one, but not a blank or a won one" {
+  set_time_limit(2m)
+  tab = open_tab("/")
+  make(tab, "New 5 × 5")
+  child = first_blank(tab)
+  tab.click(spot(child))
+  saved = tab.stored(:local, "progress")
+  tab.click("Puzzles")
+  tab.click("New 6 × 6")
+  expect is_asking(tab)
+  tab.press("escape")
+  wait(2s)
+  expect not is_asking(tab) and tab.is_visible("New 6 × 6")
+  tab.reload()
+  expect tab.stored(:local, "progress") == saved
+  expect tab.count(css(".spot")) == 25 and spots_saying(tab, "child") == child
+
+  tab.click("Puzzles")
+  tab.click("New 6 × 6")
+  agree(tab)
+  wait_for_puzzle(tab)
+  expect tab.count(css(".spot")) == 36 and tab.is_disabled("Start over")
+
+  make(tab, "New 5 × 5")
+  win_by_hints(tab)
+  tab.click("Make a fresh one")
+  expect not is_asking(tab) and becomes_true(10s, () => tab.is_visible("Hint"))
+}
+
+test "it asks even if the fresh puzzle isn't the one that's open" {
+  tab = open_tab("/")
+  make(tab, "New 5 × 5")
+  crossed = first_blank(tab)
+  tab.right_click(spot(crossed))
+  open_puzzle(tab, "Single file")
+  tab.click("Puzzles")
+  tab.click("New 5 × 5")
+  expect is_asking(tab)
+  decline(tab)
+  wait(2s)
+  tab.click("A fresh plain")
+  expect spots_saying(tab, "crossed out") == crossed
 }

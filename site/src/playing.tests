@@ -24,3 +24,18 @@ pub fn open_puzzle(tab: BrowserTab, title: Str) {
   tab.click("Puzzles")
   tab.click(css(".tile[aria-label^=\"{title}\"]"))
 }
+
+pub fn is_asking(tab: BrowserTab) -> Bool { tab.count(css("dialog.confirm")) == 1 }
+
+pub fn agree(tab: BrowserTab) { tab.click(css("dialog.confirm .danger")) }
+
+pub fn decline(tab: BrowserTab) { tab.click("Keep my marks") }
+
+pub fn win_by_hints(tab: BrowserTab) {
+  for _ in 0..100 {
+    if tab.is_visible("Found them all!") { return }
+    tab.press("h")
+  }
+
+  panic("the hints didn't win")
+}

@@ -1,7 +1,7 @@
 import json
-import test_tabs { BrowserTab, css, open_blank_tab }
+import test_tabs { BrowserTab, becomes_true, css, open_blank_tab }
 import ./helpers { marked }
-import ./playing { click_spots, spot, spots_saying }
+import ./playing { agree, click_spots, decline, is_asking, spot, spots_saying }
 
 with test_tabs
 
@@ -12,6 +12,9 @@ fn open_with(saved: Progress) -> BrowserTab {
   tab.visit("/")
   tab
 }
+
+// Another tab saves.
+fn hear(tab: BrowserTab, saved: Progress) { tab.store(:local, "progress", json.encode(saved)) }
 
 // Another tab saves, and the news doesn't reach this one.
 fn miss(tab: BrowserTab, saved: Progress) {
@@ -107,4 +110,41 @@ test "marks that couldn't be saved are saved by the next move that can be" {
   tab.set_storage_full(false)
   click_spots(tab, "C4")
   expect saved_in(tab).marks_for("Single file") == marked("B2 C3 C4")
+}
+
+// The fresh puzzle is won by B2, C3 and D4. It has been won before, which says nothing of its
+// marks.
+fn with_fresh(made: Marks) -> Progress {
+  Progress {
+    last_opened: fresh_title,
+    marks: marks_on(fresh_title, made),
+    solved: [fresh_title],
+    fresh_chart: book.levels[0].chart,
+  }
+}
+
+type News = heard | missed | during_question | during_search
+
+test "a new puzzle asks just when it would take unfinished marks, whenever they were saved" {
+  set_time_limit(3m)
+  news = each(News.all)
+  (made, is_unfinished) = each(
+    (Marks(), false),
+    (marked("B2 C3 D4", nobody: "A2"), false),
+    (marked("", nobody: "A2"), true),
+    (marked("B2 C3 C4"), true),
+  )
+
+  tab = open_with(with_fresh(if news == :during_question { marked("B1") } else { Marks() }))
+  newer = with_fresh(made)
+  if news == :heard { hear(tab, newer) }
+  if news == :missed { miss(tab, newer) }
+  tab.click("Puzzles")
+  tab.click("New 7 × 7")
+  if news is :during_question | :during_search { hear(tab, newer) }
+  if news == :during_question { agree(tab) }
+  expect becomes_true(10s, () => is_asking(tab) or tab.count(css("dialog")) == 0)
+  expect is_asking(tab) == is_unfinished
+  if is_unfinished { decline(tab) }
+  expect (saved_in(tab) == newer) == is_unfinished
 }

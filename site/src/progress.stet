@@ -1,5 +1,6 @@
 // What's kept in the browser between visits. Puzzles are known by their titles.
 import json { Json }
+import ./chart
 import ./marks { Marks }
 
 pub const fresh_title = "A fresh plain"
@@ -43,13 +44,22 @@ pub fn Progress.keep(edit self, shown: Progress, title: Str, made: Marks, is_sol
   if is_solved and not @solved.has(title) { @solved.push(title) }
 }
 
-pub fn Progress.replace_fresh(edit self, chart: Str) {
-  claim @fresh_chart == chart and not @marks.has(fresh_title) and not @solved.has(fresh_title)
+// The fresh puzzle's marks are neither blank nor a win, whether or not it has been won before.
+pub fn Progress.has_unfinished_fresh(self) -> Bool {
+  given = chart.read(@fresh_chart) else return false
+  made = @marks_for(fresh_title)
+  made != Marks() and not given.is_solved_by(made.children(given.plain))
+}
+
+pub fn Progress.replace_fresh(edit self, written: Str) {
+  // Nobody has agreed to lose unfinished marks.
+  claim if old @has_unfinished_fresh() { identical(self, old self) }
+  claim @fresh_chart == written and not @marks.has(fresh_title) and not @solved.has(fresh_title)
   claim every other, kept in old @marks { other == fresh_title or @marks.get(other) == kept }
   claim every won in old @solved { won == fresh_title or @solved.has(won) }
   claim every won in @solved { old @solved.has(won) }
 
-  @fresh_chart = chart
+  @fresh_chart = written
   _ = @marks.swap_remove(fresh_title)
   @solved.retain(title => title != fresh_title)
 }

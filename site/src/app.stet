@@ -1,5 +1,6 @@
 // Nowhere to Hide, a puzzle about sight lines. This file lays out the page.
 import icons { Icon }
+import widgets/dialog
 import widgets/shortcuts
 import widgets/tooltips
 import ./board { Board }
@@ -10,7 +11,12 @@ import ./help { Help }
 import ./horizon { Horizon }
 import ./panel { Heading, Seekers }
 import ./picker { Picker }
+import ./progress { Progress }
 import ./toolbar { Toolbar }
+
+// No part of the page can say that the player agreed to lose their marks, unless they did.
+claim before game.open_fresh(_, agreed) { agreed is none or dialog.confirm returned true }
+claim never uses Progress.replace_fresh except [game.open_fresh]
 
 type Popup = picker | help
 
@@ -41,6 +47,7 @@ view Page() {
       <Coach/>
     </main>
     <tooltips.Tooltips/>
+    <dialog.ConfirmDialog/>
     if @popup == :picker { <Picker on.close={@popup = none}/> }
     if @popup == :help { <Help on.close={@popup = none}/> }
   </div>

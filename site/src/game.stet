@@ -31,6 +31,7 @@ pub var pointed: Spot? = none
 // What a click puts on a spot.
 pub var tool = Mark.child
 
+pub live so_far = @saved.value
 pub live solved_titles = @saved.value.solved
 live fresh_chart = @saved.value.fresh_chart
 
@@ -82,10 +83,12 @@ pub fn open(title: Str) {
   @saved.change(it => it.last_opened = title)
 }
 
-pub fn open_fresh(made: Puzzle) {
+// Returns false, and changes nothing, if that would take marks that weren't in `agreed`.
+pub fn open_fresh(made: Puzzle, agreed: Progress?) -> Bool {
   written = chart.write(made)
-  @saved.change(it => it.replace_fresh(written))
+  if not @saved.change(it => it.replace_fresh(written, agreed)) { return false }
   open(fresh_title)
+  true
 }
 
 fn forget_past() {

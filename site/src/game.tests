@@ -112,8 +112,7 @@ test "marks that couldn't be saved are saved by the next move that can be" {
   expect saved_in(tab).marks_for("Single file") == marked("B2 C3 C4")
 }
 
-// The fresh puzzle is won by B2, C3 and D4. It has been won before, which says nothing of its
-// marks.
+// B2, C3 and D4 win this fresh puzzle. Its earlier win says nothing about its marks now.
 fn with_fresh(made: Marks) -> Progress {
   Progress {
     last_opened: fresh_title,
@@ -139,8 +138,14 @@ test "a new puzzle asks just when it would take unfinished marks, whenever they 
   newer = with_fresh(made)
   if news == :heard { hear(tab, newer) }
   if news == :missed { miss(tab, newer) }
-  tab.click("Puzzles")
-  tab.click("New 7 × 7")
+  loop {
+    tab.click("Puzzles")
+    tab.click(if news == :during_search { "New 7 × 7" } else { "New 5 × 5" })
+
+    // A lucky search is over in its first frame, before another tab could save.
+    if news != :during_search or tab.is_visible("Counting to 100…") { break }
+  }
+
   if news is :during_question | :during_search { hear(tab, newer) }
   if news == :during_question { agree(tab) }
   expect becomes_true(10s, () => is_asking(tab) or tab.count(css("dialog")) == 0)

@@ -1,5 +1,5 @@
 import test_tabs { open_blank_tab, open_tab }
-import ./playing { click_spots, open_puzzle, spot, spots_saying }
+import ./playing { agree, click_spots, decline, is_asking, open_puzzle, spot, spots_saying }
 
 with test_tabs
 
@@ -34,4 +34,21 @@ test "Undo never reaches into another puzzle, or another tab's work" {
   expect tab.is_disabled("Undo") and spots_saying(tab, "child") == "B2 C3"
   open_puzzle(other, "Two queues")
   expect other.is_disabled("Undo")
+}
+
+test "Start over asks first, and declining or Escape changes nothing" {
+  tab = open_tab("/")
+  open_puzzle(tab, "Nowhere to hide")
+  click_spots(tab, "A5 A6 B2 C2")
+  tab.click("Undo")
+  tab.click("Start over")
+  expect is_asking(tab)
+  if each(true, false) { decline(tab) } else { tab.press("escape") }
+  expect not is_asking(tab) and spots_saying(tab, "child") == "A5 A6 B2" and tab.is_enabled("Redo")
+
+  tab.click("Start over")
+  agree(tab)
+  expect spots_saying(tab, "child") == ""
+  tab.click("Undo")
+  expect spots_saying(tab, "child") == "A5 A6 B2"
 }

@@ -153,3 +153,24 @@ test "a new puzzle asks just when it would take unfinished marks, whenever they 
   if is_unfinished { decline(tab) }
   expect (saved_in(tab) == newer) == is_unfinished
 }
+
+test "Start over only clears the marks that it asked about" {
+  set_time_limit(2m)
+  (is_heard, is_replaced) = (each(true, false), each(false, true))
+  tab = mid_game()
+  var newer = saved_in(tab)
+  if is_replaced {
+    newer.fresh_chart = book.levels[8].chart
+  } else {
+    newer.marks[fresh_title] = marked("B2 D4")
+  }
+
+  tab.click("Start over")
+  if is_heard { hear(tab, newer) } else { miss(tab, newer) }
+  agree(tab)
+  expect saved_in(tab) == newer and is_asking(tab)
+  agree(tab)
+  expect saved_in(tab).marks_for(fresh_title) == Marks() and not is_asking(tab)
+  tab.click("Undo")
+  expect saved_in(tab) == newer and tab.is_disabled("Undo")
+}

@@ -1,7 +1,7 @@
 import json
 import test_tabs { BrowserTab, css, open_tab }
 import ./book
-import ./playing { click_spots, open_puzzle, spot, spots_saying }
+import ./playing { agree, click_spots, open_puzzle, spot, spots_saying }
 import ./progress { Progress }
 
 with test_tabs
@@ -41,6 +41,7 @@ test "a hint stays while it's followed by hand, and goes at any other mark or pu
   expect spots_saying(tab, "child") == ""
 
   tab.click("Start over")
+  agree(tab)
   tab.click("Hint")
   open_puzzle(tab, "Two queues")
   expect spots_saying(tab, "ringed") == ""

@@ -128,7 +128,10 @@ pub fn take_hint() {
   if @last_hint?.seeker is some(index) { watch_from(index) }
 }
 
-pub fn start_over() { make_step(Marks()) }
+// Does nothing unless the open puzzle is still as it was when the player was asked.
+pub fn start_over(asked_level: Level, asked_marks: Marks) {
+  if @level == asked_level and @marks == asked_marks { make_step(Marks()) }
+}
 
 pub fn step_back() {
   var made = copy @marks

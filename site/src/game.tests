@@ -60,7 +60,10 @@ fn make(tab: BrowserTab, play: Play) {
     :hint => tab.click("Cross them out")
     :undo => tab.click("Undo")
     :redo => tab.click("Redo")
-    :start_over => tab.click("Start over")
+    :start_over => {
+      tab.click("Start over")
+      agree(tab)
+    }
   }
 }
 

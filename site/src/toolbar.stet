@@ -1,6 +1,28 @@
 // The buttons for marking and for taking marks back.
 import icons { Icon }
+import widgets/dialog
 import ./game
+
+// This goes round again if another tab changes the puzzle during the question.
+action ask_to_start_over() {
+  skip if running
+
+  var detail = "This rubs out all your marks on “{game.level.title}”."
+  while game.has_marks {
+    (level, marks) = (copy game.level, copy game.marks)
+    is_agreed = await dialog.confirm(
+      "Start over?",
+      detail,
+      accept: "Clear the plain",
+      decline: "Keep my marks",
+      is_destructive: true,
+    )
+
+    if not is_agreed { return }
+    game.start_over(level, marks)
+    detail = "Another tab has just changed “{game.level.title}”. This rubs out its marks too."
+  }
+}
 
 pub view Toolbar() {
   <div class="toolbar">
@@ -35,7 +57,7 @@ pub view Toolbar() {
       aria-label="Start over"
       data-tip="Start over"
       disabled={not game.has_marks}
-      on.click={game.start_over()}
+      on.click={ask_to_start_over()}
     >
       <Icon name={icons.eraser}/>
     </button>

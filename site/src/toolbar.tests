@@ -18,6 +18,7 @@ test "starting over can be undone and redone, and doesn't take back a win" {
   expect tab.is_disabled("Undo") and tab.is_disabled("Redo") and tab.is_disabled("Start over")
   click_spots(tab, "B2 C3 D4")
   tab.click("Start over")
+  agree(tab)
   expect spots_saying(tab, "child") == "" and not tab.is_visible("Found them all!")
   tab.press("ctrl+z")
   expect tab.is_visible("Found them all!")

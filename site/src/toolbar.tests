@@ -53,3 +53,18 @@ test "Start over asks first, and declining or Escape changes nothing" {
   tab.click("Undo")
   expect spots_saying(tab, "child") == "A5 A6 B2"
 }
+
+test "Undo outlasts choosing the open puzzle, and another tab's play on a different one" {
+  tab = open_tab("/")
+  open_puzzle(tab, "Nowhere to hide")
+  click_spots(tab, "A5 A6 B2")
+  tab.click("Start over")
+  agree(tab)
+  open_puzzle(tab, "Nowhere to hide")
+  other = open_tab("/")
+  open_puzzle(other, "Two queues")
+  click_spots(other, "A3")
+  expect tab.is_enabled("Undo")
+  tab.click("Undo")
+  expect spots_saying(tab, "child") == "A5 A6 B2" and spots_saying(other, "child") == "A3"
+}

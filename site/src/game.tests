@@ -1,7 +1,7 @@
 import json
-import test_tabs { BrowserTab, becomes_true, css, open_blank_tab }
+import test_tabs { BrowserTab, becomes_true, css, open_blank_tab, open_tab }
 import ./helpers { marked }
-import ./playing { agree, click_spots, decline, is_asking, spot, spots_saying }
+import ./playing { agree, click_spots, decline, is_asking, open_puzzle, spot, spots_saying }
 
 with test_tabs
 
@@ -176,4 +176,69 @@ test "Start over only clears the marks that it asked about" {
   expect saved_in(tab).marks_for(fresh_title) == Marks() and not is_asking(tab)
   tab.click("Undo")
   expect saved_in(tab) == newer and tab.is_disabled("Undo")
+}
+
+table Interruption           | keeps_history: Bool {
+  same_puzzle_chosen         | true
+  other_tab_opens_it         | true
+  other_tab_wins_another     | true
+  missed_move_on_another     | true
+  reload                     | false
+  away_and_back              | false
+  new_puzzle                 | false
+  other_tab_marks_it         | false
+  other_tab_marks_and_undoes | false
+  other_tab_replaces_it      | false
+  missed_move_on_it          | false
+}
+
+fn interrupt(tab: BrowserTab, interruption: Interruption) {
+  var newer = saved_in(tab)
+  match interruption {
+    :same_puzzle_chosen => open_puzzle(tab, fresh_title)
+    :other_tab_opens_it => open_puzzle(open_tab("/"), fresh_title)
+    :other_tab_wins_another => {
+      other = open_tab("/")
+      open_puzzle(other, "Single file")
+      click_spots(other, "B2 C3 D4")
+    }
+    :reload => tab.reload()
+    :away_and_back => for chosen in ["Two queues", fresh_title] { open_puzzle(tab, chosen) }
+    :new_puzzle => {
+      tab.click("Puzzles")
+      tab.click("New 5 × 5")
+      agree(tab)
+      expect becomes_true(10s, () => tab.count(css("dialog")) == 0)
+    }
+    :other_tab_marks_it => click_spots(open_tab("/"), "D4")
+    :other_tab_marks_and_undoes => click_spots(open_tab("/"), "D4 D4")
+    :other_tab_replaces_it => hear(tab, Progress { ..newer, fresh_chart: book.levels[8].chart })
+    :missed_move_on_another | :missed_move_on_it => {
+      played = if interruption == :missed_move_on_it { fresh_title } else { "Two queues" }
+      newer.marks[played] = marked("A3")
+      miss(tab, newer)
+
+      // The page finds out as it saves the first of these.
+      for key in ["ctrl+shift+z", "ctrl+z"] { tab.press(key) }
+    }
+  }
+}
+
+test "Undo and Redo go just when the puzzle is left, or another tab changes it" {
+  set_time_limit(3m)
+  (interruption, tab) = (each(Interruption.all), mid_game())
+  interrupt(tab, interruption)
+  expect tab.is_enabled("Undo") == interruption.keeps_history
+  expect tab.is_enabled("Redo") == interruption.keeps_history
+  if not interruption.keeps_history { return }
+  tab.click("Redo")
+  expect saved_in(tab).marks_for(fresh_title) == marked("B2 C3")
+}
+
+test "a first visit's Undo outlasts choosing its puzzle, and another tab's new one" {
+  tab = open_tab("/")
+  click_spots(tab, "B2")
+  open_puzzle(tab, "Single file")
+  hear(tab, Progress { ..saved_in(tab), fresh_chart: book.levels[8].chart })
+  expect tab.is_enabled("Undo")
 }

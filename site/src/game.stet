@@ -12,13 +12,12 @@ import ./scene { Scene }
 import ./sight { Spot }
 import ./tally
 
-live saved = storage.slot("progress", Progress {}, on.outside_change: forget_past())
+live saved = storage.slot("progress", Progress {}, on.outside_change: catch_up())
 
 // Each tab has its own puzzle open, and begins with the one that was opened last.
 var title = @saved.value.last_opened
 var chosen_seeker: SeekerIndex? = none
 
-// This is cleared when another tab saves, so that Undo can't erase that tab's work.
 var history = undo.History<Marks>.new()
 
 // Whether the latest step in the history is a drag that's still going on.
@@ -73,13 +72,17 @@ pub live next_unsolved = (@levels[@level_index..] + @levels[..@level_index]).fir
   level => not @solved_titles.has(level.title)
 )
 
+// The puzzle and the marks that the history leads up to.
+var last_seen = (@level, @marks)
+
 fn is_won_by(made: Marks) -> Bool { @puzzle.is_solved_by(made.children(@puzzle.plain)) }
 
 pub fn open(title: Str) {
   @title = title
   @chosen_seeker = none
   @pointed = none
-  forget_past()
+  @last_hint = none
+  catch_up()
   @saved.change(it => it.last_opened = title)
 }
 
@@ -91,7 +94,10 @@ pub fn open_fresh(made: Puzzle, agreed: Progress?) -> Bool {
   true
 }
 
-fn forget_past() {
+// Undo mustn't reach into another puzzle, or erase what another tab has done to this one.
+fn catch_up() {
+  if @last_seen == (@level, @marks) { return }
+  @last_seen = (@level, @marks)
   @history.clear()
   @last_hint = none
 }
@@ -152,4 +158,5 @@ fn save(made: Marks) {
   @is_sweeping = false
   (shown, open_title, is_won) = (copy @saved.value, copy @level.title, is_won_by(made))
   @saved.change(it => it.keep(shown, open_title, made, is_won))
+  @last_seen = (@level, @marks)
 }

@@ -242,3 +242,10 @@ test "a first visit's Undo outlasts choosing its puzzle, and another tab's new o
   hear(tab, Progress { ..saved_in(tab), fresh_chart: book.levels[8].chart })
   expect tab.is_enabled("Undo")
 }
+
+test "a first move can be undone, though it's how the page learns of a missed save" {
+  tab = open_with(Progress {})
+  miss(tab, Progress { marks: marks_on("Two queues", marked("A3")) })
+  click_spots(tab, "B2")
+  expect tab.is_enabled("Undo")
+}

@@ -1,5 +1,5 @@
-import test_tabs { css, open_tab }
-import ./playing { click_spots, open_puzzle, spots_saying }
+import test_tabs { BrowserTab, css, open_tab }
+import ./playing { click_spots, open_puzzle, spot, spots_saying }
 
 with test_tabs
 
@@ -46,4 +46,46 @@ test "the page can be played when what was saved is damaged, or nothing can be s
   tab.set_storage_full(true)
   click_spots(tab, "B2 C3 D4")
   expect tab.is_visible("Found them all!")
+}
+
+fn has_notice(tab: BrowserTab) -> Bool {
+  tab.count(css(".toast"), showing: "couldn’t be read") == 1
+}
+
+test "one puzzle's damaged marks cost nothing else, and the page says that they were lost" {
+  set_time_limit(2m)
+  tab = open_tab("/")
+  click_spots(tab, "B2 C3 D4")
+  open_puzzle(tab, "Two queues")
+  tab.right_click(spot("C1"))
+  open_puzzle(tab, "Nowhere to hide")
+  click_spots(tab, "A5 A6")
+  damaged = tab.stored(:local, "progress")?.replace(`"nobody"`, each(`"banana"`, "banana"))
+  tab.store(:local, "progress", damaged, is_heard: false)
+  tab.reload()
+  expect tab.is_visible("Puzzle 18 of 18") and spots_saying(tab, "child") == "A5 A6"
+  expect has_notice(tab)
+  open_puzzle(tab, "Two queues")
+  expect tab.is_disabled("Start over")
+  click_spots(tab, "A3")
+
+  tab.reload()
+  expect not has_notice(tab) and spots_saying(tab, "child") == "A3"
+  open_puzzle(tab, "Single file")
+  expect spots_saying(tab, "child") == "B2 C3 D4"
+  open_puzzle(tab, "Nowhere to hide")
+  expect spots_saying(tab, "child") == "A5 A6"
+  tab.click("Puzzles")
+  expect tab.is_visible("1 of 18 solved") and tab.stored(:local, "progress.unread") == damaged
+}
+
+test "losing all that was saved gets a notice that can be dismissed, and a first visit gets none" {
+  tab = open_tab("/")
+  expect not has_notice(tab)
+  tab.store(:local, "progress", `{oops`, is_heard: false)
+  tab.reload()
+  expect tab.is_visible("Puzzle 1 of 18") and tab.is_disabled("Start over") and has_notice(tab)
+  tab.click("Dismiss")
+  click_spots(tab, "B2")
+  expect not has_notice(tab) and tab.stored(:local, "progress.unread") == `{oops`
 }

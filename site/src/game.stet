@@ -8,11 +8,13 @@ import ./marks { Mark, Marks }
 import ./plain { SeekerIndex }
 import ./progress { Progress, fresh_title }
 import ./puzzle { Puzzle }
+import ./salvage
 import ./scene { Scene }
 import ./sight { Spot }
 import ./tally
 
-live saved = storage.slot("progress", Progress {}, on.outside_change: catch_up())
+live saved =
+  storage.slot("progress", Progress {}, from_text: salvage.read, on.outside_change: catch_up())
 
 // Each tab has its own puzzle open, and begins with the one that was opened last.
 var title = @saved.value.last_opened

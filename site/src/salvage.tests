@@ -1,0 +1,89 @@
+import random { Rng }
+import ./book
+import ./marks { Mark, Marks }
+import ./plain
+import ./progress { fresh_title }
+
+fn any_progress(edit rng: Rng) -> Progress {
+  all = book.levels.map(level => level.title) + [fresh_title]
+  var made = Progress {
+    last_opened: all[rng.below(all.size)],
+    solved: rng.sample(all, rng.between(1, all.size)),
+    fresh_chart: book.levels[rng.below(9)].chart,
+  }
+
+  for title in rng.sample(all, rng.between(1, all.size)) {
+    edit pencilled = made.marks.get_or_insert(title, Marks())
+    for spot in plain.grid(7) { pencilled.set(spot, Mark.all[rng.below(3)]) }
+  }
+
+  made
+}
+
+const scraps = [
+  `"`,
+  `\`,
+  `{`,
+  `}`,
+  "[",
+  "]",
+  ":",
+  ",",
+  " ",
+  "7",
+  "null",
+  `"child"`,
+  `"points"`,
+  "é",
+]
+
+// Swaps a stretch of this ASCII text for some scraps of JSON. It's often at one end, or all of it.
+fn mangled(text: Str, edit rng: Rng) -> Text {
+  from = if rng.chance(0.3) { 0 } else { rng.between(0, text.size) }
+  to = if rng.chance(0.3) { text.size } else { min(from + rng.below(12), text.size) }
+  "{text[..from]}{rng.sample(scraps, rng.below(4)).join("")}{text[to..]}"
+}
+
+test "whatever the page has saved reads back whole, however it's spaced" (seed: u32) {
+  var rng = random.new(seed)
+  whole = any_progress(edit rng)
+  saved = json.encode(whole)
+  for text in [saved, json.pretty(saved), saved.replace("’", `\u2019`)] {
+    expect read(text) == whole
+  }
+}
+
+test "no damage to one puzzle's marks costs anything else" (seed: u32) {
+  var rng = random.new(seed)
+  var whole = any_progress(edit rng)
+  title = whole.marks.keys()[rng.below(whole.marks.size)]
+  part = json.encode(whole.marks_for(title))
+  damaged = json.encode(whole).replace(part, mangled(part, edit rng))
+  var kept = read(damaged) else Progress {}
+  _ = kept.marks.swap_remove(title)
+  _ = whole.marks.swap_remove(title)
+  expect kept == whole
+}
+
+type Part = one_win | fresh_puzzle | last_opened
+
+test "nor does damage to one win, the fresh puzzle or the one last opened" (seed: u32, part: Part) {
+  var rng = random.new(seed)
+  var whole = any_progress(edit rng)
+  var expected = copy whole
+  match part {
+    :one_win => {
+      index = rng.below(whole.solved.size)
+      whole.solved[index] = "#"
+      _ = expected.solved.remove(index)
+    }
+    :fresh_puzzle => {
+      (whole.fresh_chart, expected.fresh_chart) = ("#", "")
+      if whole.last_opened == fresh_title { expected.last_opened = "" }
+    }
+    :last_opened => (whole.last_opened, expected.last_opened) = ("#", "")
+  }
+
+  damaged = json.encode(whole).replace(`"#"`, mangled(`"#"`, edit rng))
+  expect read(damaged) == expected
+}

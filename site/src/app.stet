@@ -2,6 +2,7 @@
 import icons { Icon }
 import widgets/dialog
 import widgets/shortcuts
+import widgets/toasts
 import widgets/tooltips
 import ./board { Board }
 import ./coach { Coach }
@@ -49,6 +50,7 @@ view Page() {
     </main>
     <tooltips.Tooltips/>
     <dialog.ConfirmDialog/>
+    <toasts.ToastList/>
     if @popup == :picker { <Picker on.close={@popup = none}/> }
     if @popup == :help { <Help on.close={@popup = none}/> }
   </div>

@@ -1,6 +1,7 @@
 // The state of play, and every way to change it.
 import storage
 import extra/undo
+import widgets/toasts
 import ./book { Level }
 import ./chart
 import ./hint { Hint }
@@ -14,7 +15,7 @@ import ./sight { Spot }
 import ./tally
 
 live saved =
-  storage.slot("progress", Progress {}, from_text: salvage.read, on.outside_change: catch_up())
+  storage.slot("progress", Progress {}, from_text: salvage.read, on.outside_change: hear_save())
 
 // Each tab has its own puzzle open, and begins with the one that was opened last.
 var title = @saved.value.last_opened
@@ -76,6 +77,25 @@ pub live next_unsolved = (@levels[@level_index..] + @levels[..@level_index]).fir
 
 // The puzzle and the marks that the history leads up to.
 var last_seen = (@level, @marks)
+
+task check_first_read { report_damage() }
+
+fn hear_save() {
+  report_damage()
+  catch_up()
+}
+
+// The next save leaves out whatever couldn't be read, so the old text is put aside first.
+fn report_damage() {
+  text = Storage.get(:local, "progress") else return
+  if not salvage.is_damaged(text) { return }
+  _ = Storage.set(:local, "progress.unread", text)
+  toasts.show(
+    "Saved progress that couldn’t be read has started afresh. Anything that could be read is kept.",
+    kind: :warning,
+    duration: 0s,
+  )
+}
 
 fn is_won_by(made: Marks) -> Bool { @puzzle.is_solved_by(made.children(@puzzle.plain)) }
 

@@ -249,3 +249,14 @@ test "a first move can be undone, though it's how the page learns of a missed sa
   click_spots(tab, "B2")
   expect tab.is_enabled("Undo")
 }
+
+test "damage that comes while the page is open is reported once, and its text is kept" {
+  (is_heard, is_known) = (each(true, false), each(true, false))
+  whole = Progress { marks: marks_on("Two queues", marked("A3")), solved: ["Big sky"] }
+  tab = open_with(if is_known { whole } else { Progress { solved: whole.solved } })
+  damaged = json.encode(whole).replace("child", "chilb")
+  tab.store(:local, "progress", damaged, is_heard: is_heard)
+  click_spots(tab, "B2 C3")
+  expect tab.count(css(".toast")) == 1 and tab.stored(:local, "progress.unread") == damaged
+  expect saved_in(tab) == Progress { ..whole, marks: marks_on("Single file", marked("B2 C3")) }
+}

@@ -1,5 +1,54 @@
-// Reads what was saved, which may be damaged.
+// Reads what was saved, which may be damaged. One lost quote is enough to stop it being JSON, so
+// each part is found by its name and read by itself.
 import json
-import ./progress { Progress }
+import ./book { Level }
+import ./marks { Marks }
+import ./progress { Progress, fresh_title }
 
-pub fn read(saved: Str) -> Progress? { json.try_decode<Progress>(saved) }
+// Keeps every part that can be read. It's never none, but a slot's reader has to be optional.
+pub fn read(saved: Str) -> Progress? {
+  var kept = Progress {}, is_among_wins = false, rest = saved
+  while rest.cut('"') is (_, some(from_quote)) {
+    // Any quote may be the one that opens a word.
+    rest = from_quote
+    (word, after) = word_from(rest) else continue
+    value = after.trim().strip_prefix(":") else {
+      if is_among_wins and is_title(word) { kept.solved.push(word) }
+      continue
+    }
+
+    if word == "solved" {
+      is_among_wins = true
+    } else if word == "last_opened" {
+      is_among_wins = false
+      if text_at(value) is some(title) and is_title(title) { kept.last_opened = title }
+    } else if word == "fresh_chart" and text_at(value) is some(written) {
+      if Level.of(fresh_title, written) is not none { kept.fresh_chart = written }
+    } else if is_title(word) and marks_at(value) is some(made) {
+      kept.marks[word] = made
+    }
+  }
+
+  if kept.last_opened == fresh_title and kept.fresh_chart.is_empty() { kept.last_opened = "" }
+  kept
+}
+
+// Whether the text holds anything that `read` doesn't keep.
+pub fn is_damaged(saved: Str) -> Bool {
+  whole = json.decode_strict<Progress>(saved) catch _ { return true }
+  read(saved) != whole
+}
+
+fn is_title(word: Str) -> Bool {
+  word == fresh_title or book.levels.any(level => level.title == word)
+}
+
+// Reads a string whose opening quote came just before `text`, and returns what follows it too.
+fn word_from(text: Str) -> (Text, Str)? {
+  (spelling, after) = text.cut('"')
+  (try json.unquote("\"{spelling}\""), try after)
+}
+
+fn text_at(value: Str) -> Text? { word_from(try value.trim().strip_prefix(`"`))?.0 }
+
+fn marks_at(value: Str) -> Marks? { json.try_decode<Marks>(value[..=try value.find('}')]) }

@@ -20,28 +20,14 @@ fn any_progress(edit rng: Rng) -> Progress {
   made
 }
 
-const scraps = [
-  `"`,
-  `\`,
-  `{`,
-  `}`,
-  "[",
-  "]",
-  ":",
-  ",",
-  " ",
-  "7",
-  "null",
-  `"child"`,
-  `"points"`,
-  "é",
-]
+const scraps = `"|\|{|}|[|]|:|,| |7|null|"child"|"points"|é`
 
 // Swaps a stretch of this ASCII text for some scraps of JSON. It's often at one end, or all of it.
 fn mangled(text: Str, edit rng: Rng) -> Text {
   from = if rng.chance(0.3) { 0 } else { rng.between(0, text.size) }
   to = if rng.chance(0.3) { text.size } else { min(from + rng.below(12), text.size) }
-  "{text[..from]}{rng.sample(scraps, rng.below(4)).join("")}{text[to..]}"
+  patch = rng.sample(scraps.split('|').list(), rng.below(4)).join("")
+  "{text[..from]}{patch}{text[to..]}"
 }
 
 test "whatever the page has saved reads back whole, however it's spaced" (seed: u32) {
@@ -49,7 +35,7 @@ test "whatever the page has saved reads back whole, however it's spaced" (seed: 
   whole = any_progress(edit rng)
   saved = json.encode(whole)
   for text in [saved, json.pretty(saved), saved.replace("’", `\u2019`)] {
-    expect read(text) == whole
+    expect read(text) == whole and not is_damaged(text)
   }
 }
 
@@ -60,6 +46,7 @@ test "no damage to one puzzle's marks costs anything else" (seed: u32) {
   part = json.encode(whole.marks_for(title))
   damaged = json.encode(whole).replace(part, mangled(part, edit rng))
   var kept = read(damaged) else Progress {}
+  expect kept == whole or is_damaged(damaged)
   _ = kept.marks.swap_remove(title)
   _ = whole.marks.swap_remove(title)
   expect kept == whole
@@ -86,4 +73,18 @@ test "nor does damage to one win, the fresh puzzle or the one last opened" (seed
 
   damaged = json.encode(whole).replace(`"#"`, mangled(`"#"`, edit rng))
   expect read(damaged) == expected
+
+  // Damage can't be told if it leaves just what the page might have saved.
+  expect is_damaged(damaged) or json.try_decode<Progress>(damaged) == expected
+}
+
+test "a text that's cut short keeps the parts before the cut" {
+  saved = `{"last_opened":"Big sky","marks":{},"solved":["Two queues","Big s`
+  expect read(saved) == Progress { last_opened: "Big sky", solved: ["Two queues"] }
+  expect is_damaged(saved[..each(0..=saved.size)])
+}
+
+test "a part that's lost through damage to its name counts as damage" {
+  saved = json.encode(Progress { marks: Map.of([Marks()], it => ("Big sky", it)) })
+  expect is_damaged(saved.replace(each("marks", "Big sky", "points"), "x"))
 }

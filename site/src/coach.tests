@@ -1,7 +1,7 @@
 import json
 import test_tabs { BrowserTab, css, open_tab }
 import ./book
-import ./playing { agree, click_spots, open_puzzle, spot, spots_saying }
+import ./playing { agree, click_spots, open_puzzle, reach_supposing, spot, spots_saying }
 import ./progress { Progress }
 
 with test_tabs
@@ -80,4 +80,15 @@ test "the end of the book offers a fresh puzzle, unless that would replace an un
   later = finish_book(book.levels[1].chart)
   later.click("Next puzzle")
   expect later.texts(css("h2")) == ["A fresh plain"]
+}
+
+test "the labels give what a hint supposes, until it's followed" {
+  tab = open_tab("/")
+  reach_supposing(tab)
+  expect spots_saying(tab, "supposed child") == "A4 A5"
+  expect spots_saying(tab, "supposed empty") == "B4 E1 E5"
+  expect spots_saying(tab, "supposed") == "A4 A5 B4 E1 E5"
+  expect tab.texts(css(".total")) == ["4 of 8 children placed"]
+  tab.click("Cross it out")
+  expect spots_saying(tab, "supposed") == ""
 }

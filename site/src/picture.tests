@@ -1,6 +1,6 @@
 // These read the canvases' own pixels, at places that were worked out by hand.
 import test_tabs { BrowserTab, TestColor, css, open_blank_tab, wait }
-import ./playing { click_spots, spot }
+import ./playing { click_spots, reach_supposing, spot }
 
 with test_tabs
 
@@ -138,4 +138,21 @@ test "the sun sets on a win, and comes back for the next puzzle" {
   tab.click("Next puzzle")
   day = on_horizon(tab, 2.0, 2.0)
   expect dusk.r > dusk.g and day.r < day.g
+}
+
+// How light each point is, in a row across the top of the head of a child at A4 of a 5 by 5.
+fn across_hair(tab: BrowserTab) -> List<Int> {
+  square = tab.bounding_box(css("#plain")).width / 5.0
+  List.filled_by(15, i => {
+    color = tab.color_at(css("#plain"), (3.43 + 0.01 * F64(i)) * square, 0.125 * square)
+    (color.r + color.g + color.b) / 3
+  })
+}
+
+test "a supposed child is hollow where a real one is solid, even without color" {
+  tab = open_page()
+  reach_supposing(tab)
+  expect across_hair(tab).count(lightness => lightness > 180) > 10
+  click_spots(tab, "A4")
+  expect across_hair(tab).all(lightness => lightness < 180)
 }

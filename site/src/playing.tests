@@ -39,3 +39,14 @@ pub fn win_by_hints(tab: BrowserTab) {
 
   panic("the hints didn't win")
 }
+
+// Follows the hints of "Just suppose" until one supposes a child at A5, and leaves that showing.
+pub fn reach_supposing(tab: BrowserTab) {
+  open_puzzle(tab, "Just suppose")
+  for _ in 0..50 {
+    tab.press("h")
+    if tab.has_text(css(".coach"), "Suppose a child stood at A5.") { return }
+  }
+
+  panic("no hint supposed that")
+}

@@ -1,6 +1,9 @@
 import json
 import test_tabs { BrowserTab, css, open_tab }
 import ./book
+import ./hint
+import ./marks { Marks }
+import ./names
 import ./playing { agree, click_spots, open_puzzle, reach_supposing, spot, spots_saying }
 import ./progress { Progress }
 
@@ -91,4 +94,26 @@ test "the labels give what a hint supposes, until it's followed" {
   expect tab.texts(css(".total")) == ["4 of 8 children placed"]
   tab.click("Cross it out")
   expect spots_saying(tab, "supposed") == ""
+}
+
+test "all through a game, the labels suppose just what the hint does" {
+  set_time_limit(3m)
+  level = book.levels[each(12, 13, 17)]
+  (tab, given) = (open_tab("/"), level.puzzle())
+  open_puzzle(tab, level.title)
+  var known = Marks()
+  while not tab.is_visible("Found them all!") {
+    next = hint.about(given, known) else panic("there's always a hint")
+    tab.press("h")
+    supposed = given.plain.spots.filter(place => next.imagined.at(place) != :blank)
+    expect tab.count(css(".spot[aria-label*=supposed]")) == supposed.size
+    for place in supposed {
+      words = if next.imagined.at(place) == :child { "supposed child" } else { "supposed empty" }
+      expect tab.name_of(spot(names.spot(place))).contains(words)
+    }
+
+    tab.press("h")
+    expect tab.count(css(".spot[aria-label*=supposed]")) == 0
+    known.set_all(next.spots, next.mark)
+  }
 }

@@ -63,7 +63,7 @@ view SpotButton(spot: Spot) {
   <button
     id={id_of(spot)}
     class="plain spot"
-    aria-label="{names.spot(spot)}, {describe(spot)}{if is_ringed(spot) { ", ringed" } else { "" }}"
+    aria-label="{names.spot(spot)}, {describe(spot)}{hinted(spot)}"
     tabindex={if spot == @tab_stop { 0 } else { -1 }}
     on.click={click(spot, event)}
     on.contextmenu.prevent={game.toggle(spot, :nobody)}
@@ -135,7 +135,17 @@ fn move_focus(from: Spot, across: Int, down: Int) {
   Window.focus(id_of(nearest_spot(from.column + across, from.row + down)))
 }
 
-fn is_ringed(spot: Spot) -> Bool { game.hint?.left_to_do(game.marks).has(spot) else false }
+// What the hint that's showing adds to a spot's label.
+fn hinted(spot: Spot) -> Text {
+  is_ringed = game.hint?.left_to_do(game.marks).has(spot) else false
+  supposed = match game.scene.supposed_at(spot) {
+    :blank => ""
+    :child => ", a supposed child"
+    :nobody => ", supposed empty"
+  }
+
+  "{supposed}{if is_ringed { ", ringed" } else { "" }}"
+}
 
 fn describe(spot: Spot) -> Text {
   if game.puzzle.plain.seeker_at(spot) is some(index) {

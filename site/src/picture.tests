@@ -144,7 +144,7 @@ test "the sun sets on a win, and comes back for the next puzzle" {
 fn across_hair(tab: BrowserTab) -> List<Int> {
   square = tab.bounding_box(css("#plain")).width / 5.0
   List.filled_by(15, i => {
-    color = tab.color_at(css("#plain"), (3.43 + 0.01 * F64(i)) * square, 0.125 * square)
+    color = tab.color_at(css("#plain"), (3.43 + 0.01 * F64(i)) * square, 0.105 * square)
     (color.r + color.g + color.b) / 3
   })
 }

@@ -1,7 +1,7 @@
 // All that the pictures are drawn from.
 import ./counting
 import ./hint { Hint }
-import ./marks { Marks }
+import ./marks { Mark, Marks }
 import ./plain { SeekerIndex }
 import ./puzzle { Puzzle }
 import ./sight { Spot }
@@ -36,6 +36,9 @@ pub fn Scene.eye(self) -> Spot { @puzzle.plain.seekers[@watcher].spot }
 pub fn Scene.children(self) -> List<Spot> { @marks.children(@puzzle.plain) }
 
 pub fn Scene.is_hidden(self, spot: Spot) -> Bool { sight.is_hidden(@eye(), spot, @children()) }
+
+// What the hint that's showing supposes of a spot, which is :blank if it supposes nothing.
+pub fn Scene.supposed_at(self, spot: Spot) -> Mark { @hint?.imagined.at(spot) else :blank }
 
 pub fn Scene.rays(self) -> List<Ray> {
   spec eye = @eye()

@@ -10,6 +10,7 @@ pub Point is vector
 pub const ink = "#33291f"
 pub const paper = "#fffaf0"
 pub const shade = "#2c3a52"
+pub const blue = "#1560b0"
 
 pub fn oval(pen: Pen, x: F64, y: F64, half_width: F64, half_height: F64, color: Str) {
   pen.fill_style = color
@@ -42,6 +43,15 @@ pub fn stroke(pen: Pen, width: F64, color: Str) {
   pen.line_cap = :round
   pen.stroke_style = color
   pen.stroke()
+}
+
+// Shows the pen's path as something imagined. It's pale and dashed, as well as blue.
+pub fn sketch(pen: Pen, width: F64) {
+  pen.fill_style = "rgb(205 232 253 / 0.8)"
+  pen.fill()
+  pen.set_line_dash([1.3 * width, 2.3 * width])
+  stroke(pen, width, blue)
+  pen.set_line_dash([])
 }
 
 pub fn label(pen: Pen, text: Str, x: F64, y: F64, size: F64, color: Str) {

@@ -46,6 +46,22 @@ pub fn draw_hider(pen: Pen, spot: Spot, ground: Point, full_height: F64, pose: P
   pen.restore()
 }
 
+// A child whom a hint supposes is only an outline, with a question mark for a face.
+pub fn draw_supposed(pen: Pen, feet: Point, height: F64) {
+  stand_at(pen, feet, height)
+  pen.begin_path()
+  pen.arc(0, -75.0, 25.0, 0.65 * pi, 0.35 * pi)
+  for (x, y) in right_side { pen.line_to(x, y) }
+  for (x, y) in right_side.reversed() { pen.line_to(-x, y) }
+  pen.close_path()
+  brush.sketch(pen, 4.5)
+  brush.label(pen, "?", 0.0, -75.0, 38.0, brush.blue)
+  pen.restore()
+}
+
+// That outline, from the hand to between the legs.
+const right_side = [(31.0, -30.0), (17.0, -27.0), (17.0, 0.0), (5.0, 0.0), (0.0, -14.0)]
+
 // A seeker wears a sun hat and looks through binoculars.
 pub fn draw_seeker(pen: Pen, index: SeekerIndex, feet: Point, height: F64) {
   color = names.seeker(index).color

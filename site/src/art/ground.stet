@@ -2,6 +2,7 @@
 import browser
 import math { tau }
 import random
+import ../marks { Mark }
 import ../motion { Motion }
 import ../names
 import ../panorama
@@ -80,25 +81,35 @@ fn draw_ring(pen: Pen, place: Point) {
   disc(pen, place.x, place.y, 19.5, "#ffe9a3")
 }
 
-// What a hint supposes is drawn on blue. The pencil marks fade once the puzzle is won.
+// The pencil marks fade once the puzzle is won.
 fn draw_spot(pen: Pen, scene: Scene, spot: Spot, now: Motion) {
-  imagined = scene.hint?.imagined.at(spot) else :blank
-  mark = if imagined == :blank { scene.marks.at(spot) } else { imagined }
-  place = place_of(spot)
-  if imagined != :blank { disc(pen, place.x, place.y, 16.0, "#a5d4f7") }
+  (mark, place) = (scene.marks.at(spot), place_of(spot))
+  if scene.supposed_at(spot) != :blank { return draw_supposed(pen, scene.supposed_at(spot), place) }
   if mark != :child { pen.global_alpha = 1.0 - 0.75 * now.sunset }
   match mark {
     :blank => {
       disc(pen, place.x, place.y, 8.0, paper)
       disc(pen, place.x, place.y, 5.0, "#75853f")
     }
-    :nobody => for lean in [-7.0, 7.0] {
-      line(pen, place + point(lean, -7.0), place + point(-lean, 7.0), 4.0, "#7d7850")
-    }
+    :nobody => draw_cross(pen, place, "#7d7850")
     :child => figures.draw_hider(pen, spot, place, child_height, pose_at(scene, spot, now), now)
   }
 
   pen.global_alpha = 1.0
+}
+
+fn draw_cross(pen: Pen, place: Point, color: Str) {
+  for lean in [-7.0, 7.0] {
+    line(pen, place + point(lean, -7.0), place + point(-lean, 7.0), 4.0, color)
+  }
+}
+
+fn draw_supposed(pen: Pen, mark: Mark, place: Point) {
+  if mark == :child { return figures.draw_supposed(pen, place, child_height) }
+  pen.begin_path()
+  pen.arc(place.x, place.y, 18.0, 0, tau)
+  brush.sketch(pen, 3.0)
+  draw_cross(pen, place, brush.blue)
 }
 
 fn pose_at(scene: Scene, spot: Spot, now: Motion) -> Pose {

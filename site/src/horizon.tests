@@ -1,5 +1,5 @@
-import test_tabs { css, open_tab }
-import ./playing { click_spots, spot }
+import test_tabs { BrowserTab, css, open_tab }
+import ./playing { click_spots, open_puzzle, spot }
 
 with test_tabs
 
@@ -19,4 +19,16 @@ test "the description counts everyone who's behind the front child" {
   tab = open_tab("/")
   click_spots(tab, "A2 A3 A4")
   expect tab.name_of(css("#horizon")) == "On the horizon: A2 with 2 behind"
+}
+
+fn adas_view() -> BrowserTab {
+  tab = open_tab("/")
+  open_puzzle(tab, "Nowhere to hide")
+  click_spots(tab, "A5 A6 B2 B3 B4 C2 A2")
+  tab
+}
+
+test "the horizon names its children from left to right" {
+  expect adas_view().name_of(css("#horizon"))
+    == "On the horizon: A5 with 1 behind, B4, B3 and B2 with 1 behind"
 }

@@ -116,6 +116,15 @@ test "the number over a child and the tag at their feet show, and each follows i
   expect lettering_at(tab, 98.0) == second and lettering_at(tab, 207.0) != one_behind
 }
 
+// The child at B2 has their name at 79, and the one at C3 at 84.
+test "a name is written over each child's number" {
+  (child, y) = each(("B2", 79.0), ("C3", 84.0))
+  tab = open_page()
+  expect not lettering_at(tab, y).has(false)
+  click_spots(tab, child)
+  expect lettering_at(tab, y).has(false) and lettering_at(tab, y).has(true)
+}
+
 test "pointing at a line on the horizon lights it on the plain" {
   tab = open_page()
   expect on_plain(tab, 1.55, 1.45).b < 200

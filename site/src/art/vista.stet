@@ -91,11 +91,19 @@ fn draw_sighting(pen: Pen, scene: Scene, view: Panorama, column: Column, number:
   spec hidden = column.ray.hidden_count()
   claim before figures.draw_hider(_, spot, _, _, _, _) { column.ray.children.first() == spot }
   claim before brush.label(_, text, _, _, _, _) {
-    text == if brush.label.calls.size == 0 { "{number}" } else { "+{hidden}" }
+    text == match brush.label.calls.size {
+      0 => "{number}"
+      1 => names.spot(column.ray.children[0])
+      else => "+{hidden}"
+    }
   }
 
   claim figures.draw_hider.calls.size == 1
-    and brush.label.calls.size == if hidden > 0 { 2 } else { 1 }
+    and brush.label.calls.size == if hidden > 0 { 3 } else { 2 }
+
+  // The labels are straight above or below their own child.
+  claim before figures.draw_hider(_, _, ground, _, _, _) { identical(ground.x, column.x) }
+  claim before brush.label(_, _, x, _, _, _) { identical(x, column.x) }
 
   front = column.ray.children[0]
   (feet, height) = (feet_of(view, column, front), view.height_at(front))

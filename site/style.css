@@ -67,11 +67,14 @@ main {
   }
 
   .masthead {
+    align-items: start;
+    gap: 0.3rem;
     padding: 0.4rem 0.75rem;
   }
 
   .masthead h1 {
-    font-size: 1.3rem;
+    font-size: 1.05rem;
+    line-height: 1;
   }
 }
 

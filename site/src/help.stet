@@ -76,7 +76,7 @@ view Controls() {
       "To cross spots out, use the Empty tool, or right-click or drag with a mouse. You can win without crossing any."
     </li>
     <li>
-      "Click a seeker for their sight lines and their horizon. There, +2 means that two more are behind."
+      "Click a seeker for their sight lines and their horizon. There, B3 is the spot that a child stands on, and +2 means that two more are behind."
     </li>
     <li>"On the plain, the arrow keys move, Space marks and X crosses out."</li>
   </ul>

@@ -33,11 +33,19 @@ b {
   color: white;
 }
 
-/* The title and the menu fill the top of the sky here, so the caption goes under them. */
+/* Here the caption tucks under the title, which leaves the rest of the sky for the labels. */
 @media (width < 60rem) {
   figcaption {
-    top: 3.1rem;
-    padding-block: 0.2rem;
-    font-size: 0.8rem;
+    top: 1.6rem;
+    left: 0.75rem;
+    translate: none;
+    padding: 0.1rem 0.5rem 0.1rem 0.1rem;
+    font-size: min(0.75rem, 3.2vw);
+    line-height: 1.3;
+  }
+
+  b {
+    margin-right: 0;
+    padding: 0.05rem 0.45rem;
   }
 }

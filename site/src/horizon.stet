@@ -5,6 +5,7 @@ import ./art/scenery { Frame }
 import ./art/vista
 import ./game
 import ./names
+import ./panorama
 import ./picture { Picture }
 
 pub view Horizon() {
@@ -30,7 +31,8 @@ pub view Horizon() {
 }
 
 fn description() -> Text {
-  rays = game.scene.rays().filter(ray => not ray.children.is_empty())
+  turns = panorama.in_turning_order(game.scene.eye(), game.scene.rays())
+  rays = turns.map(turn => turn.ray).filter(ray => not ray.children.is_empty())
   sightings = rays.map(ray => {
     front = names.spot(ray.children[0])
     if ray.hidden_count() == 0 { front } else { "{front} with {ray.hidden_count()} behind" }

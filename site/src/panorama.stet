@@ -7,13 +7,18 @@ import ./sight { Spot }
 // A child with arms out is this wide for their height.
 pub const girth = 0.64
 
+// No label is wider than this, for the size of its lettering.
+pub const label_girth = 1.9
+
+const label_pitch = label_girth + 0.1
 const line_spacing = 5.0
+const tightest_spacing = 2.0
 const margin = 14.0
 
 pub data Column { ray: Ray, x: F64 }
 
 // `tallest` is the height of a child who's one step away.
-pub data Panorama { eye: Spot, columns: List<Column>, tallest: F64 }
+pub data Panorama { eye: Spot, columns: List<Column>, tallest: F64, label_size: F64 }
 
 // Wherever the angles put them, each of the watcher's rays has one column.
 pub spec fn Panorama.shows(self, scene: Scene) -> Bool {
@@ -33,7 +38,8 @@ pub fn Panorama.column_near(self, x: F64) -> Column? {
 }
 
 // Only exact cover counts, so two children who are nearly in line mustn't overlap in the picture.
-// Their lines are eased apart, and if that isn't enough, everyone is drawn smaller.
+// Nor must their labels. Their lines are eased apart, and if that isn't enough, everyone is drawn
+// smaller.
 pub fn lay_out(scene: Scene, width: F64, tallest: F64) -> Panorama {
   claim result.shows(scene)
 
@@ -41,17 +47,40 @@ pub fn lay_out(scene: Scene, width: F64, tallest: F64) -> Panorama {
   turns = in_turning_order(eye, scene.rays())
   bulks =
     turns.map(turn => turn.ray.children.first().map(front => girth * nearness(eye, front)) else 0.0)
-  room = width - 2.0 * margin - line_spacing * F64(turns.size)
-  height = min(tallest, max(room, 0.0) / max(bulks.sum(), girth))
+  fit = fit_into(max(width - 2.0 * margin, 0.0), bulks, tallest)
 
   // A little is added to each side of the view, so that its first and last lines aren't at the
   // edge.
   sweep = (turns.last()?.angle else 0.0) + 0.3
   wanted = turns.map(turn => width * (turn.angle + 0.15) / sweep)
-  xs = spread(wanted, bulks.map(bulk => bulk * height + line_spacing), width)
+  xs = spread(wanted, bulks.map(bulk => fit.width_of(bulk)), width)
   columns = List.filled_by(turns.size, i => Column { ray: turns[i].ray, x: xs[i] })
   prove identical(columns.map(column => column.ray), turns.map(turn => turn.ray))
-  Panorama { eye, columns, tallest: height }
+  Panorama { eye, columns, tallest: fit.height, label_size: fit.label_size }
+}
+
+data Fit { height: F64, label_size: F64, spacing: F64 }
+
+// A line's bulk is the width of its front child, as a share of `height`, or 0 if it has nobody.
+fn Fit.width_of(self, bulk: F64) -> F64 {
+  if bulk == 0.0 { @spacing } else { max(bulk * @height + @spacing, label_pitch * @label_size) }
+}
+
+// The labels have first call on the room, then the gaps between the lines, and then the children.
+fn fit_into(room: F64, bulks: [F64], tallest: F64) -> Fit {
+  empty = F64(bulks.count(bulk => bulk == 0.0))
+  occupied = max(F64(bulks.size) - empty, 1.0)
+  share = max(room - tightest_spacing * empty, 0.0) / occupied
+  label_size = min((0.14 * tallest).clamp(10.0, 14.0), share / label_pitch)
+  spacing = min(line_spacing, (room - occupied * label_pitch * label_size) / max(empty, 1.0))
+  var fit = Fit { height: tallest, label_size, spacing: max(spacing, tightest_spacing) }
+
+  // The labels may fill the room exactly, so half a pixel is allowed for rounding.
+  while fit.height >= 1.0 and bulks.sum(bulk => fit.width_of(bulk)) > room + 0.5 {
+    fit.height -= 1.0
+  }
+
+  fit
 }
 
 pub data Turn { ray: Ray, angle: F64 }

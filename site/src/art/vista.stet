@@ -6,7 +6,7 @@ import ../names
 import ../panorama { Column, Panorama }
 import ../scene { Scene }
 import ../sight { Spot }
-import ./brush { Pen, Point, disc, line, oval, paper, point, slab }
+import ./brush { Pen, Point, line, oval, paper, point, slab }
 import ./figures { Pose }
 import ./scenery { Frame }
 
@@ -85,8 +85,29 @@ fn draw_track(pen: Pen, scene: Scene, view: Panorama, column: Column, length: F6
   }
 }
 
-// Only the child at the front is drawn. The seeker's count is over their head, and a tag at their
-// feet says how many are behind them.
+// The patch that a label is written on, about its middle.
+data Plate { x: F64, y: F64, width: F64, height: F64 }
+
+data Plates { name: Plate, number: Plate, behind: Plate }
+
+// The labels hold still while their child jumps, so that they keep clear of the caption.
+fn plates_of(view: Panorama, column: Column) -> Plates {
+  (front, x, size) = (column.ray.children[0], column.x, view.label_size)
+  (feet, width) = (feet_of(view, column, front), panorama.label_girth * size)
+  over_head = feet.y - 1.05 * view.height_at(front) - size
+  Plates {
+    name: Plate { x, y: over_head - 1.5 * size, width, height: 1.35 * size },
+    number: Plate { x, y: over_head, width: 1.5 * size, height: 1.5 * size },
+    behind: Plate { x, y: feet.y + size, width, height: 1.35 * size },
+  }
+}
+
+fn draw_plate(pen: Pen, plate: Plate, radius: F64, color: Str) {
+  slab(pen, plate.x, plate.y, plate.width, plate.height, radius, color)
+}
+
+// Only the child at the front is drawn. The seeker's count and the name of their spot are over
+// their head, and a tag at their feet says how many are behind them.
 fn draw_sighting(pen: Pen, scene: Scene, view: Panorama, column: Column, number: Int, now: Motion) {
   spec hidden = column.ray.hidden_count()
   claim before figures.draw_hider(_, spot, _, _, _, _) { column.ray.children.first() == spot }
@@ -110,20 +131,15 @@ fn draw_sighting(pen: Pen, scene: Scene, view: Panorama, column: Column, number:
   pose: Pose = if scene.is_solved { :cheering } else { :standing }
   figures.draw_hider(pen, front, feet, height, pose, now)
 
-  size = (view.tallest * 0.14).clamp(9.0, 14.0)
-  over_head = feet.y - (1.05 + now.hop_of(front)) * height - size
-  disc(pen, feet.x, over_head, 0.75 * size, names.seeker(scene.watcher).color)
-  brush.label(
-    pen,
-    "{number}",
-    feet.x,
-    over_head,
-    if number < 10 { size } else { 0.8 * size },
-    "white",
-  )
+  (plates, size) = (plates_of(view, column), view.label_size)
+  draw_plate(pen, plates.number, size, names.seeker(scene.watcher).color)
+  number_size = if number < 10 { size } else { 0.8 * size }
+  brush.label(pen, "{number}", plates.number.x, plates.number.y, number_size, "white")
+  draw_plate(pen, plates.name, 0.3 * size, paper)
+  brush.label(pen, names.spot(front), plates.name.x, plates.name.y, size, brush.ink)
   behind = column.ray.hidden_count()
   if behind > 0 {
-    slab(pen, feet.x, feet.y + size, 2.2 * size, 1.35 * size, size, brush.shade)
-    brush.label(pen, "+{behind}", feet.x, feet.y + size, 0.9 * size, "white")
+    draw_plate(pen, plates.behind, size, brush.shade)
+    brush.label(pen, "+{behind}", plates.behind.x, plates.behind.y, 0.9 * size, "white")
   }
 }

@@ -32,3 +32,16 @@ test "the horizon names its children from left to right" {
   expect adas_view().name_of(css("#horizon"))
     == "On the horizon: A5 with 1 behind, B4, B3 and B2 with 1 behind"
 }
+
+fn line_named(tab: BrowserTab) -> Text { tab.texts(css(".sight-line")).join("") }
+
+test "pointing at a spot names its sight line, nearest first" {
+  tab = adas_view()
+  expect line_named(tab) == ""
+  tab.hover(spot("C6"))
+  expect line_named(tab) == "Sight line: B4 and C6"
+  tab.hover(spot("C3"))
+  expect line_named(tab) == "Sight line: C3, E4 and G5"
+  tab.hover("Hint")
+  expect line_named(tab) == ""
+}

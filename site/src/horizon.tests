@@ -45,3 +45,27 @@ test "pointing at a spot names its sight line, nearest first" {
   tab.hover("Hint")
   expect line_named(tab) == ""
 }
+
+type Way = hover_spot | focus_spot | tap_spot | hover_track | tap_track
+
+test "a sight line is named however it's pointed at, and whatever is on it" {
+  set_time_limit(3m)
+  (way, children) = (each(Way.all), each("", "B3", "B2 C3 D4"))
+  tab = open_tab("/")
+  tab.resize(375, 700)
+
+  // Bo's diagonal runs against reading order, and is in the middle of his view.
+  click_spots(tab, "{children} D1")
+  match way {
+    :hover_spot => tab.hover(spot("A4"))
+    :focus_spot => tab.focus(spot("B3"))
+    :tap_spot => tab.tap(spot("C2"))
+    :hover_track => tab.point_at(css("#horizon"), 187.0, 130.0)
+    :tap_track => {
+      tab.finger_down(css("#horizon"), 187.0, 130.0)
+      tab.finger_up()
+    }
+  }
+
+  expect line_named(tab) == "Sight line: C2, B3 and A4"
+}

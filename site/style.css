@@ -110,7 +110,7 @@ main {
 /* Beside the panel, the plain is as large as the window's height allows. */
 @media (width >= 48rem) {
   main {
-    --plain-size: clamp(22rem, 100dvh - var(--horizon-height) - 3rem, 44rem);
+    --plain-size: clamp(22rem, 100dvh - var(--horizon-height) - 3.5rem, 44rem);
     grid-template-columns: minmax(0, calc(var(--plain-size) + 4.25rem)) 21rem;
     grid-template-rows: repeat(3, auto) 1fr;
     align-items: start;

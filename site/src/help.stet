@@ -76,7 +76,7 @@ view Controls() {
       "To cross spots out, use the Empty tool, or right-click or drag with a mouse. You can win without crossing any."
     </li>
     <li>
-      "Click a seeker for their sight lines and their horizon. There, B3 is the spot that a child stands on, and +2 means that two more are behind."
+      "Click a seeker for their sight lines and their horizon. There, B3 is the spot that a child stands on, and +2 means that two more are behind. Point at a spot or a track to name its line’s spots, nearest first."
     </li>
     <li>"On the plain, the arrow keys move, Space marks and X crosses out."</li>
   </ul>

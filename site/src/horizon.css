@@ -1,12 +1,30 @@
+/* A sight line is named in a strip of its own under the picture, where no other label can be. */
 figure {
   position: relative;
   margin: 0;
+  padding-bottom: 1rem;
 }
 
 .vista {
   display: block;
   width: 100%;
   height: var(--horizon-height);
+}
+
+/* This is always under its track, and never off the edge. */
+.sight-line {
+  position: absolute;
+  bottom: 0;
+  left: var(--along);
+  translate: calc(-1 * var(--along));
+  margin: 0;
+  padding-inline: 0.5rem;
+  border-radius: 4px;
+  background: var(--paper);
+  font-size: 0.75rem;
+  font-weight: 700;
+  line-height: 1rem;
+  white-space: nowrap;
 }
 
 figcaption {

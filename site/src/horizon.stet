@@ -9,20 +9,33 @@ import ./panorama
 import ./picture { Picture }
 
 pub view Horizon() {
+  var frame = Frame(0.0, 0.0)
   live watcher = names.seeker(game.watcher)
 
-  <figure>
+  // A tap has no pointermove. It's heard by its mouseup, which comes after a spot loses the focus.
+  fn point_at_track(event: PointerEvent) {
+    game.point_at(vista.spot_near(game.scene, @frame, event.x))
+  }
+
+  <figure class="horizon">
     <Picture
       id="horizon"
       class="vista"
       role="img"
       aria-label={description()}
-      on.paint={vista.paint(value, game.scene, animation.now)}
-      on.pointermove={game.point_at(
-        vista.spot_near(game.scene, Frame(event.width, event.height), event.x)
-      )}
-      on.pointerleave={game.point_at(none)}
+      on.paint={
+        @frame = Frame(F64(value.client_width), F64(value.client_height))
+        vista.paint(value, game.scene, animation.now)
+      }
+      on.pointermove={point_at_track(event)}
+      on.mouseup={point_at_track(event)}
+      on.pointerleave={if not event.touch { game.point_at(none) }}
     />
+    if vista.pointed_track(game.scene, @frame) is some(track) {
+      <p class="sight-line" style.--along="{100.0 * track.x / max(@frame.width, 1.0)}%">
+        "Sight line: {names.spots(track.ray.spots)}"
+      </p>
+    }
     <figcaption style.--seeker={@watcher.color}>
       <b>"{@watcher.title}’s view"</b>
       " “I can see {game.puzzle.sightings[game.watcher]} of you!”"

@@ -28,6 +28,13 @@ pub fn spot_near(scene: Scene, frame: Frame, x: F64) -> Spot? {
   view_of(scene, frame).column_near(x - left_edge(frame))?.ray.spots.first()
 }
 
+// The sight line of the spot that's pointed at, and how far it's drawn from the frame's left.
+pub fn pointed_track(scene: Scene, frame: Frame) -> Column? {
+  spot = try scene.pointed
+  found = try view_of(scene, frame).columns.first_where(column => column.ray.spots.has(spot))
+  Column { ray: found.ray, x: left_edge(frame) + found.x }
+}
+
 pub fn paint(canvas: HTMLCanvasElement, scene: Scene, now: Motion) {
   // Children and figures are only drawn by draw_sightings, and from the watcher's own rays.
   claim never uses brush.label except [draw_sightings]

@@ -1,5 +1,5 @@
-import test_tabs { css, open_tab }
-import ./playing { click_spots, open_puzzle, spot, spots_saying }
+import test_tabs { BrowserTab, css, open_blank_tab, open_tab }
+import ./playing { click_spots, open_puzzle, reach_supposing, spot, spots_saying }
 
 with test_tabs
 
@@ -90,4 +90,50 @@ test "whatever the window, each control can be seen when the keys reach it" {
 test "no run of clicks, keys and reloads breaks the page" {
   set_time_limit(3m)
   open_tab("/").run_random_steps(120)
+}
+
+// Each way up, with a mouse or with a finger, for which the look has larger buttons.
+fn each_phone() -> (BrowserTab, F64) {
+  (width, height) = each((375, 700), (812, 375))
+  tab = open_blank_tab()
+  if each(false, true) { tab.add_touch_screen() }
+  tab.resize(width, height)
+  tab.set_reduced_motion(true)
+  tab.visit("/")
+  (tab, F64(height))
+}
+
+// They're all in the window at once, with the page at its top, and none covers another.
+fn expect_in_view(tab: BrowserTab, height: F64, selectors: Str) {
+  expect tab.bounding_box(css("html")).y == 0.0 and not tab.overflows_horizontally(css("html"))
+  boxes = selectors.words().list().map(selector => tab.bounding_box(css(selector)))
+  for i, box in boxes {
+    expect box.y >= 0.0 and box.y + box.height <= height
+    expect not boxes[..i].any(other => other.overlaps(box))
+  }
+
+  (first, next) = (tab.bounding_box(spot("A1")), tab.bounding_box(spot("B2")))
+  expect next.x - first.x >= 32.0 and next.y - first.y >= 32.0
+}
+
+const for_play = ".horizon .board .toolbar .coach>button"
+const for_reading = ".board .toolbar .coach"
+
+test "a phone shows the largest plain, the tools, Hint and the horizon together" {
+  set_time_limit(2m)
+  (tab, height) = each_phone()
+  open_puzzle(tab, "Nowhere to hide")
+  expect_in_view(tab, height, for_play)
+  click_spots(tab, "A5 A6 B2 B3 B4 C2 C3 C4 C6 D2 D5 E2 E4 E6 G2 G5 G3")
+  expect tab.is_visible("Found them all!")
+  expect_in_view(tab, height, for_play)
+  expect tab.name_of(css("#horizon"))
+    == "On the horizon: G2, E2, D2, C2, B2, C3 with 1 behind, B4, C4, A5, E4 with 1 behind, D5, C6, E6 and G5"
+}
+
+test "a phone shows a hint's words, its button and the plain together" {
+  set_time_limit(2m)
+  (tab, height) = each_phone()
+  reach_supposing(tab)
+  expect_in_view(tab, height, for_reading)
 }

@@ -1,5 +1,9 @@
+import json
 import test_tabs { BrowserTab, css, open_blank_tab, open_tab }
+import ./book
+import ./marks { Marks }
 import ./playing { click_spots, open_puzzle, reach_supposing, spot, spots_saying }
+import ./progress { Progress }
 
 with test_tabs
 
@@ -136,4 +140,27 @@ test "a phone shows a hint's words, its button and the plain together" {
   (tab, height) = each_phone()
   reach_supposing(tab)
   expect_in_view(tab, height, for_reading)
+}
+
+test "every puzzle fits a phone with its tip or a long hint, which doesn't move the plain" {
+  set_time_limit(4m)
+  (tab, height) = each_phone()
+  for level in book.levels {
+    open_puzzle(tab, level.title)
+    for selectors in [for_play, for_reading] { expect_in_view(tab, height, selectors) }
+    place = tab.bounding_box(css(".field"))
+
+    // With every mark wrong, the hint lists every spot.
+    given = level.puzzle()
+    var wrong = Marks()
+    for at in given.plain.spots {
+      wrong.set(at, if given.peek(at) { :nobody } else { :child })
+    }
+
+    saved = Progress { marks: Map.of([wrong], it => (level.title, it)) }
+    tab.store(:local, "progress", json.encode(saved))
+    tab.press("h")
+    expect tab.is_visible("Rub them out") and tab.bounding_box(css(".field")) == place
+    expect_in_view(tab, height, for_reading)
+  }
 }

@@ -13,6 +13,8 @@
   --met: #2f7d43;
   --over: #a31515;
   --horizon-height: clamp(13rem, 29dvh, 17rem);
+  /* This keeps seven spots 32 pixels apart, with a little to spare. */
+  --smallest-plain: 228px;
   --lift: 0 8px 24px -8px rgb(50 70 10 / 0.45);
 }
 
@@ -80,13 +82,27 @@ main {
 
 /* On a phone, the advice comes straight after the plain, and the tools stay under the thumb. */
 @media (width < 48rem) {
+  :root {
+    --horizon-height: clamp(9.5rem, 100dvh - 40rem, 13rem);
+  }
+
   /* Whatever takes the focus is scrolled clear of the tools. */
   html {
     scroll-padding-bottom: 4rem;
   }
 
+  /* The plain leaves room for a long hint, so that it needn't move when one comes. */
   main {
+    --plain-size: max(var(--smallest-plain), 100dvh - var(--horizon-height) - 19rem);
+    grid-template: repeat(4, auto) 1fr / minmax(0, 1fr);
+    gap: 0.4rem;
+    min-height: calc(100dvh - var(--horizon-height) - 1rem);
     padding-bottom: 0;
+  }
+
+  main > .board {
+    justify-self: center;
+    width: min(100%, var(--plain-size) + 4.25rem);
   }
 
   main > .seekers {
@@ -97,6 +113,7 @@ main {
     position: sticky;
     bottom: 0;
     order: 2;
+    align-self: end;
     margin-inline: -0.75rem;
     padding: 0.4rem 0.75rem;
     background: var(--grass);
@@ -125,9 +142,74 @@ main {
   }
 }
 
+/* A phone on its side has the puzzle on the left, and the horizon, tools and advice on the right. */
+@media (width >= 40rem) and (height < 32rem) {
+  .page {
+    --horizon-height: 9.5rem;
+    --plain-size: clamp(var(--smallest-plain), 100dvh - 8.5rem, 100vw - 26rem);
+    position: relative;
+    display: grid;
+    grid-template:
+      "heading horizon" 2.75rem
+      "board horizon" calc(var(--horizon-height) - 1.75rem)
+      "board toolbar" auto
+      "board coach" 1fr
+      "seekers coach" auto
+      / calc(var(--plain-size) + 4.25rem) minmax(0, 1fr);
+    column-gap: 0.75rem;
+    padding: 0 0 0.25rem 0.5rem;
+  }
+
+  main {
+    --plain-size: inherit;
+    display: contents;
+  }
+
+  .masthead,
+  .horizon {
+    grid-area: horizon;
+  }
+
+  .masthead .wide-only {
+    display: none;
+  }
+
+  main > .heading {
+    grid-area: heading;
+    align-self: center;
+  }
+
+  main > .board {
+    grid-area: board;
+    align-self: start;
+  }
+
+  main > .seekers {
+    grid-area: seekers;
+  }
+
+  main > .toolbar {
+    position: static;
+    grid-area: toolbar;
+    margin: 0;
+    padding: 0.2rem 0.5rem 0.4rem 0;
+  }
+
+  main > .coach {
+    grid-area: coach;
+    align-self: start;
+    margin-right: 0.5rem;
+  }
+}
+
 dialog {
   background: var(--paper);
   color: var(--ink);
+}
+
+/* A notice goes over the horizon, where it covers no control. */
+.toasts {
+  --toasts-inset: 3.75rem 0.75rem auto auto;
 }
 
 dialog > header {

@@ -87,11 +87,12 @@ h2 {
   color: white;
 }
 
-@media (width < 48rem) {
+@media (width < 48rem), (height < 32rem) {
   .heading {
     grid-template-columns: 1fr auto;
     align-items: end;
-    font-size: 0.8rem;
+    font-size: 0.72rem;
+    line-height: 1.25;
   }
 
   hgroup p {
@@ -99,12 +100,12 @@ h2 {
   }
 
   h2 {
-    font-size: 1.3rem;
+    font-size: 1.1rem;
   }
 
   .lineup {
-    width: 10.5rem;
-    height: 1.6rem;
+    width: 9.5rem;
+    height: 1.3rem;
   }
 }
 

@@ -5,8 +5,9 @@ import ./brush { Pen, disc }
 
 pub data Frame { width: F64, height: F64, horizon: F64 }
 
+// A short frame has more sky, since the caption and the labels take as much room as ever.
 pub fn Frame.new(width: F64, height: F64) -> Frame {
-  Frame { width, height, horizon: (0.6 * height).round() }
+  Frame { width, height, horizon: max(0.6 * height, 0.35 * height + 50.0).round() }
 }
 
 // The ground ends in the page's own color, which is --grass in style.css.

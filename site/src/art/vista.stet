@@ -17,7 +17,8 @@ const widest_view = 1040.0
 const eye_level = 0.69
 
 fn view_of(scene: Scene, frame: Frame) -> Panorama {
-  tallest = (frame.height - frame.horizon - 28.0) / eye_level
+  room_for_tag = min(28.0, 0.135 * frame.height)
+  tallest = (frame.height - frame.horizon - room_for_tag) / eye_level
   panorama.lay_out(scene, min(frame.width, widest_view), tallest)
 }
 

@@ -44,7 +44,7 @@ test "the labels are in the picture and clear of each other, whatever the marks"
   index = level % book.levels.size
   given = book.levels[index].puzzle()
   known = Marks().painted(given.plain.spots.filter(spot => children.has(spot) != is_packed), :child)
-  frame = Frame(280.0 + 3.0 * F64(extra_width), 208.0 + F64(extra_height) / 4.0)
+  frame = Frame(280.0 + 3.0 * F64(extra_width), 152.0 + F64(extra_height) / 2.0)
   view = view_of(scene_of(index, known, seeker % given.sightings.size), frame)
   expect_clear_labels(view, frame)
 
@@ -54,7 +54,7 @@ test "the labels are in the picture and clear of each other, whatever the marks"
 
 test "Esme's fourteen are named on a phone" {
   scene = scene_of(17, marked("A5 A6 B2 B3 B4 C2 C3 C4 C6 D2 D5 E2 E4 E6 G2 G5"), 4)
-  frame = Frame(each(375.0, 812.0), 208.0)
+  frame = Frame(each(375.0, 481.0), 152.0)
   view = view_of(scene, frame)
   expect occupied(view).map(column => names.spot(column.ray.children[0])).join(" ")
     == "G2 E2 D2 C2 B2 C3 B4 C4 A5 E4 D5 C6 E6 G5"

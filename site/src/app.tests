@@ -164,3 +164,13 @@ test "every puzzle fits a phone with its tip or a long hint, which doesn't move 
     expect_in_view(tab, height, for_reading)
   }
 }
+
+test "the rows' letters and counts keep level with the smallest plain" {
+  tab = open_tab("/")
+  (width, height) = each((320, 640), (375, 700), (812, 375))
+  tab.resize(width, height)
+  open_puzzle(tab, "Nowhere to hide")
+  for side in [".row-names", ".row-counts"] {
+    expect tab.bounding_box(css(side)).height == tab.bounding_box(css(".field")).height
+  }
+}

@@ -64,6 +64,9 @@
   translate: 0 22%;
 }
 
+/* On a small plain a count is taller than its row, which it mustn't stretch. */
 .row-counts {
+  contain: size;
+  grid-auto-rows: minmax(0, 1fr);
   justify-items: end;
 }

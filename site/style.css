@@ -93,8 +93,8 @@ main {
 
   /* The plain leaves room for a long hint, so that it needn't move when one comes. */
   main {
-    --plain-size: max(var(--smallest-plain), 100dvh - var(--horizon-height) - 19rem);
-    grid-template: repeat(4, auto) 1fr / minmax(0, 1fr);
+    --plain-size: max(var(--smallest-plain), 100dvh - var(--horizon-height) - 20.5rem);
+    grid-template: repeat(5, auto) 1fr / minmax(0, 1fr);
     gap: 0.4rem;
     min-height: calc(100dvh - var(--horizon-height) - 1rem);
     padding-bottom: 0;
@@ -129,7 +129,7 @@ main {
   main {
     --plain-size: clamp(22rem, 100dvh - var(--horizon-height) - 3.5rem, 44rem);
     grid-template-columns: minmax(0, calc(var(--plain-size) + 4.25rem)) 21rem;
-    grid-template-rows: repeat(3, auto) 1fr;
+    grid-template-rows: repeat(4, auto) 1fr;
     align-items: start;
     justify-content: center;
     column-gap: 2rem;
@@ -152,6 +152,7 @@ main {
     grid-template:
       "heading horizon" 2.75rem
       "board horizon" calc(var(--horizon-height) - 1.75rem)
+      "board sums" auto
       "board toolbar" auto
       "board coach" 1fr
       "seekers coach" auto
@@ -182,6 +183,10 @@ main {
   main > .board {
     grid-area: board;
     align-self: start;
+  }
+
+  main > .sums {
+    grid-area: sums;
   }
 
   main > .seekers {

@@ -10,7 +10,7 @@ import ./commands
 import ./game
 import ./help { Help }
 import ./horizon { Horizon }
-import ./panel { Heading, Seekers }
+import ./panel { Heading, Seekers, Sums }
 import ./picker { Picker }
 import ./progress { Progress }
 import ./toolbar { Toolbar }
@@ -44,6 +44,7 @@ view Page() {
     <main>
       <Heading/>
       <Board/>
+      <Sums/>
       <Seekers/>
       <Toolbar/>
       <Coach/>

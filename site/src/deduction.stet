@@ -113,6 +113,20 @@ pub fn is_cramped_by_row(given: Puzzle, known: Marks, seeker: Int) -> Bool {
   (outlook.occupied + outlook.vacant).any(line => line.room < line.blanks.size)
 }
 
+// The most children who could still join the seeker's occupied lines, and the roomiest others that
+// they need. It's none if they see too many already.
+pub fn room_for(given: Puzzle, known: Marks, seeker: Int) -> Int? {
+  // While the marks can be finished, it never looks as if the rest wouldn't fit.
+  claim every answer: List<Spot> {
+    if given.could_end(known, answer) {
+      result is some(room) and room >= given.total - known.count(given.plain.spots, :child)
+    }
+  }
+
+  outlook = outlook_of(given, seeker, known, bands_of(given, known))
+  if outlook.lines_wanted < 0 { none } else { outlook.room() }
+}
+
 fn bands_of(given: Puzzle, known: Marks) -> List<Band> {
   claim every band in result { band.is_true(given, known) }
 
@@ -212,9 +226,10 @@ fn outlook_of(given: Puzzle, index: Int, known: Marks, bands: [Band]) -> Outlook
     blanks = known.blanks(line)
     if blanks.is_empty() { continue }
 
-    // A line along the seeker's own row can't hold more than that row may.
+    // A line along the seeker's own row can't hold more than that row may, which is nobody if the
+    // row is overfull.
     is_level = blanks[0].row == seeker.spot.row
-    room = if is_level { min(blanks.size, own_band.missing) } else { blanks.size }
+    room = if is_level { own_band.missing.clamp(0, blanks.size) } else { blanks.size }
     prove every answer: List<Spot> {
       if given.could_end(known, answer) { joiners(answer, blanks) <= room }
     } by {
@@ -252,7 +267,8 @@ fn outlook_of(given: Puzzle, index: Int, known: Marks, bands: [Band]) -> Outlook
 fn Outlook.room(self) -> Int {
   claim result == @most_room()
 
-  @occupied.sum(line => line.room) + @vacant[..@lines_wanted].sum(line => line.room)
+  roomiest = @vacant[..min(@lines_wanted, @vacant.size)]
+  @occupied.sum(line => line.room) + roomiest.sum(line => line.room)
 }
 
 fn Outlook.fault(self, unplaced: Int) -> Fault? {

@@ -36,6 +36,21 @@ h2 {
   height: 3rem;
 }
 
+.sums {
+  margin: 0;
+  color: #222c0d;
+  font-size: 0.8125rem;
+  line-height: 1rem;
+}
+
+.sums b {
+  padding-inline: 0.35rem;
+  border-radius: 1rem;
+  background: var(--seeker);
+  color: white;
+  font-size: 0.75rem;
+}
+
 .seekers {
   display: grid;
   gap: 2px;
@@ -101,6 +116,11 @@ h2 {
 
   h2 {
     font-size: 1.1rem;
+  }
+
+  .sums {
+    font-size: 0.75rem;
+    text-align: center;
   }
 
   .lineup {

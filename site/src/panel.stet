@@ -6,6 +6,7 @@ import ./game
 import ./names
 import ./picture { Picture }
 import ./plain { SeekerIndex }
+import ./sums
 import ./tally { Tally }
 
 pub view Heading() {
@@ -27,6 +28,16 @@ pub view Heading() {
       <Picture class="lineup" aria-hidden="true" on.paint={lineup.paint(value, @total)}/>
     </div>
   </section>
+}
+
+pub view Sums() {
+  live watcher = names.seeker(game.watcher)
+
+  <p class="sums" style.--seeker={@watcher.color}>
+    <b>{@watcher.title}</b>
+    " "
+    <span>{sums.of(game.puzzle, game.marks, game.watcher).in_words()}</span>
+  </p>
 }
 
 pub view Seekers() {

@@ -1,5 +1,5 @@
 import test_tabs { css, open_tab }
-import ./playing { click_spots, open_puzzle }
+import ./playing { click_spots, open_puzzle, sums_in }
 
 with test_tabs
 
@@ -32,4 +32,17 @@ test "the third seeker doesn't stay selected in a puzzle that has one" {
   tab.click("Cleo sees 2 0 so far")
   open_puzzle(tab, "Two queues")
   expect tab.texts(css("figcaption b")) == ["Ada’s view"]
+}
+
+test "the sums follow the marks and the selected seeker, and have no room if they see too many" {
+  tab = open_tab("/")
+  open_puzzle(tab, "Nowhere to hide")
+  expect sums_in(tab) == "Ada 0 of 11 hidden, room for 18, 16 to place"
+  click_spots(tab, "A5 A6 B2 B3 B4 C2")
+  expect sums_in(tab) == "Ada 2 of 11 hidden, room for 12, 10 to place"
+  tab.press("2")
+  expect sums_in(tab) == "Bo 2 of 4 hidden, room for 21, 10 to place"
+  tab.press("1")
+  click_spots(tab, "A1 B1")
+  expect sums_in(tab) == "Ada 2 of 11 hidden, 8 to place"
 }

@@ -20,6 +20,8 @@ pub fn spots_saying(tab: BrowserTab, words: Str) -> Text {
   found.join(" ")
 }
 
+pub fn sums_in(tab: BrowserTab) -> Text { tab.texts(css(".sums")).join("") }
+
 pub fn open_puzzle(tab: BrowserTab, title: Str) {
   tab.click("Puzzles")
   tab.click(css(".tile[aria-label^=\"{title}\"]"))

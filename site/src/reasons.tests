@@ -6,6 +6,7 @@ import ./book
 import ./helpers { any_marks, any_puzzle, at, marked, puzzle_of }
 import ./hint
 import ./marks { Mark }
+import ./sums
 
 fn words_for(lines: [Str], children: Str = "", nobody: Str = "") -> Text {
   (given, known) = (puzzle_of(lines), marked(children, nobody: nobody))
@@ -118,7 +119,7 @@ fn seeker_facts(given: Puzzle, known: Marks, index: Int) -> SeekerFacts {
   var occupied = List<Int>(), vacant = List<Int>(), row_limit = ""
   for (_, down), line in lines {
     (placed, blanks) = (known.count(line, :child), known.count(line, :blank))
-    room = if down == 0 { min(blanks, own_row.holds - own_row.placed) } else { blanks }
+    room = if down == 0 { min(blanks, max(own_row.holds - own_row.placed, 0)) } else { blanks }
     if room < blanks { row_limit = ", with just {own_row.holds} in {where_that_is}" }
     if placed > 0 { occupied.push(placed + room) } else if blanks > 0 { vacant.push(room) }
   }
@@ -309,6 +310,21 @@ test "a hint that supposes something tells a true story" (seed: u32) {
       }
 
       known.set_all(move.spots(), move.mark())
+    }
+  }
+}
+
+test "whatever the puzzle and the marks, each seeker's sums are true" (seed: u32) {
+  var rng = random.new(seed)
+  for width in 2..=7 {
+    given = any_puzzle(width, 2 * width, edit rng)
+    known = any_marks(given, rng.between(0, given.plain.spots.size), 0.3 * rng.float(), edit rng)
+    placed = known.count(given.plain.spots, :child)
+    for index in 0..given.sightings.size {
+      facts = seeker_facts(given, known, index)
+      room = if facts.occupied > facts.sees { "" } else { " room for {facts.capacity - placed}," }
+      expect sums.of(given, known, index).in_words()
+        == "{facts.hidden} of {given.total - facts.sees} hidden,{room} {max(given.total - placed, 0)} to place"
     }
   }
 }

@@ -98,6 +98,25 @@ pub fn next_step(given: Puzzle, known: Marks) -> Step? {
   steps.min_by(step => Int(step.rule))
 }
 
+// The first clue that can no longer come true: the numbered rows from the top, then the other rows,
+// then the seekers. next_step has the same tests, but skips the seekers if a row settles something.
+pub fn first_broken(given: Puzzle, known: Marks) -> Conflict? {
+  // No clue is called broken while the marks could still be finished to meet every clue.
+  claim every answer: List<Spot> {
+    if given.could_end(known, answer) { result is none }
+  }
+
+  bands = bands_of(given, known)
+  for band in bands { check_band(band, known) catch conflict { return conflict } }
+  unplaced = given.total - known.count(given.plain.spots, :child)
+  for index in 0..given.sightings.size {
+    fault = outlook_of(given, index, known, bands).fault(unplaced) else continue
+    return Conflict { clue: :seeker(index), fault }
+  }
+
+  none
+}
+
 pub fn clue_for_row(given: Puzzle, row: Int) -> Clue {
   if given.row_counts[row] is none { :other_rows } else { :row(row) }
 }

@@ -115,3 +115,21 @@ fn for_conflict(given: Puzzle, conflict: Conflict) -> Text {
     :too_little_cover => "there’d be too little cover for {name} to see only {sees}"
   }
 }
+
+// What has gone wrong with the player's own marks, where for_conflict says what would.
+pub fn for_broken(given: Puzzle, conflict: Conflict) -> Text {
+  lack = if conflict.fault == :too_many { "too many children" } else { "too few spots left" }
+  index = match conflict.clue {
+    :row(_) => return "{title_of(conflict.clue)} has {lack}"
+    :other_rows => return "the rows with no number have {lack}"
+    :seeker(index) => index
+  }
+
+  (name, sees) = (names.seeker(index).title, given.sightings[index])
+  match conflict.fault {
+    :too_many => "{name} sees more than {sees}"
+    :too_few_lines | :too_few_spots => "{name} has too few sight lines left to see {sees}"
+    :too_many_hidden => "too many are hidden for {name} to see {sees}"
+    :too_little_cover => "there’s too little cover for {name} to see only {sees}"
+  }
+}

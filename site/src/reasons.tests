@@ -328,3 +328,59 @@ test "whatever the puzzle and the marks, each seeker's sums are true" (seed: u32
     }
   }
 }
+
+fn first_trouble(given: Puzzle, known: Marks) -> Text? {
+  deduction.first_broken(given, known).map(conflict => for_broken(given, conflict))
+}
+
+test "the first broken clue is a numbered row, then the other rows, then a seeker" {
+  given = puzzle_of(["S o . 1", "o o . 2", ". . o"])
+  expect first_trouble(given, marked("A2 A3 B1 B2 B3 C1 C2")) == "row A has too many children"
+  expect first_trouble(given, marked("C1 C2", nobody: "B1 B2")) == "row B has too few spots left"
+  expect first_trouble(given, marked("A2 B1 B2 C1 C2"))
+    == "the rows with no number have too many children"
+  expect first_trouble(given, marked("A2 B1 B2 C2")) == "Ada sees more than 3"
+  expect first_trouble(given, marked("A2 B1 B2")) is none
+}
+
+// Every test that hints use, in the order that a trial names them, and whether these marks fail it.
+fn trial_troubles(given: Puzzle, known: Marks) -> List<(Text, Bool)> {
+  var bands = List<(Text, RowFacts)>(), troubles = List<(Text, Bool)>()
+  for row, count in given.row_counts {
+    if count is not none {
+      bands.push(("row {letters[row]} has", row_facts(given, known, row)))
+    }
+  }
+
+  bands.push(("the rows with no number have", row_facts(given, known, none)))
+  for (rows, facts) in bands {
+    troubles.push(("{rows} too many children", facts.placed > facts.holds))
+    troubles.push(("{rows} too few spots left", facts.placed + facts.blanks < facts.holds))
+  }
+
+  for index in 0..given.sightings.size {
+    facts = seeker_facts(given, known, index)
+    (name, sees) = (facts.name, facts.sees)
+    troubles.append([
+      ("{name} sees more than {sees}", facts.occupied > sees),
+      ("{name} has too few sight lines left to see {sees}", facts.usable < sees),
+      ("too many are hidden for {name} to see {sees}", given.total - facts.hidden < sees),
+      ("there’s too little cover for {name} to see only {sees}", facts.capacity < given.total),
+    ])
+  }
+
+  troubles
+}
+
+test "whatever the puzzle and the marks, the first clue to fail a test is named" (seed: u32) {
+  var rng = random.new(seed)
+  for width in 2..=7 {
+    given = any_puzzle(width, 2 * width, edit rng)
+    var known = Marks()
+    for spot in rng.sample(given.plain.spots, given.plain.spots.size) {
+      known.set(spot, if given.peek(spot) != rng.chance(0.1) { :child } else { :nobody })
+      expect first_trouble(given, known)
+        == trial_troubles(given, known).first_where(trouble => trouble.1)?.0
+    }
+  }
+}

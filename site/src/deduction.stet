@@ -107,7 +107,10 @@ pub fn first_broken(given: Puzzle, known: Marks) -> Conflict? {
   }
 
   bands = bands_of(given, known)
-  for band in bands { check_band(band, known) catch conflict { return conflict } }
+  for band in bands {
+    check_band(band, known) catch conflict { return conflict }
+  }
+
   unplaced = given.total - known.count(given.plain.spots, :child)
   for index in 0..given.sightings.size {
     fault = outlook_of(given, index, known, bands).fault(unplaced) else continue

@@ -5,7 +5,7 @@ import widgets/toasts
 import ./book { Level }
 import ./chart
 import ./hint { Hint }
-import ./marks { Mark, Marks }
+import ./marks { Mark }
 import ./plain { SeekerIndex }
 import ./progress { Progress, fresh_title }
 import ./puzzle { Puzzle }
@@ -13,6 +13,7 @@ import ./salvage
 import ./scene { Scene }
 import ./sight { Spot }
 import ./tally
+import ./work { Work }
 
 live saved =
   storage.slot("progress", Progress {}, from_text: salvage.read, on.outside_change: hear_save())
@@ -21,7 +22,7 @@ live saved =
 var title = @saved.value.last_opened
 var chosen_seeker: SeekerIndex? = none
 
-var history = undo.History<Marks>.new()
+var history = undo.History<Work>.new()
 
 // Whether the latest step in the history is a drag that's still going on.
 var is_sweeping = false
@@ -44,7 +45,10 @@ pub live level_index = @levels.find_where(level => level.title == @title) else 0
 pub live level = @levels[@level_index]
 pub live is_fresh = @level.title == fresh_title
 pub live puzzle = @level.puzzle()
-pub live marks = @saved.value.marks_for(@level.title)
+pub live work = @saved.value.work_on(@level.title)
+
+// The firm marks and the trial's together.
+pub live marks = @work.together()
 
 // Another tab may swap the fresh puzzle for one that doesn't have the chosen seeker.
 pub live watcher = match @chosen_seeker {
@@ -53,10 +57,10 @@ pub live watcher = match @chosen_seeker {
 }
 
 pub live tallies = tally.of(@puzzle, @marks)
-pub live has_marks = @marks != Marks()
+pub live has_work = @work != Work {}
 pub live can_undo = @history.can_undo()
 pub live can_redo = @history.can_redo()
-pub live is_solved = is_won_by(@marks)
+pub live is_solved = @work.is_won(@puzzle)
 
 pub live hint = if @last_hint is some(last) and last.still_applies(@marks) { last } else { none }
 
@@ -75,8 +79,8 @@ pub live next_unsolved = (@levels[@level_index..] + @levels[..@level_index]).fir
   level => not @solved_titles.has(level.title)
 )
 
-// The puzzle and the marks that the history leads up to.
-var last_seen = (@level, @marks)
+// The puzzle and the work that the history leads up to.
+var last_seen = (@level, @work)
 
 task check_first_read { report_damage() }
 
@@ -97,8 +101,6 @@ fn report_damage() {
   )
 }
 
-fn is_won_by(made: Marks) -> Bool { @puzzle.is_solved_by(made.children(@puzzle.plain)) }
-
 pub fn open(title: Str) {
   @title = title
   @chosen_seeker = none
@@ -118,8 +120,8 @@ pub fn open_fresh(made: Puzzle, agreed: Progress?) -> Bool {
 
 // Undo mustn't reach into another puzzle, or erase what another tab has done to this one.
 fn catch_up() {
-  if @last_seen == (@level, @marks) { return }
-  @last_seen = (@level, @marks)
+  if @last_seen == (@level, @work) { return }
+  @last_seen = (@level, @work)
   @history.clear()
   @last_hint = none
 }
@@ -134,14 +136,14 @@ pub fn pick_up(tool: Mark) { @tool = tool }
 pub fn toggle(spot: Spot, mark: Mark) {
   if @puzzle.plain.seeker_at(spot) is some(index) { return watch_from(index) }
   if @is_solved { return }
-  make_step(@marks.painted([spot], if @marks.at(spot) == mark { :blank } else { mark }))
+  make_step(@work.painted([spot], if @marks.at(spot) == mark { :blank } else { mark }))
 }
 
 // Crosses out the blank spots that a drag passes over. The whole drag is one step to undo.
 pub fn sweep(spots: [Spot]) {
   blanks = @marks.blanks(spots).filter(spot => @puzzle.plain.spots.has(spot))
   if @is_solved or blanks.is_empty() { return }
-  made = @marks.painted(blanks, :nobody)
+  made = @work.painted(blanks, :nobody)
   if @is_sweeping { save(made) } else { make_step(made) }
   @is_sweeping = true
 }
@@ -151,34 +153,36 @@ pub fn end_sweep() { @is_sweeping = false }
 // Shows a hint, or follows the one that's showing.
 pub fn take_hint() {
   if @is_solved { return }
-  if @hint is some(shown) { return make_step(@marks.painted(shown.spots, shown.mark)) }
+  if @hint is some(shown) { return make_step(@work.painted(shown.spots, shown.mark)) }
   @last_hint = hint.about(@puzzle, @marks) else panic("an unsolved level always has a next move")
   if @last_hint?.seeker is some(index) { watch_from(index) }
 }
 
 // Does nothing unless the open puzzle is still as it was when the player was asked.
-pub fn start_over(asked_level: Level, asked_marks: Marks) {
-  if @level == asked_level and @marks == asked_marks { make_step(Marks()) }
+pub fn start_over(asked_level: Level, asked_work: Work) {
+  if @level == asked_level and @work == asked_work { make_step(Work {}) }
 }
 
 pub fn step_back() {
-  var made = copy @marks
+  var made = copy @work
   if @history.undo(edit made) { save(made) }
 }
 
 pub fn step_forward() {
-  var made = copy @marks
+  var made = copy @work
   if @history.redo(edit made) { save(made) }
 }
 
-fn make_step(made: Marks) {
-  @history.record(@marks)
+// A click on a locked spot changes nothing, and so isn't a step.
+fn make_step(made: Work) {
+  if made == @work { return }
+  @history.record(@work)
   save(made)
 }
 
-fn save(made: Marks) {
+fn save(made: Work) {
   @is_sweeping = false
-  (shown, open_title, is_won) = (copy @saved.value, copy @level.title, is_won_by(made))
+  (shown, open_title, is_won) = (copy @saved.value, copy @level.title, made.is_won(@puzzle))
   @saved.change(it => it.keep(shown, open_title, made, is_won))
-  @last_seen = (@level, @marks)
+  @last_seen = (@level, @work)
 }

@@ -1,6 +1,7 @@
 import json
 import test_tabs { BrowserTab, becomes_true, css, open_blank_tab, open_tab }
 import ./helpers { marked }
+import ./marks { Marks }
 import ./playing { agree, click_spots, decline, is_asking, open_puzzle, spot, spots_saying }
 
 with test_tabs

@@ -2,8 +2,10 @@
 // each part is found by its name and read by itself.
 import json
 import ./book { Level }
+import ./chart
 import ./marks { Marks }
 import ./progress { Progress, fresh_title }
+import ./work { Trial }
 
 // Keeps every part that can be read. It's never none, but a slot's reader has to be optional.
 pub fn read(saved: Str) -> Progress? {
@@ -26,11 +28,22 @@ pub fn read(saved: Str) -> Progress? {
       if Level.of(fresh_title, written) is not none { kept.fresh_chart = written }
     } else if is_title(word) and marks_at(value) is some(made) {
       kept.marks[word] = made
+    } else if is_title(word) and trial_at(value) is some(trial) {
+      kept.trials[word] = trial
     }
   }
 
   if kept.last_opened == fresh_title and kept.fresh_chart.is_empty() { kept.last_opened = "" }
-  kept
+  var trials = copy kept.trials
+  trials.retain((title, trial) => has_footing(kept, title, trial))
+  Progress { ..kept, trials }
+}
+
+// A trial means nothing without the firm marks that it was made on.
+fn has_footing(kept: Progress, title: Str, trial: Trial) -> Bool {
+  firm = kept.marks.get(title) else return false
+  written = book.levels.first_where(level => level.title == title)?.chart else kept.fresh_chart
+  chart.read(written).map(given => trial.fits(given.plain, firm)) else true
 }
 
 // Whether the text holds anything that `read` doesn't keep.
@@ -52,3 +65,16 @@ fn word_from(text: Str) -> (Text, Str)? {
 fn text_at(value: Str) -> Text? { word_from(try value.trim().strip_prefix(`"`))?.0 }
 
 fn marks_at(value: Str) -> Marks? { json.try_decode<Marks>(value[..=try value.find('}')]) }
+
+// A trial has objects inside it, so it runs to the brace that closes its first.
+fn trial_at(value: Str) -> Trial? {
+  var depth = 0
+  for at, byte in value.bytes {
+    if byte == '{' { depth += 1 }
+    if byte != '}' { continue }
+    depth -= 1
+    if depth <= 0 { return json.try_decode<Trial>(value[..=at]) }
+  }
+
+  none
+}

@@ -1,8 +1,10 @@
 import random { Rng }
 import ./book
+import ./helpers { marked, spots }
 import ./marks { Mark, Marks }
 import ./plain
 import ./progress { fresh_title }
+import ./work { Work }
 
 fn any_progress(edit rng: Rng) -> Progress {
   all = book.levels.map(level => level.title) + [fresh_title]
@@ -15,6 +17,17 @@ fn any_progress(edit rng: Rng) -> Progress {
   for title in rng.sample(all, rng.between(1, all.size)) {
     edit pencilled = made.marks.get_or_insert(title, Marks())
     for spot in plain.grid(7) { pencilled.set(spot, Mark.all[rng.below(3)]) }
+  }
+
+  for title in rng.sample(made.marks.keys(), rng.between(1, made.marks.size)) {
+    written = book.levels.first_where(level => level.title == title)?.chart else made.fresh_chart
+    places = Level { title, chart: written }.puzzle().plain.spots
+    var tried = made.work_on(title).begun()
+    for spot in rng.sample(places, rng.below(places.size)) {
+      tried = tried.painted([spot], Mark.all[rng.below(3)])
+    }
+
+    made.trials[title] = tried.trial else panic("it was begun")
   }
 
   made
@@ -39,7 +52,7 @@ test "whatever the page has saved reads back whole, however it's spaced" (seed: 
   }
 }
 
-test "no damage to one puzzle's marks costs anything else" (seed: u32) {
+test "no damage to one puzzle's marks costs anything else, but for its trial" (seed: u32) {
   var rng = random.new(seed)
   var whole = any_progress(edit rng)
   title = whole.marks.keys()[rng.below(whole.marks.size)]
@@ -47,9 +60,57 @@ test "no damage to one puzzle's marks costs anything else" (seed: u32) {
   damaged = json.encode(whole).replace(part, mangled(part, edit rng))
   var kept = read(damaged) else Progress {}
   expect kept == whole or is_damaged(damaged)
+  if kept.marks.get(title) != whole.marks.get(title) {
+    // Damage can leave other marks that still read, but a trial never outlasts those that don't.
+    expect kept.marks.has(title) or not kept.trials.has(title)
+    _ = kept.trials.swap_remove(title)
+    _ = whole.trials.swap_remove(title)
+  }
+
   _ = kept.marks.swap_remove(title)
   _ = whole.marks.swap_remove(title)
   expect kept == whole
+}
+
+test "damage to a trial costs only that trial" (seed: u32) {
+  var rng = random.new(seed)
+  var whole = any_progress(edit rng)
+  (title, trial) = rng.choice(whole.trials.map((title, trial) => (title, trial))) else return
+  (name, part) = (json.quote(title), json.encode(trial))
+  damaged = json.encode(whole).replace("{name}:{part}", "{name}{mangled(":{part}", edit rng)}")
+  var kept = read(damaged) else Progress {}
+  expect kept == whole or is_damaged(damaged) or json.try_decode<Progress>(damaged) == kept
+  _ = kept.trials.swap_remove(title)
+  _ = whole.trials.swap_remove(title)
+  expect kept == whole
+}
+
+test "a trial that couldn't have been made counts as damage" {
+  var whole = Progress {}
+  tried = Work { firm: marked("B2") }.begun().painted(spots("C3 D4"), :child)
+  whole.keep(Progress {}, "Single file", tried, false)
+  (sound, spoilt) = each(
+    // D4 is moved onto a firm mark, onto a seeker, and off the plain.
+    (`"column":3,"row":3`, `"column":1,"row":1`),
+    (`"column":3,"row":3`, `"column":0,"row":3`),
+    (`"column":3,"row":3`, `"column":4,"row":3`),
+    // The supposition is missing, has no mark, or has a blank one.
+    (`"supposition":{"column":2,"row":2},`, ""),
+    (`"supposition":{"column":2`, `"supposition":{"column":1`),
+    (`"row":2},"child"`, `"row":2},"blank"`),
+  )
+
+  damaged = json.encode(whole).replace(sound, spoilt)
+  expect is_damaged(damaged) and read(damaged) == Progress { marks: whole.marks }
+}
+
+test "what was saved before there were trials reads back whole" {
+  points = `"nobody","child"` + `,"blank"`.repeat(47)
+  saved = `{"last_opened":"Big sky","marks":{"Big sky":{"points":[`
+    + points
+    + `]}},"solved":["Two queues"],"fresh_chart":""}`
+  expect not is_damaged(saved) and read(saved)?.solved == ["Two queues"]
+  expect read(saved)?.work_on("Big sky") == Work { firm: marked("A2", nobody: "A1") }
 }
 
 type Part = one_win | fresh_puzzle | last_opened

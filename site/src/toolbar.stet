@@ -8,8 +8,8 @@ action ask_to_start_over() {
   skip if running
 
   var detail = "This rubs out all your marks on “{game.level.title}”."
-  while game.has_marks {
-    (level, marks) = (copy game.level, copy game.marks)
+  while game.has_work {
+    (level, work) = (copy game.level, copy game.work)
     is_agreed = await dialog.confirm(
       "Start over?",
       detail,
@@ -19,7 +19,7 @@ action ask_to_start_over() {
     )
 
     if not is_agreed { return }
-    game.start_over(level, marks)
+    game.start_over(level, work)
     detail = "Another tab has just changed “{game.level.title}”. This rubs out its marks too."
   }
 }
@@ -56,7 +56,7 @@ pub view Toolbar() {
       class="icon"
       aria-label="Start over"
       data-tip="Start over"
-      disabled={not game.has_marks}
+      disabled={not game.has_work}
       on.click={ask_to_start_over()}
     >
       <Icon name={icons.eraser}/>

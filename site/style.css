@@ -12,6 +12,7 @@
   --ink: #33291f;
   --met: #2f7d43;
   --over: #a31515;
+  --trial: #5a2a82;
   --horizon-height: clamp(13rem, 29dvh, 17rem);
   /* This keeps seven spots 32 pixels apart, with a little to spare. */
   --smallest-plain: 228px;
@@ -93,8 +94,8 @@ main {
 
   /* The plain leaves room for a long hint, so that it needn't move when one comes. */
   main {
-    --plain-size: max(var(--smallest-plain), 100dvh - var(--horizon-height) - 20.5rem);
-    grid-template: repeat(5, auto) 1fr / minmax(0, 1fr);
+    --plain-size: max(var(--smallest-plain), 100dvh - var(--horizon-height) - 23rem);
+    grid-template: repeat(6, auto) 1fr / minmax(0, 1fr);
     gap: 0.4rem;
     min-height: calc(100dvh - var(--horizon-height) - 1rem);
     padding-bottom: 0;
@@ -124,12 +125,41 @@ main {
   }
 }
 
+/* A short phone has no height to spare for the trial's buttons, so they stand beside the plain. */
+@media (22.5rem <= width < 48rem) and (32rem <= height < 50rem) {
+  main {
+    --plain-size: max(var(--smallest-plain), 100dvh - var(--horizon-height) - 20rem);
+    grid-template: repeat(5, auto) 1fr / minmax(0, 1fr) 3.75rem;
+    gap: 0.3rem 0.25rem;
+  }
+
+  main > * {
+    grid-column: 1 / -1;
+  }
+
+  main > .board {
+    --names-width: 1.1rem;
+    --counts-width: 2.4rem;
+    grid-area: 2 / 1;
+    width: min(100% + 0.75rem, var(--plain-size) + 3.5rem);
+    margin-left: -0.75rem;
+  }
+
+  main > .trial-buttons {
+    --trial-columns: 1fr;
+    --trial-button-height: 2.75rem;
+    grid-area: 2 / 2;
+    align-self: start;
+    margin: 1.5rem -0.4rem 0 0;
+  }
+}
+
 /* Beside the panel, the plain is as large as the window's height allows. */
 @media (width >= 48rem) {
   main {
     --plain-size: clamp(22rem, 100dvh - var(--horizon-height) - 3.5rem, 44rem);
     grid-template-columns: minmax(0, calc(var(--plain-size) + 4.25rem)) 21rem;
-    grid-template-rows: repeat(4, auto) 1fr;
+    grid-template-rows: repeat(5, auto) 1fr;
     align-items: start;
     justify-content: center;
     column-gap: 2rem;
@@ -150,13 +180,13 @@ main {
     position: relative;
     display: grid;
     grid-template:
-      "heading horizon" 2.75rem
-      "board horizon" calc(var(--horizon-height) - 1.75rem)
-      "board sums" auto
-      "board toolbar" auto
-      "board coach" 1fr
-      "seekers coach" auto
-      / calc(var(--plain-size) + 4.25rem) minmax(0, 1fr);
+      "heading horizon horizon" 2.75rem
+      "board horizon horizon" calc(var(--horizon-height) - 1.75rem)
+      "board toolbar toolbar" auto
+      "board sums trial" minmax(2.6rem, auto)
+      "board coach coach" 1fr
+      "seekers coach coach" auto
+      / calc(var(--plain-size) + 4.25rem) minmax(0, 1fr) minmax(14rem, 1fr);
     column-gap: 0.75rem;
     padding: 0 0 0.25rem 0.5rem;
   }
@@ -187,6 +217,14 @@ main {
 
   main > .sums {
     grid-area: sums;
+    align-self: center;
+    margin-bottom: 0.35rem;
+  }
+
+  main > .trial-buttons {
+    grid-area: trial;
+    align-self: start;
+    margin-right: 0.5rem;
   }
 
   main > .seekers {

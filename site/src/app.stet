@@ -14,6 +14,7 @@ import ./panel { Heading, Seekers, Sums }
 import ./picker { Picker }
 import ./progress { Progress }
 import ./toolbar { Toolbar }
+import ./trial { TrialButtons }
 
 // No part of the page can say that the player agreed to lose their marks, unless they did.
 claim before game.open_fresh(_, agreed) { agreed is none or dialog.confirm returned true }
@@ -30,6 +31,7 @@ fn press_key(event: KeyEvent) {
   match order {
     // A key that's held a moment too long mustn't give the whole puzzle away.
     :hint => if not event.repeat { game.take_hint() }
+    :suppose => game.suppose()
     :undo => game.step_back()
     :redo => game.step_forward()
     :help => @popup = :help
@@ -47,6 +49,7 @@ view Page() {
       <Sums/>
       <Seekers/>
       <Toolbar/>
+      <TrialButtons/>
       <Coach/>
     </main>
     <tooltips.Tooltips/>

@@ -79,9 +79,9 @@ test "whatever the window, each control can be seen when the keys reach it" {
   tab.resize(width, height)
   tab.focus(spot("A1"))
 
-  // These go down the plain, past five seekers and two tools to Hint, and back up again.
+  // These go down the plain, past five seekers, two tools and Suppose to Hint, and back up again.
   for key in (
-    "down ".repeat(6) + "tab ".repeat(8) + "shift+tab ".repeat(8) + "up ".repeat(6)
+    "down ".repeat(6) + "tab ".repeat(9) + "shift+tab ".repeat(9) + "up ".repeat(6)
   ).words() {
     tab.press(key)
     focused = tab.bounding_box(css(":focus"))
@@ -120,8 +120,8 @@ fn expect_in_view(tab: BrowserTab, height: F64, selectors: Str) {
   expect next.x - first.x >= 32.0 and next.y - first.y >= 32.0
 }
 
-const for_play = ".horizon .board .toolbar .coach>button"
-const for_reading = ".board .toolbar .coach"
+const for_play = ".horizon .board .sums .toolbar .trial-buttons .coach>button"
+const for_reading = ".horizon .board .sums .toolbar .trial-buttons .coach"
 
 test "a phone shows the largest plain, the tools, Hint and the horizon together" {
   set_time_limit(2m)

@@ -1,6 +1,6 @@
 .board {
   display: grid;
-  grid-template-columns: 1.5rem minmax(0, 1fr) 2.75rem;
+  grid-template-columns: var(--names-width, 1.5rem) minmax(0, 1fr) var(--counts-width, 2.75rem);
   user-select: none;
   -webkit-user-select: none;
 }

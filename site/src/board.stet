@@ -63,7 +63,7 @@ view SpotButton(spot: Spot) {
   <button
     id={id_of(spot)}
     class="plain spot"
-    aria-label="{names.spot(spot)}, {describe(spot)}{hinted(spot)}"
+    aria-label="{names.spot(spot)}, {describe(spot)}{firmness(spot)}{hinted(spot)}"
     tabindex={if spot == @tab_stop { 0 } else { -1 }}
     on.click={click(spot, event)}
     on.contextmenu.prevent={game.toggle(spot, :nobody)}
@@ -133,6 +133,16 @@ fn press_key(spot: Spot, event: KeyEvent) {
 
 fn move_focus(from: Spot, across: Int, down: Int) {
   Window.focus(id_of(nearest_spot(from.column + across, from.row + down)))
+}
+
+// What a trial adds to a spot's label.
+fn firmness(spot: Spot) -> Text {
+  if not game.is_in_trial or game.marks.at(spot) == :blank { return "" }
+  match game.scene.firmness_at(spot) {
+    :firm => ", firm"
+    :trial => ", a trial mark"
+    :supposition => ", the supposition"
+  }
 }
 
 // What the hint that's showing adds to a spot's label.

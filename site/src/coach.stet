@@ -4,6 +4,8 @@ import ./fresh { FreshButton }
 import ./game
 import ./generator
 import ./marks { Mark }
+import ./names
+import ./reasons
 
 pub view Coach() {
   <div class="coach" class.won={game.is_solved} class.hinting={game.hint is not none} tabindex="-1">
@@ -12,7 +14,11 @@ pub view Coach() {
       <p>{advice()}</p>
     </div>
     if not game.is_solved {
-      <button class.primary={game.hint is not none} on.click={game.take_hint()}>
+      <button
+        class.primary={game.hint is not none}
+        disabled={not game.can_hint}
+        on.click={game.take_hint()}
+      >
         <Icon name={icons.lightbulb}/>
         if game.hint is some(hint) {
           {offer(hint.mark, hint.left_to_do(game.marks).size)}
@@ -42,12 +48,26 @@ fn advice() -> Text {
   }
 
   if game.hint is some(hint) { return hint.words }
+  if game.is_in_trial { return trial_advice() }
   match game.tallies.total.standing() {
     :over => "That’s more children than are playing."
     :met => "That’s everyone placed, but the clues don’t all agree yet."
     :short if game.level.tip.is_empty() => "Find where everyone stands. It never takes a guess."
     :short => game.level.tip
   }
+}
+
+fn trial_advice() -> Text {
+  if game.broken is some(conflict) {
+    return "A clue is broken: {reasons.for_broken(game.puzzle, conflict)}."
+  }
+
+  if game.meets_every_clue { return "Every clue is met. Keep this trial to win." }
+  first = game.work.supposition()
+    else return "Your firm marks are locked. Mark one spot as your supposition."
+
+  who = if game.work.tried_at(first) == :child { "a child" } else { "nobody" }
+  "You’re supposing that {who} stands at {names.spot(first)}. Mark what would follow."
 }
 
 fn offer(mark: Mark, count: Int) -> Text {

@@ -4,12 +4,10 @@ import ./book
 import ./hint
 import ./marks { Marks }
 import ./names
-import ./playing { agree, click_spots, open_puzzle, reach_supposing, spot, spots_saying }
+import ./playing { advice_in, agree, click_spots, open_puzzle, reach_supposing, spot, spots_saying }
 import ./progress { Progress }
 
 with test_tabs
-
-fn advice_in(tab: BrowserTab) -> Text { tab.texts(css(".coach p")).join("") }
 
 test "hints walk through the first puzzle" {
   tab = open_tab("/")

@@ -4,10 +4,11 @@ import ./game
 import ./names
 import ./plain { SeekerIndex }
 
-pub type Order = hint | undo | redo | help | watch(SeekerIndex)
+pub type Order = hint | suppose | undo | redo | help | watch(SeekerIndex)
 
 pub live all: List<Command<Order>> = [
   Command { id: Order.hint, label: "Get a hint, and then follow it", keys: "h" },
+  Command { id: Order.suppose, label: "Suppose, to begin a trial", keys: "s" },
   Command { id: Order.undo, label: "Undo", keys: "mod+z" },
   Command { id: Order.redo, label: "Redo", keys: "mod+shift+z" },
   Command { id: Order.help, label: "How to play", keys: "?" },

@@ -4,6 +4,7 @@ import extra/undo
 import widgets/toasts
 import ./book { Level }
 import ./chart
+import ./deduction
 import ./hint { Hint }
 import ./marks { Mark }
 import ./plain { SeekerIndex }
@@ -62,11 +63,18 @@ pub live can_undo = @history.can_undo()
 pub live can_redo = @history.can_redo()
 pub live is_solved = @work.is_won(@puzzle)
 
-pub live hint = if @last_hint is some(last) and last.still_applies(@marks) { last } else { none }
+pub live is_in_trial = @work.trial is not none
+pub live meets_every_clue = @puzzle.is_solved_by(@marks.children(@puzzle.plain))
+pub live broken = if @is_in_trial { deduction.first_broken(@puzzle, @marks) } else { none }
+pub live can_rule_out = @work.supposition() is not none and @broken is not none
+pub live can_hint = not @is_solved and not @is_in_trial
+
+pub live hint = if @can_hint and @last_hint is some(last) and last.still_applies(@marks) { last } else { none }
 
 pub live scene = Scene {
   puzzle: @puzzle,
   marks: @marks,
+  trial: @work.trial,
   tallies: @tallies,
   watcher: @watcher,
   pointed: @pointed,
@@ -143,6 +151,9 @@ pub fn toggle(spot: Spot, mark: Mark) {
 pub fn sweep(spots: [Spot]) {
   blanks = @marks.blanks(spots).filter(spot => @puzzle.plain.spots.has(spot))
   if @is_solved or blanks.is_empty() { return }
+
+  // A drag can't make the supposition.
+  if @is_in_trial and @work.supposition() is none { return }
   made = @work.painted(blanks, :nobody)
   if @is_sweeping { save(made) } else { make_step(made) }
   @is_sweeping = true
@@ -152,10 +163,22 @@ pub fn end_sweep() { @is_sweeping = false }
 
 // Shows a hint, or follows the one that's showing.
 pub fn take_hint() {
-  if @is_solved { return }
+  if not @can_hint { return }
   if @hint is some(shown) { return make_step(@work.painted(shown.spots, shown.mark)) }
   @last_hint = hint.about(@puzzle, @marks) else panic("an unsolved level always has a next move")
   if @last_hint?.seeker is some(index) { watch_from(index) }
+}
+
+pub fn suppose() {
+  if not @is_solved { make_step(@work.begun()) }
+}
+
+pub fn keep_trial() { make_step(@work.kept()) }
+
+pub fn drop_trial() { make_step(@work.dropped()) }
+
+pub fn rule_out() {
+  if @can_rule_out { make_step(@work.ruled_out()) }
 }
 
 // Does nothing unless the open puzzle is still as it was when the player was asked.

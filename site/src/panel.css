@@ -121,6 +121,7 @@ h2 {
   .sums {
     font-size: 0.75rem;
     text-align: center;
+    text-wrap: balance;
   }
 
   .lineup {

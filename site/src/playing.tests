@@ -20,6 +20,8 @@ pub fn spots_saying(tab: BrowserTab, words: Str) -> Text {
   found.join(" ")
 }
 
+pub fn advice_in(tab: BrowserTab) -> Text { tab.texts(css(".coach p")).join("") }
+
 pub fn sums_in(tab: BrowserTab) -> Text { tab.texts(css(".sums")).join("") }
 
 pub fn open_puzzle(tab: BrowserTab, title: Str) {
@@ -51,4 +53,13 @@ pub fn reach_supposing(tab: BrowserTab) {
   }
 
   panic("no hint supposed that")
+}
+
+// With these crosses, no one clue of "Just suppose" settles anything more.
+pub const stuck_crosses = "A1 A2 B1 B2 B5 D1 D2 D5 E2 E4"
+
+pub fn get_stuck(tab: BrowserTab, crosses: Str = stuck_crosses) {
+  open_puzzle(tab, "Just suppose")
+  click_spots(tab, "B3 C3 D3 E3")
+  for name in crosses.words() { tab.right_click(spot(name)) }
 }

@@ -6,10 +6,13 @@ import ./plain { SeekerIndex }
 import ./puzzle { Puzzle }
 import ./sight { Spot }
 import ./tally { Tallies }
+import ./work { Trial }
 
 pub data Scene {
   puzzle: Puzzle,
+  // The firm marks and the trial's together.
   marks: Marks,
+  trial: Trial? = none,
   tallies: Tallies,
   // The seeker whose view is shown.
   watcher: SeekerIndex,
@@ -36,6 +39,14 @@ pub fn Scene.eye(self) -> Spot { @puzzle.plain.seekers[@watcher].spot }
 pub fn Scene.children(self) -> List<Spot> { @marks.children(@puzzle.plain) }
 
 pub fn Scene.is_hidden(self, spot: Spot) -> Bool { sight.is_hidden(@eye(), spot, @children()) }
+
+pub type Firmness = firm | trial | supposition
+
+pub fn Scene.firmness_at(self, spot: Spot) -> Firmness {
+  trial = @trial else return :firm
+  if trial.supposition == spot { return :supposition }
+  if trial.at(spot) == :blank { :firm } else { :trial }
+}
 
 // What the hint that's showing supposes of a spot, which is :blank if it supposes nothing.
 pub fn Scene.supposed_at(self, spot: Spot) -> Mark { @hint?.imagined.at(spot) else :blank }

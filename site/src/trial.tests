@@ -1,0 +1,162 @@
+import test_tabs { BrowserTab, becomes_true, css, open_tab }
+import ./playing {
+  advice_in, agree, click_spots, decline, get_stuck, is_asking, open_puzzle, spot, spots_saying,
+  stuck_crosses, sums_in,
+}
+
+with test_tabs
+
+fn offered(tab: BrowserTab) -> List<Text> { tab.texts(css(".trial-buttons button")) }
+
+// The children and the crosses, whether firm or not.
+fn marks_in(tab: BrowserTab) -> (Text, Text) {
+  (spots_saying(tab, "a child"), spots_saying(tab, "crossed out"))
+}
+
+// The supposition, and the other trial marks.
+fn trial_in(tab: BrowserTab) -> (Text, Text) {
+  (spots_saying(tab, "the supposition"), spots_saying(tab, "a trial mark"))
+}
+
+test "a trial locks the firm marks and its supposition, and counts with them" {
+  tab = open_tab("/")
+  get_stuck(tab)
+  tab.click("Suppose")
+  click_spots(tab, "A5 B3 A1 A5")
+  for name in ["B3", "A1", "A5"] { tab.right_click(spot(name)) }
+  expect marks_in(tab) == ("A5 B3 C3 D3 E3", stuck_crosses) and trial_in(tab) == ("A5", "")
+  expect tab.name_of(spot("A1")) == "A1, crossed out, firm"
+  expect tab.name_of(spot("A5")) == "A5, a child seen by Ada, the supposition"
+  expect tab.texts(css(".total")) == ["5 of 8 children placed"]
+  expect sums_in(tab) == "Ada 3 of 5 hidden, room for 3, 3 to place"
+  expect advice_in(tab) == "You’re supposing that a child stands at A5. Mark what would follow."
+  expect offered(tab) == ["Keep", "Drop"]
+
+  // The clicks that changed nothing weren't steps.
+  tab.click("Undo")
+  expect trial_in(tab) == ("", "") and offered(tab) == ["Keep", "Drop"]
+  tab.click("Undo")
+  expect marks_in(tab) == ("B3 C3 D3 E3", stuck_crosses) and offered(tab) == ["Suppose"]
+}
+
+test "a trial that meets every clue doesn't win until it's kept" {
+  tab = open_tab("/")
+  click_spots(tab, "B2")
+  tab.press("s")
+  click_spots(tab, "C3 D4")
+  expect advice_in(tab) == "Every clue is met. Keep this trial to win."
+  expect not tab.is_visible("Found them all!") and tab.is_disabled("Hint")
+  tab.reload()
+  tab.click("Puzzles")
+  expect tab.is_visible("0 of 18 solved")
+  tab.press("escape")
+  tab.click("Keep")
+  tab.press("s")
+  expect tab.is_visible("Found them all!") and offered(tab).is_empty()
+  tab.click("Puzzles")
+  expect tab.is_visible("1 of 18 solved")
+}
+
+test "a broken clue is named at once, and lets the supposition be ruled out" {
+  tab = open_tab("/")
+  tab.click("Suppose")
+  tab.drag(spot("B1"), spot("B4"))
+  expect tab.is_disabled("Hint") and marks_in(tab) == ("", "")
+  click_spots(tab, "A2")
+  expect advice_in(tab) == "A clue is broken: row A has too many children."
+  tab.click("Undo")
+  tab.right_click(spot("C3"))
+  expect advice_in(tab) == "A clue is broken: there’s too little cover for Ada to see only 1."
+  expect sums_in(tab) == "Ada 0 of 2 hidden, room for 2, 3 to place" and tab.is_disabled("Hint")
+  tab.click("Rule it out")
+  expect marks_in(tab) == ("C3", "") and offered(tab) == ["Suppose"]
+}
+
+test "a clue that the firm marks break is named, but there's nothing to rule out yet" {
+  tab = open_tab("/")
+  click_spots(tab, "A2")
+  tab.click("Suppose")
+  expect advice_in(tab) == "A clue is broken: row A has too many children."
+  expect offered(tab) == ["Keep", "Drop"]
+}
+
+test "ruling a supposition out can win" {
+  tab = open_tab("/")
+  click_spots(tab, "B2 D4")
+  tab.click("Suppose")
+  tab.press_in(spot("C3"), "x")
+  tab.click("Rule it out")
+  expect tab.is_visible("Found them all!")
+}
+
+test "a drag makes trial marks once there's a supposition, and each ending is one step" {
+  set_time_limit(2m)
+  (ending, left) =
+    each(("Keep", ("B2 C2", "C1 C3 C4")), ("Drop", ("B2", "")), ("Rule it out", ("B2", "C2")))
+
+  tab = open_tab("/")
+  click_spots(tab, "B2")
+  tab.click("Suppose")
+  click_spots(tab, "C2")
+  tab.drag(spot("C1"), spot("C4"))
+  tab.click(ending)
+  expect marks_in(tab) == left and offered(tab) == ["Suppose"]
+  tab.click("Undo")
+  expect trial_in(tab) == ("C2", "C1 C3 C4")
+  tab.click("Undo")
+  expect trial_in(tab) == ("C2", "")
+  for _ in 0..2 { tab.click("Redo") }
+  expect marks_in(tab) == left and offered(tab) == ["Suppose"]
+}
+
+test "Start over clears a trial, Undo brings it back, and damage to it costs no firm mark" {
+  set_time_limit(2m)
+  (tab, crosses) = (open_tab("/"), stuck_crosses.replace("A2 ", ""))
+  get_stuck(tab, crosses: crosses)
+  tab.click("Suppose")
+  tab.right_click(spot("A2"))
+  tab.click("Start over")
+  agree(tab)
+  expect marks_in(tab) == ("", "") and offered(tab) == ["Suppose"]
+  tab.click("Undo")
+  expect marks_in(tab) == ("B3 C3 D3 E3", stuck_crosses) and trial_in(tab) == ("A2", "")
+
+  damaged = tab.stored(:local, "progress")?.replace(`"tried":`, each(`"tried":7,"x":`, "tried"))
+  tab.store(:local, "progress", damaged, is_heard: false)
+  tab.reload()
+  expect tab.count(css(".toast"), showing: "couldn’t be read") == 1
+  expect marks_in(tab) == ("B3 C3 D3 E3", crosses) and offered(tab) == ["Suppose"]
+}
+
+test "Start over asks about a trial that has no firm marks under it" {
+  tab = open_tab("/")
+  tab.click("Suppose")
+  click_spots(tab, each("", "B2"))
+  tab.click("Start over")
+  agree(tab)
+  expect marks_in(tab) == ("", "") and offered(tab) == ["Suppose"]
+}
+
+test "a new puzzle asks before it takes a trial's marks" {
+  set_time_limit(2m)
+  tab = open_tab("/")
+  tab.click("Puzzles")
+  tab.click("New 5 × 5")
+  expect becomes_true(10s, () => tab.count(css("dialog")) == 0)
+  tab.click("Suppose")
+  child = spots_saying(tab, "unmarked").first_bytes(2)
+  click_spots(tab, child)
+  open_puzzle(tab, "Single file")
+  tab.click("Puzzles")
+  tab.click("New 6 × 6")
+  expect is_asking(tab)
+  decline(tab)
+  tab.click("A fresh plain")
+  expect trial_in(tab) == (child, "")
+
+  tab.click("Puzzles")
+  tab.click("New 5 × 5")
+  agree(tab)
+  expect becomes_true(10s, () => tab.count(css("dialog")) == 0)
+  expect marks_in(tab) == ("", "") and offered(tab) == ["Suppose"]
+}

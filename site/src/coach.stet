@@ -8,6 +8,8 @@ import ./names
 import ./reasons
 
 pub view Coach() {
+  live followable = if game.hint is some(hint) and not hint.spots.is_empty() { hint } else { none }
+
   <div class="coach" class.won={game.is_solved} class.hinting={game.hint is not none} tabindex="-1">
     <div role="status">
       if game.is_solved { <h3>"Found them all!"</h3> }
@@ -15,12 +17,12 @@ pub view Coach() {
     </div>
     if not game.is_solved {
       <button
-        class.primary={game.hint is not none}
+        class.primary={@followable is not none}
         disabled={not game.can_hint}
         on.click={game.take_hint()}
       >
         <Icon name={icons.lightbulb}/>
-        if game.hint is some(hint) {
+        if @followable is some(hint) {
           {offer(hint.mark, hint.left_to_do(game.marks).size)}
         } else {
           "Hint"

@@ -67,9 +67,14 @@ pub live is_in_trial = @work.trial is not none
 pub live meets_every_clue = @puzzle.is_solved_by(@marks.children(@puzzle.plain))
 pub live broken = if @is_in_trial { deduction.first_broken(@puzzle, @marks) } else { none }
 pub live can_rule_out = @work.supposition() is not none and @broken is not none
-pub live can_hint = not @is_solved and not @is_in_trial
+pub live can_hint = not @meets_every_clue
+  and (not @is_in_trial or (@work.supposition() is not none and @broken is none))
 
-pub live hint = if @can_hint and @last_hint is some(last) and last.still_applies(@marks) { last } else { none }
+// Beginning or keeping a trial changes no mark, but a hint from outside one has used the answer.
+pub live hint = match @last_hint {
+  some(last) if @can_hint and last.is_for_trial == @is_in_trial and last.still_applies(@marks) => last
+  else => none
+}
 
 pub live scene = Scene {
   puzzle: @puzzle,
@@ -165,7 +170,12 @@ pub fn end_sweep() { @is_sweeping = false }
 pub fn take_hint() {
   if not @can_hint { return }
   if @hint is some(shown) { return make_step(@work.painted(shown.spots, shown.mark)) }
-  @last_hint = hint.about(@puzzle, @marks) else panic("an unsolved level always has a next move")
+  @last_hint = if @is_in_trial {
+    hint.in_trial(@puzzle, @marks)
+  } else {
+    hint.about(@puzzle, @marks) else panic("an unsolved level always has a next move")
+  }
+
   if @last_hint?.seeker is some(index) { watch_from(index) }
 }
 
@@ -173,9 +183,19 @@ pub fn suppose() {
   if not @is_solved { make_step(@work.begun()) }
 }
 
+// Begins a trial with what the hint that's showing supposes.
+pub fn try_hint() {
+  (spot, mark) = @hint?.supposition() else return
+  make_step(@work.begun().painted([spot], mark))
+}
+
 pub fn keep_trial() { make_step(@work.kept()) }
 
-pub fn drop_trial() { make_step(@work.dropped()) }
+// The hint that began the trial would apply again, and its supposed marks would look left over.
+pub fn drop_trial() {
+  @last_hint = none
+  make_step(@work.dropped())
+}
 
 pub fn rule_out() {
   if @can_rule_out { make_step(@work.ruled_out()) }

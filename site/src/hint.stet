@@ -9,7 +9,7 @@ import ./solver { Move }
 
 pub data Hint {
   words: Text,
-  // It says that these spots should have this mark.
+  // It says that these spots should have this mark. There are none if it has no step to give.
   spots: List<Spot>,
   mark: Mark,
   // The marks that it was asked about.
@@ -18,6 +18,7 @@ pub data Hint {
   seeker: SeekerIndex? = none,
   // The marks that would follow from something that it supposes.
   imagined: Marks = Marks(),
+  is_for_trial: Bool = false,
 }
 
 // Returns none if there's nothing left to settle.
@@ -55,7 +56,29 @@ pub fn about(given: Puzzle, known: Marks) -> Hint? {
   }
 
   // The player may have come by another road than the solver's, so any length of chain will do.
-  move = try solver.next_move(given, known, given.plain.spots.size)
+  giving(given, known, try solver.next_move(given, known, given.plain.spots.size))
+}
+
+// The easiest step that one clue forces, for marks that may be wrong but have broken no clue yet.
+pub fn in_trial(given: Puzzle, known: Marks) -> Hint {
+  // It supposes nothing, and never looks at the answer.
+  claim result.imagined == Marks() and result.is_for_trial
+  claim never uses Puzzle.peek
+
+  // It only says what follows from the clues and the marks.
+  claim result.spots.is_empty() or solver.are_forced(given, known, result.spots, result.mark)
+
+  found = deduction.next_step(given, known) catch _ { panic("no clue is broken") }
+  told = if found is some(step) {
+    giving(given, known, :step(step))
+  } else {
+    Hint { words: reasons.for_no_step, spots: [], mark: :blank, asked_about: known }
+  }
+
+  Hint { ..told, is_for_trial: true }
+}
+
+fn giving(given: Puzzle, known: Marks, move: Move) -> Hint {
   Hint {
     words: reasons.for_move(given, known, move),
     spots: move.spots(),
@@ -89,6 +112,12 @@ fn imagined_by(move: Move) -> Marks {
   imagined
 }
 
+// What it begins by supposing, if anything.
+pub fn Hint.supposition(self) -> (Spot, Mark)? {
+  spot = try @spots.first()
+  if @imagined.at(spot) == :blank { none } else { (spot, @imagined.at(spot)) }
+}
+
 // The spots that don't have the hint's mark yet.
 pub fn Hint.left_to_do(self, known: Marks) -> List<Spot> {
   @spots.filter(spot => known.at(spot) != @mark)
@@ -104,5 +133,5 @@ pub fn Hint.still_applies(self, known: Marks) -> Bool {
   }
 
   done = @spots.filter(spot => known.at(spot) == @mark)
-  done.size < @spots.size and known == @asked_about.painted(done, @mark)
+  (@spots.is_empty() or done.size < @spots.size) and known == @asked_about.painted(done, @mark)
 }

@@ -63,6 +63,44 @@ test "a hint looks from the spot of the seeker whose count settles it, and from 
   }
 }
 
+// Follows a trial's hints, and returns whether they break a clue.
+fn do_hints_break(given: Puzzle, start: Marks) -> Bool {
+  var known = copy start
+  while deduction.first_broken(given, known) is none {
+    next = in_trial(given, known)
+    if next.spots.is_empty() { return false }
+    known.set_all(next.spots, next.mark)
+  }
+
+  true
+}
+
+test "trying what one of the book's eight hints supposes leads to a broken clue" {
+  var supposing = 0
+  for level in book.levels {
+    given = level.puzzle()
+    var known = Marks()
+    while about(given, known) is some(next) {
+      expect (next.supposition() is not none) == next.words.starts_with("Suppose")
+      if next.supposition() is some((spot, mark)) {
+        supposing += 1
+        expect mark != next.mark and do_hints_break(given, known.painted([spot], mark))
+      }
+
+      known.set_all(next.spots, next.mark)
+    }
+  }
+
+  expect supposing == 8
+}
+
+test "a trial's hints, from any marks at all, break no clue unless a mark was wrong" (seed: u32) {
+  var rng = random.new(seed)
+  given = book.levels[rng.below(book.levels.size)].puzzle()
+  known = any_marks(given, rng.below(12), 0.2, edit rng)
+  expect not do_hints_break(given, known) or not mistakes(given, known).is_empty()
+}
+
 fn expect_hints_to_win(given: Puzzle, start: Marks) {
   var known = copy start
   for _ in 0..=given.plain.spots.size {

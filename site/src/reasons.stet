@@ -7,6 +7,8 @@ import ./puzzle { Puzzle }
 import ./sight { Spot }
 import ./solver { Move, Refutation }
 
+pub const for_no_step = "No one clue settles anything here. Try another mark, or drop the trial."
+
 pub fn for_mistakes(spots: [Spot]) -> Text {
   if spots.size == 1 { return "The mark at {names.spots(spots)} is wrong." }
   "The marks at {names.spots(spots)} are wrong."

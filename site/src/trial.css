@@ -19,7 +19,7 @@ button {
   white-space: normal;
 }
 
-.rule-out {
+.urged {
   background: var(--trial);
   color: white;
 }

@@ -8,10 +8,13 @@ pub view TrialButtons() {
       <button on.click={game.keep_trial()}>"Keep"</button>
       <button on.click={game.drop_trial()}>"Drop"</button>
       if game.can_rule_out {
-        <button class="rule-out" on.click={game.rule_out()}>"Rule it out"</button>
+        <button class="urged" on.click={game.rule_out()}>"Rule it out"</button>
       }
     } else if not game.is_solved {
       <button on.click={game.suppose()}>"Suppose"</button>
+      if game.hint?.supposition() is not none {
+        <button class="urged" on.click={game.try_hint()}>"Try it"</button>
+      }
     }
   </div>
 }

@@ -39,6 +39,92 @@ test "a trial locks the firm marks and its supposition, and counts with them" {
   expect marks_in(tab) == ("B3 C3 D3 E3", stuck_crosses) and offered(tab) == ["Suppose"]
 }
 
+test "hints make trial marks until a clue breaks, and ruling out is one step" {
+  tab = open_tab("/")
+  get_stuck(tab)
+  tab.click("Suppose")
+  click_spots(tab, "A5")
+  tab.click("Hint")
+  expect spots_saying(tab, "ringed") == "A4" and spots_saying(tab, "supposed") == ""
+  tab.click("Place the child")
+  expect trial_in(tab) == ("A5", "A4")
+  tab.click("Hint")
+  tab.click("Cross them out")
+  expect trial_in(tab) == ("A5", "A4 B4 E1 E5")
+  expect advice_in(tab) == "A clue is broken: there’s too little cover for Ada to see only 3."
+  expect sums_in(tab) == "Ada 4 of 5 hidden, room for 1, 2 to place" and tab.is_disabled("Hint")
+  tab.click("Rule it out")
+  expect marks_in(tab) == ("B3 C3 D3 E3", stuck_crosses.replace("A2", "A2 A5"))
+  expect trial_in(tab) == ("", "") and offered(tab) == ["Suppose"]
+  tab.click("Undo")
+  expect trial_in(tab) == ("A5", "A4 B4 E1 E5") and offered(tab) == ["Keep", "Drop", "Rule it out"]
+}
+
+test "Try it begins a trial, which outlasts a reload and shows in another tab" {
+  set_time_limit(2m)
+  tab = open_tab("/")
+  get_stuck(tab)
+  tab.click("Hint")
+  tab.click("Try it")
+  expect trial_in(tab) == ("A5", "") and spots_saying(tab, "supposed") == ""
+  tab.click("Undo")
+  expect offered(tab) == ["Suppose", "Try it"]
+  tab.click("Redo")
+  tab.right_click(spot("E1"))
+  open_puzzle(tab, "Single file")
+  tab.reload()
+  expect offered(tab) == ["Suppose"] and marks_in(tab) == ("", "")
+  open_puzzle(tab, "Just suppose")
+  other = open_tab("/")
+  for shown in [tab, other] {
+    expect trial_in(shown) == ("A5", "E1") and marks_in(shown).0 == "A5 B3 C3 D3 E3"
+  }
+
+  other.click("Drop")
+  for shown in [tab, other] {
+    expect marks_in(shown) == ("B3 C3 D3 E3", stuck_crosses) and offered(shown) == ["Suppose"]
+  }
+}
+
+test "a hint doesn't cross into a trial, or out of one" {
+  tab = open_tab("/")
+  get_stuck(tab)
+  click_spots(tab, "A5")
+  tab.click("Hint")
+  expect advice_in(tab) == "The mark at A5 is wrong." and offered(tab) == ["Suppose"]
+  tab.click("Suppose")
+  tab.press("h")
+  expect advice_in(tab) == "Your firm marks are locked. Mark one spot as your supposition."
+  expect spots_saying(tab, "ringed") == ""
+
+  click_spots(tab, "A4")
+  tab.click("Hint")
+  expect spots_saying(tab, "ringed") == "B4 E1 E5"
+  tab.click("Keep")
+  expect spots_saying(tab, "ringed") == ""
+}
+
+test "dropping what a hint supposed doesn't bring the hint back" {
+  tab = open_tab("/")
+  get_stuck(tab)
+  for button in ["Hint", "Try it", "Drop"] { tab.click(button) }
+  expect spots_saying(tab, "supposed") == "" and offered(tab) == ["Suppose"]
+}
+
+test "a trial can be played by keys alone" {
+  tab = open_tab("/")
+  get_stuck(tab)
+  tab.focus(spot("A4"))
+  for key in "s right space h h h h h".words() { tab.press(key) }
+  expect trial_in(tab) == ("A5", "A4 B4 E1 E5")
+
+  // These go past three seekers, two tools, Undo, Start over, Keep and Drop.
+  for key in ("tab ".repeat(10) + "enter").words() { tab.press(key) }
+  expect marks_in(tab) == ("B3 C3 D3 E3", stuck_crosses.replace("A2", "A2 A5"))
+  tab.press("tab")
+  expect tab.is_focused("Suppose")
+}
+
 test "a trial that meets every clue doesn't win until it's kept" {
   tab = open_tab("/")
   click_spots(tab, "B2")
@@ -115,6 +201,10 @@ test "Start over clears a trial, Undo brings it back, and damage to it costs no 
   get_stuck(tab, crosses: crosses)
   tab.click("Suppose")
   tab.right_click(spot("A2"))
+  for _ in 0..2 { tab.click("Hint") }
+  expect advice_in(tab) == "No one clue settles anything here. Try another mark, or drop the trial."
+  expect trial_in(tab) == ("A2", "") and offered(tab) == ["Keep", "Drop"]
+  expect spots_saying(tab, "supposed") == "" and spots_saying(tab, "ringed") == ""
   tab.click("Start over")
   agree(tab)
   expect marks_in(tab) == ("", "") and offered(tab) == ["Suppose"]

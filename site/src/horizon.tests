@@ -69,3 +69,12 @@ test "a sight line is named however it's pointed at, and whatever is on it" {
 
   expect line_named(tab) == "Sight line: C2, B3 and A4"
 }
+
+test "the horizon takes firm and trial children together, and tells them apart" {
+  tab = open_tab("/")
+  click_spots(tab, "C3 B1")
+  tab.click("Suppose")
+  click_spots(tab, "B2 C1 A4")
+  expect tab.name_of(css("#horizon"))
+    == "On the horizon: A4 (trial), B2 (trial) with 1 behind and B1 with 1 behind"
+}

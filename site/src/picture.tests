@@ -165,3 +165,38 @@ test "a supposed child is hollow where a real one is solid, even without color" 
   click_spots(tab, "A4")
   expect across_hair(tab).all(lightness => lightness < 180)
 }
+
+// Which points of a square are dark, in a 5 by 5, as they'd be for someone who can't see color.
+fn shape_at(tab: BrowserTab, column: F64, row: F64) -> List<Bool> {
+  square = tab.bounding_box(css("#plain")).width / 5.0
+  List.filled_by(64, i => {
+    (x, y) = (column + 0.33 + 0.075 * F64(i % 8), row + 0.12 + 0.11 * F64(i / 8))
+    color = tab.color_at(css("#plain"), x * square, y * square)
+    color.r + color.g + color.b < 450
+  })
+}
+
+test "supposed, supposition, trial and firm marks all differ in shape" {
+  set_time_limit(2m)
+  (tool, name, column, row) = each(("Child", "A4", 3.0, 0.0), ("Empty", "E5", 4.0, 4.0))
+  tab = open_page()
+  reach_supposing(tab)
+  tab.click(tool)
+  var shapes = [shape_at(tab, column, row)].list()
+  for (buttons, marked) in [("Suppose", name), ("Drop Suppose", "C5 {name}"), ("Keep", "")] {
+    for button in buttons.words() { tab.click(button) }
+    click_spots(tab, marked)
+    shape = shape_at(tab, column, row)
+    expect shapes.all(other => List.filled_by(64, i => i).count(i => other[i] != shape[i]) >= 4)
+    shapes.push(shape)
+  }
+}
+
+test "a trial child on the horizon is white where a firm one has hair" {
+  tab = open_page()
+  tab.click("Suppose")
+  click_spots(tab, "B2")
+  expect on_horizon(tab, 520.0, 123.0) == TestColor { r: 255, g: 255, b: 255, a: 255 }
+  tab.click("Keep")
+  expect on_horizon(tab, 520.0, 123.0).b < 100
+}

@@ -12,6 +12,9 @@ pub const paper = "#fffaf0"
 pub const shade = "#2c3a52"
 pub const blue = "#1560b0"
 
+// This is --trial in style.css.
+pub const violet = "#5a2a82"
+
 pub fn oval(pen: Pen, x: F64, y: F64, half_width: F64, half_height: F64, color: Str) {
   pen.fill_style = color
   pen.begin_path()
@@ -52,6 +55,13 @@ pub fn sketch(pen: Pen, width: F64) {
   pen.set_line_dash([1.3 * width, 2.3 * width])
   stroke(pen, width, blue)
   pen.set_line_dash([])
+}
+
+// Shows the pen's path as part of a trial. It's white, with an unbroken edge.
+pub fn cut_out(pen: Pen, width: F64) {
+  pen.fill_style = "white"
+  pen.fill()
+  stroke(pen, width, violet)
 }
 
 pub fn label(pen: Pen, text: Str, x: F64, y: F64, size: F64, color: Str) {

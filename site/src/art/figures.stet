@@ -30,10 +30,15 @@ fn looks_at(spot: Spot) -> Looks {
   }
 }
 
-pub fn draw_hider(pen: Pen, spot: Spot, ground: Point, full_height: F64, pose: Pose, now: Motion) {
+pub fn draw_hider(pen: Pen, spot: Spot, ground: Point, full_height: F64, pose: Pose, now: Motion, is_tried: Bool = false) {
   (looks, height) = (looks_at(spot), full_height * now.size_of(spot))
   oval(pen, ground.x, ground.y, 0.25 * height, 0.07 * height, "rgb(50 60 20 / 0.25)")
   stand_at(pen, ground - point(0.0, now.hop_of(spot) * height), height)
+  if is_tried { draw_cut_out(pen, pose) } else { draw_in_color(pen, looks, pose) }
+  pen.restore()
+}
+
+fn draw_in_color(pen: Pen, looks: Looks, pose: Pose) {
   if pose == :crouching {
     draw_huddle(pen, looks)
     pen.translate(0, 24)
@@ -43,20 +48,40 @@ pub fn draw_hider(pen: Pen, spot: Spot, ground: Point, full_height: F64, pose: P
 
   draw_head(pen, looks)
   draw_face(pen, pose)
-  pen.restore()
+}
+
+// A trial's child is a paper doll, who ducks when hidden as the others do.
+fn draw_cut_out(pen: Pen, pose: Pose) {
+  pen.begin_path()
+  if pose == :crouching {
+    pen.round_rect(-22.0, -36.0, 44.0, 34.0, 12.0)
+    brush.cut_out(pen, 6.0)
+    pen.translate(0, 24)
+    pen.begin_path()
+    pen.arc(0, -75.0, 25.0, 0, 2.0 * pi)
+  } else {
+    trace_outline(pen)
+  }
+
+  brush.cut_out(pen, 6.0)
+  for side in [-1.0, 1.0] { disc(pen, side * 9.0, -73.0, 4.0, brush.violet) }
 }
 
 // A child whom a hint supposes is only an outline, with a question mark for a face.
 pub fn draw_supposed(pen: Pen, feet: Point, height: F64) {
   stand_at(pen, feet, height)
   pen.begin_path()
+  trace_outline(pen)
+  brush.sketch(pen, 4.5)
+  brush.label(pen, "?", 0.0, -75.0, 38.0, brush.blue)
+  pen.restore()
+}
+
+fn trace_outline(pen: Pen) {
   pen.arc(0, -75.0, 25.0, 0.65 * pi, 0.35 * pi)
   for (x, y) in right_side { pen.line_to(x, y) }
   for (x, y) in right_side.reversed() { pen.line_to(-x, y) }
   pen.close_path()
-  brush.sketch(pen, 4.5)
-  brush.label(pen, "?", 0.0, -75.0, 38.0, brush.blue)
-  pen.restore()
 }
 
 // That outline, from the hand to between the legs.

@@ -85,14 +85,17 @@ fn draw_ring(pen: Pen, place: Point) {
 fn draw_spot(pen: Pen, scene: Scene, spot: Spot, now: Motion) {
   (mark, place) = (scene.marks.at(spot), place_of(spot))
   if scene.supposed_at(spot) != :blank { return draw_supposed(pen, scene.supposed_at(spot), place) }
+  is_tried = scene.firmness_at(spot) != :firm
+  if scene.firmness_at(spot) == :supposition { draw_flag(pen, place) }
   if mark != :child { pen.global_alpha = 1.0 - 0.75 * now.sunset }
   match mark {
     :blank => {
       disc(pen, place.x, place.y, 8.0, paper)
       disc(pen, place.x, place.y, 5.0, "#75853f")
     }
+    :nobody if is_tried => draw_tried_cross(pen, place)
     :nobody => draw_cross(pen, place, "#7d7850")
-    :child => figures.draw_hider(pen, spot, place, child_height, pose_at(scene, spot, now), now)
+    :child => figures.draw_hider(pen, spot, place, child_height, pose_at(scene, spot, now), now, is_tried: is_tried)
   }
 
   pen.global_alpha = 1.0
@@ -102,6 +105,21 @@ fn draw_cross(pen: Pen, place: Point, color: Str) {
   for lean in [-7.0, 7.0] {
     line(pen, place + point(lean, -7.0), place + point(-lean, 7.0), 4.0, color)
   }
+}
+
+fn draw_tried_cross(pen: Pen, place: Point) {
+  pen.begin_path()
+  pen.round_rect(place.x - 17.0, place.y - 17.0, 34.0, 34.0, 3.0)
+  brush.cut_out(pen, 4.0)
+  draw_cross(pen, place, brush.violet)
+}
+
+// The supposition's flag stands to its right, and keeps within its square.
+fn draw_flag(pen: Pen, place: Point) {
+  top = place + point(25.0, -68.0)
+  line(pen, place + point(25.0, 16.0), top, 4.5, brush.violet)
+  pen.fill_style = brush.violet
+  pen.fill_rect(top.x, top.y, 24.0, 26.0)
 }
 
 fn draw_supposed(pen: Pen, mark: Mark, place: Point) {

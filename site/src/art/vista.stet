@@ -118,7 +118,10 @@ fn draw_plate(pen: Pen, plate: Plate, radius: F64, color: Str) {
 // their head, and a tag at their feet says how many are behind them.
 fn draw_sighting(pen: Pen, scene: Scene, view: Panorama, column: Column, number: Int, now: Motion) {
   spec hidden = column.ray.hidden_count()
-  claim before figures.draw_hider(_, spot, _, _, _, _) { column.ray.children.first() == spot }
+  claim before figures.draw_hider(_, spot, _, _, _, _, is_tried) {
+    column.ray.children.first() == spot and is_tried == (scene.firmness_at(spot) != :firm)
+  }
+
   claim before brush.label(_, text, _, _, _, _) {
     text == match brush.label.calls.size {
       0 => "{number}"
@@ -131,13 +134,13 @@ fn draw_sighting(pen: Pen, scene: Scene, view: Panorama, column: Column, number:
     and brush.label.calls.size == if hidden > 0 { 3 } else { 2 }
 
   // The labels are straight above or below their own child.
-  claim before figures.draw_hider(_, _, ground, _, _, _) { identical(ground.x, column.x) }
+  claim before figures.draw_hider(_, _, ground, _, _, _, _) { identical(ground.x, column.x) }
   claim before brush.label(_, _, x, _, _, _) { identical(x, column.x) }
 
   front = column.ray.children[0]
   (feet, height) = (feet_of(view, column, front), view.height_at(front))
   pose: Pose = if scene.is_solved { :cheering } else { :standing }
-  figures.draw_hider(pen, front, feet, height, pose, now)
+  figures.draw_hider(pen, front, feet, height, pose, now, is_tried: scene.firmness_at(front) != :firm)
 
   (plates, size) = (plates_of(view, column), view.label_size)
   draw_plate(pen, plates.number, size, names.seeker(scene.watcher).color)

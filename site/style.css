@@ -172,6 +172,36 @@ main {
   }
 }
 
+/* An upright tablet has the plain across the middle, and the rest in two columns under it. */
+@media (48rem <= width < 60rem) and (height >= 60rem) {
+  main {
+    --plain-size: calc(100dvh - var(--horizon-height) - 21.5rem);
+    grid-template:
+      "heading heading" auto
+      "board board" auto
+      "sums coach" auto
+      "seekers coach" auto
+      "toolbar coach" auto
+      "trial coach" 1fr
+      / 21rem minmax(0, 1fr);
+    gap: 0.4rem 0.75rem;
+  }
+
+  main > .heading {
+    grid-area: heading;
+  }
+
+  main > .board {
+    grid-area: board;
+    justify-self: center;
+    width: min(100%, var(--plain-size) + 4.25rem);
+  }
+
+  main > .coach {
+    grid-area: coach;
+  }
+}
+
 /* A phone on its side has the puzzle on the left, and the horizon, tools and advice on the right. */
 @media (width >= 40rem) and (height < 32rem) {
   .page {

@@ -1,8 +1,8 @@
 import json
 import test_tabs { BrowserTab, css, open_blank_tab, open_tab }
-import ./book
+import ./book { Level }
 import ./marks { Marks }
-import ./playing { click_spots, open_puzzle, reach_supposing, spot, spots_saying }
+import ./playing { click_spots, get_stuck, open_puzzle, reach_supposing, spot, spots_saying }
 import ./progress { Progress }
 
 with test_tabs
@@ -108,7 +108,7 @@ fn each_phone() -> (BrowserTab, F64) {
 }
 
 // They're all in the window at once, with the page at its top, and none covers another.
-fn expect_in_view(tab: BrowserTab, height: F64, selectors: Str) {
+fn expect_in_view(tab: BrowserTab, height: F64, selectors: Str, spacing: F64 = 32.0) {
   expect tab.bounding_box(css("html")).y == 0.0 and not tab.overflows_horizontally(css("html"))
   boxes = selectors.words().list().map(selector => tab.bounding_box(css(selector)))
   for i, box in boxes {
@@ -117,7 +117,7 @@ fn expect_in_view(tab: BrowserTab, height: F64, selectors: Str) {
   }
 
   (first, next) = (tab.bounding_box(spot("A1")), tab.bounding_box(spot("B2")))
-  expect next.x - first.x >= 32.0 and next.y - first.y >= 32.0
+  expect next.x - first.x >= spacing and next.y - first.y >= spacing
 }
 
 const for_play = ".horizon .board .sums .toolbar .trial-buttons .coach>button"
@@ -142,6 +142,71 @@ test "a phone shows a hint's words, its button and the plain together" {
   expect_in_view(tab, height, for_reading)
 }
 
+test "a phone keeps all of a trial in view at each step, when it's played by touch" {
+  set_time_limit(3m)
+  (tab, height) = each_phone()
+  get_stuck(tab)
+  place = tab.bounding_box(css(".field"))
+  for target in [
+    "Suppose",
+    spot("A5"),
+    spot("B3"),
+    "Hint",
+    "Place the child",
+    "Hint",
+    "Cross them out",
+    "Rule it out",
+    "Undo",
+  ] {
+    tab.tap(target)
+    expect_in_view(tab, height, for_reading)
+    expect tab.bounding_box(css(".field")) == place
+  }
+
+  expect tab.is_visible("Rule it out") and not tab.overflows_horizontally(css(".trial-buttons"))
+  expect_in_view(tab, height, ".seekers .toolbar")
+}
+
+test "a tablet has room for a trial on the largest plain, and for the longest hint" {
+  set_time_limit(2m)
+  tab = open_blank_tab()
+  if each(false, true) { tab.add_touch_screen() }
+  tab.resize(768, 1024)
+  tab.set_reduced_motion(true)
+  tab.visit("/")
+  open_puzzle(tab, "Nowhere to hide")
+  for target in ["Suppose", spot("A5"), "Hint", spot("F1")] {
+    tab.click(target)
+    expect_in_view(tab, 1024.0, "{for_reading} .seekers", spacing: 64.0)
+  }
+
+  expect tab.is_visible("Rule it out")
+  ask_with_every_mark_wrong(tab, book.levels[17])
+  expect_in_view(tab, 1024.0, "{for_reading} .seekers", spacing: 64.0)
+}
+
+test "a laptop shows a trial's buttons and its advice beside the largest plain" {
+  (width, height) = each((1280, 800), (1366, 650))
+  tab = open_tab("/")
+  tab.resize(width, height)
+  open_puzzle(tab, "Nowhere to hide")
+  for target in ["Suppose", spot("A5"), "Hint"] { tab.click(target) }
+  expect_in_view(tab, F64(height), "{for_reading} .seekers")
+}
+
+// The hint then lists every spot.
+fn ask_with_every_mark_wrong(tab: BrowserTab, level: Level) {
+  given = level.puzzle()
+  var wrong = Marks()
+  for at in given.plain.spots {
+    wrong.set(at, if given.peek(at) { :nobody } else { :child })
+  }
+
+  saved = Progress { marks: Map.of([wrong], it => (level.title, it)) }
+  tab.store(:local, "progress", json.encode(saved))
+  tab.press("h")
+}
+
 test "every puzzle fits a phone with its tip or a long hint, which doesn't move the plain" {
   set_time_limit(4m)
   (tab, height) = each_phone()
@@ -149,17 +214,7 @@ test "every puzzle fits a phone with its tip or a long hint, which doesn't move 
     open_puzzle(tab, level.title)
     for selectors in [for_play, for_reading] { expect_in_view(tab, height, selectors) }
     place = tab.bounding_box(css(".field"))
-
-    // With every mark wrong, the hint lists every spot.
-    given = level.puzzle()
-    var wrong = Marks()
-    for at in given.plain.spots {
-      wrong.set(at, if given.peek(at) { :nobody } else { :child })
-    }
-
-    saved = Progress { marks: Map.of([wrong], it => (level.title, it)) }
-    tab.store(:local, "progress", json.encode(saved))
-    tab.press("h")
+    ask_with_every_mark_wrong(tab, level)
     expect tab.is_visible("Rub them out") and tab.bounding_box(css(".field")) == place
     expect_in_view(tab, height, for_reading)
   }

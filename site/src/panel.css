@@ -102,7 +102,7 @@ h2 {
   color: white;
 }
 
-@media (width < 48rem), (height < 32rem) {
+@media (width < 48rem), (height < 46rem) {
   .heading {
     grid-template-columns: 1fr auto;
     align-items: end;
@@ -130,8 +130,19 @@ h2 {
   }
 }
 
+@media (48rem <= width < 60rem) and (height >= 60rem) {
+  .heading {
+    grid-template-columns: 1fr auto;
+  }
+
+  .lineup {
+    width: 21rem;
+    height: 2rem;
+  }
+}
+
 /* Where height is scarce, the seekers stand side by side. */
-@media (width < 48rem), (height < 50rem) {
+@media (width < 60rem), (height < 58rem) {
   .seekers {
     grid-auto-flow: column;
     grid-auto-columns: minmax(0, 1fr);

@@ -248,7 +248,7 @@ main {
   main > .sums {
     grid-area: sums;
     align-self: center;
-    margin-bottom: 0.35rem;
+    margin-bottom: 0.15rem;
   }
 
   main > .trial-buttons {
@@ -265,7 +265,7 @@ main {
     position: static;
     grid-area: toolbar;
     margin: 0;
-    padding: 0.2rem 0.5rem 0.4rem 0;
+    padding: 0 0.5rem 0.3rem 0;
   }
 
   main > .coach {

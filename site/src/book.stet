@@ -156,7 +156,7 @@ pub const levels: List<Level> = [
   },
   Level {
     title: "Just suppose",
-    tip: "From here on, one clue isn’t always enough. Suppose a child stood somewhere, and see what goes wrong.",
+    tip: "One clue isn’t always enough. Press Suppose to try a mark. If a clue breaks, Rule it out. Or Keep or Drop the trial.",
     chart: """
       . . S . .
       . . o . .

@@ -49,6 +49,9 @@ pub view Help(on.close) {
       <Controls/>
       <shortcuts.Sheet commands={commands.all}/>
     </div>
+    <div class="spread">
+      <Supposing/>
+    </div>
   </dialog.Dialog>
 }
 
@@ -79,5 +82,26 @@ view Controls() {
       "Click a seeker for their sight lines and their horizon. There, B3 is the spot that a child stands on, and +2 means that two more are behind. Point at a spot or a track to name its line’s spots, nearest first."
     </li>
     <li>"On the plain, the arrow keys move, Space marks and X crosses out."</li>
+  </ul>
+}
+
+view Supposing() {
+  <ul>
+    <li>
+      <b>"The sums are for the selected seeker."</b>
+      " They say how many are hidden of those who must be, how many more could fit on the sight lines that the seeker needs, and how many are left to place."
+    </li>
+    <li>
+      <b>"Stuck? Suppose begins a trial."</b>
+      " Your firm marks are locked, and you make white trial marks. The first is your supposition, which has a flag. Hint then follows just one clue at a time. When a hint supposes something, Try it begins that trial."
+    </li>
+  </ul>
+  <ul>
+    <li><b>"Keep"</b>" makes the trial’s marks firm. A trial can’t win until it’s kept."</li>
+    <li><b>"Drop"</b>" removes them, and leaves the marks that you began with."</li>
+    <li>
+      <b>"Rule it out"</b>
+      " is offered once a clue is broken. It drops the trial, and gives the supposition’s spot the opposite mark, firmly. Nothing checks your reasoning."
+    </li>
   </ul>
 }

@@ -1,6 +1,6 @@
 import test_tabs { css, open_tab }
 import ./helpers
-import ./playing { spots_saying }
+import ./playing { advice_in, open_puzzle, spots_saying }
 
 test "the example is as its caption says" {
   expect example().puzzle.total == 4 and example().puzzle.sightings == [3]
@@ -33,4 +33,16 @@ test "the help says the same in a window of any width" with test_tabs {
     tab.resize(width, 640)
     expect tab.texts(css("dialog")) == in_full and not tab.overflows_horizontally(css("dialog"))
   }
+}
+
+test "the help and puzzle 13's tip explain a trial, and the help lists its key" with test_tabs {
+  tab = open_tab("/")
+  open_puzzle(tab, "Just suppose")
+  tip = advice_in(tab)
+  tab.press("?")
+  for button in ["Suppose", "Keep", "Drop", "Rule it out"] {
+    expect tip.contains(button) and tab.has_text(css("dialog"), button)
+  }
+
+  expect tab.has_text(css("dialog dl"), "Suppose, to begin a trial")
 }

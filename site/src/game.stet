@@ -67,12 +67,14 @@ pub live is_in_trial = @work.trial is not none
 pub live meets_every_clue = @puzzle.is_solved_by(@marks.children(@puzzle.plain))
 pub live broken = if @is_in_trial { deduction.first_broken(@puzzle, @marks) } else { none }
 pub live can_rule_out = @work.supposition() is not none and @broken is not none
+
 pub live can_hint = not @meets_every_clue
   and (not @is_in_trial or (@work.supposition() is not none and @broken is none))
 
 // Beginning or keeping a trial changes no mark, but a hint from outside one has used the answer.
 pub live hint = match @last_hint {
-  some(last) if @can_hint and last.is_for_trial == @is_in_trial and last.still_applies(@marks) => last
+  some(last) if @can_hint and last.is_for_trial == @is_in_trial and last.still_applies(@marks) =>
+    last
   else => none
 }
 

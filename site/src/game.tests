@@ -1,6 +1,7 @@
 import json
+import random
 import test_tabs { BrowserTab, becomes_true, css, open_blank_tab, open_tab }
-import ./helpers { marked }
+import ./helpers { marked, spots }
 import ./marks { Marks }
 import ./playing { agree, click_spots, decline, is_asking, open_puzzle, spot, spots_saying }
 
@@ -260,4 +261,72 @@ test "damage that comes while the page is open is reported once, and its text is
   click_spots(tab, "B2 C3")
   expect tab.count(css(".toast")) == 1 and tab.stored(:local, "progress.unread") == damaged
   expect saved_in(tab) == Progress { ..whole, marks: marks_on("Single file", marked("B2 C3")) }
+}
+
+// A fresh puzzle with a firm child at B2, and a trial with crosses. One at C3 breaks a clue.
+fn with_trial(crosses: Str) -> Progress {
+  var made = with_fresh(marked("B2"))
+  made.keep(
+    copy made,
+    fresh_title,
+    made.work_on(fresh_title).begun().painted(spots(crosses), :nobody),
+    false,
+  )
+  made
+}
+
+test "no move or ending overwrites a trial that the player hasn't seen as it now stands" {
+  set_time_limit(2m)
+  tab = open_with(with_trial("C3"))
+  miss(tab, with_trial("C3 C4"))
+  tab.click(each("Keep", "Drop", "Rule it out", spot("D4")))
+  expect saved_in(tab) == with_trial("C3 C4") and spots_saying(tab, "a trial mark") == "C4"
+  expect tab.is_disabled("Undo")
+}
+
+test "a tab that missed the start of a trial makes no firm mark" {
+  tab = open_with(with_fresh(marked("B2")))
+  miss(tab, with_trial(""))
+  click_spots(tab, "C3")
+  expect saved_in(tab) == with_trial("") and tab.is_visible("Drop")
+}
+
+test "Start over and a new puzzle ask again if another tab adds to the trial meanwhile" {
+  set_time_limit(2m)
+  tab = open_with(with_trial("C3"))
+  for button in each(["Start over"].list(), ["Puzzles", "New 5 × 5"].list()) { tab.click(button) }
+  if each(true, false) { hear(tab, with_trial("C3 C4")) } else { miss(tab, with_trial("C3 C4")) }
+  agree(tab)
+  expect becomes_true(10s, () => is_asking(tab))
+  decline(tab)
+  expect saved_in(tab) == with_trial("C3 C4")
+}
+
+test "no run of moves in two tabs changes a firm mark, or ticks a puzzle off, before a trial ends" {
+  set_time_limit(3m)
+  var rng = random.new(each(0..3))
+  tabs = [open_with(Progress {}), open_tab("/")]
+  click_spots(tabs[0], "B2")
+  tabs[0].right_click(spot("A2"))
+  tabs[0].click("Suppose")
+  tabs[1].click(spot("C3"))
+  tabs[1].reload()
+  places = "A2 A3 B1 B2 C3 C4 D4 D4".words().list()
+  for _ in 0..30 {
+    (tab, place) = (tabs[rng.below(2)], spot(places[rng.below(places.size)]))
+    match rng.below(6) {
+      0 | 1 => tab.click(place)
+      2 => tab.right_click(place)
+      3 => tab.drag(place, spot("C2"))
+      else => tab.press(["h", "h", "s", "ctrl+z", "ctrl+shift+z"][rng.below(5)])
+    }
+
+    now = saved_in(tab)
+    expect now.marks_for("Single file") == marked("B2", nobody: "A2") and now.solved.is_empty()
+    expect spots_saying(tab, "the supposition") == "C3"
+  }
+
+  tabs[0].click("Drop")
+  expect saved_in(tabs[1])
+    == Progress { marks: marks_on("Single file", marked("B2", nobody: "A2")) }
 }

@@ -72,13 +72,7 @@ pub fn next_step(given: Puzzle, known: Marks) -> Step? {
     if band_step(band, known) is some(step) { return step }
   }
 
-  unplaced = given.total - known.count(given.plain.spots, :child)
-  prove every answer: List<Spot> {
-    if given.could_end(known, answer) { unplaced == newcomers(known, answer, given.plain.spots) }
-  } by {
-    marked_and_new(given, known, answer, given.plain.spots)
-  }
-
+  unplaced = count_unplaced(given, known)
   var steps = List<Step>()
   for index in 0..given.sightings.size {
     invariant every step in steps { step.fills_blanks(known, given.plain.spots) }
@@ -111,13 +105,23 @@ pub fn first_broken(given: Puzzle, known: Marks) -> Conflict? {
     check_band(band, known) catch conflict { return conflict }
   }
 
-  unplaced = given.total - known.count(given.plain.spots, :child)
+  unplaced = count_unplaced(given, known)
   for index in 0..given.sightings.size {
     fault = outlook_of(given, index, known, bands).fault(unplaced) else continue
     return Conflict { clue: :seeker(index), fault }
   }
 
   none
+}
+
+fn count_unplaced(given: Puzzle, known: Marks) -> Int {
+  claim every answer: List<Spot> {
+    if given.could_end(known, answer) { result == newcomers(known, answer, given.plain.spots) }
+  } by {
+    marked_and_new(given, known, answer, given.plain.spots)
+  }
+
+  given.total - known.count(given.plain.spots, :child)
 }
 
 pub fn clue_for_row(given: Puzzle, row: Int) -> Clue {
@@ -146,6 +150,16 @@ pub fn room_for(given: Puzzle, known: Marks, seeker: Int) -> Int? {
   }
 
   outlook = outlook_of(given, seeker, known, bands_of(given, known))
+  prove every answer: List<Spot> {
+    if given.could_end(known, answer) {
+      outlook.lines_wanted >= 0
+        and given.total - known.count(given.plain.spots, :child) <= outlook.most_room()
+    }
+  } by {
+    marked_and_new(given, known, answer, given.plain.spots)
+    wanted_lines_suffice(outlook, answer, newcomers(known, answer, given.plain.spots))
+  }
+
   if outlook.lines_wanted < 0 { none } else { outlook.room() }
 }
 

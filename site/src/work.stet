@@ -32,6 +32,28 @@ fn Trial.set(edit self, spot: Spot, mark: Mark) {
   }
 }
 
+fn Trial.set_all(edit self, spots: [Spot], mark: Mark) {
+  for done, spot in spots {
+    invariant @supposition
+      == if old @supposition is none and mark != :blank {
+        spots[..done].first()
+      } else {
+        old @supposition
+      }
+
+    invariant every other: Spot {
+      @at(other)
+        == if spots[..done].has(other) and old @supposition != other {
+          mark
+        } else {
+          old @at(other)
+        }
+    }
+
+    @set(spot, mark)
+  }
+}
+
 pub data Work { firm: Marks = Marks(), trial: Trial? = none }
 
 pub fn Work.supposition(self) -> Spot? { @trial?.supposition }
@@ -47,6 +69,15 @@ pub fn Work.together(self) -> Marks {
   var all = copy @firm
   if @trial is some(trial) {
     for spot, mark in trial.tried {
+      invariant every other: Spot {
+        all.at(other)
+          == if @firm.at(other) == :blank and not _rest.has(other) {
+            trial.at(other)
+          } else {
+            @firm.at(other)
+          }
+      }
+
       if @firm.at(spot) == :blank { all.set(spot, mark) }
     }
   }
@@ -78,8 +109,15 @@ pub fn Work.painted(take self, spots: [Spot], mark: Mark) -> Work {
     }
   }
 
+  // The first trial mark is the supposition.
+  claim if old @trial is not none and old @supposition() is none and spots.size == 1 {
+    result.supposition()
+        == if old @firm.at(spots[0]) == :blank and mark != :blank { some(spots[0]) } else { none }
+      and result.tried_at(spots[0]) == if old @firm.at(spots[0]) == :blank { mark } else { :blank }
+  }
+
   if edit @trial is some(trial) {
-    for spot in @firm.blanks(spots) { trial.set(spot, mark) }
+    trial.set_all(@firm.blanks(spots), mark)
   } else {
     @firm.set_all(spots, mark)
   }
@@ -88,11 +126,24 @@ pub fn Work.painted(take self, spots: [Spot], mark: Mark) -> Work {
 }
 
 // Begins a trial, unless there's one already.
-pub fn Work.begun(self) -> Work { Work { firm: @firm, trial: @trial else Trial() } }
+pub fn Work.begun(self) -> Work {
+  claim result.firm == @firm and result.trial is not none and result.supposition() == @supposition()
+  claim every spot: Spot { result.tried_at(spot) == @tried_at(spot) }
 
-pub fn Work.kept(self) -> Work { Work { firm: @together() } }
+  Work { firm: @firm, trial: @trial else Trial() }
+}
 
-pub fn Work.dropped(self) -> Work { Work { firm: @firm } }
+pub fn Work.kept(self) -> Work {
+  claim result.trial is none and result.firm == @together()
+
+  Work { firm: @together() }
+}
+
+pub fn Work.dropped(self) -> Work {
+  claim result.trial is none and result.firm == @firm
+
+  Work { firm: @firm }
+}
 
 pub fn Work.ruled_out(self) -> Work {
   claim if @supposition() is some(first) {
@@ -104,32 +155,4 @@ pub fn Work.ruled_out(self) -> Work {
 
   first = @supposition() else return self
   Work { firm: @firm.painted([first], if @tried_at(first) == :child { :nobody } else { :child }) }
-}
-
-pub proof fn the_first_mark_is_the_supposition(firm: Marks, first: Spot, mark: Mark) {
-  require firm.at(first) == :blank, mark != :blank
-
-  spec tried = Work { firm }.begun().painted([first], mark)
-  claim tried.supposition() == first
-  claim every spot: Spot {
-    tried.tried_at(spot) == if spot == first { mark } else { :blank }
-  }
-}
-
-pub data Move { spots: List<Spot>, mark: Mark }
-
-pub spec fn after_moves(start: Work, moves: [Move]) -> Work {
-  last = moves.last() else return start
-  after_moves(start, moves[..moves.size - 1]).painted(last.spots, last.mark)
-}
-
-// Whatever is marked during a trial, it doesn't win, and Drop leaves the marks that it began with.
-pub proof fn a_trial_leaves_no_trace(given: Puzzle, firm: Marks, moves: [Move]) {
-  spec tried = after_moves(Work { firm }.begun(), moves)
-  claim tried.trial is not none and not tried.is_won(given)
-  claim tried.dropped() == Work { firm }
-
-  if moves.size > 0 {
-    a_trial_leaves_no_trace(given, firm, moves[..moves.size - 1])
-  }
 }

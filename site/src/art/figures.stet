@@ -30,7 +30,15 @@ fn looks_at(spot: Spot) -> Looks {
   }
 }
 
-pub fn draw_hider(pen: Pen, spot: Spot, ground: Point, full_height: F64, pose: Pose, now: Motion, is_tried: Bool = false) {
+pub fn draw_hider(
+  pen: Pen,
+  spot: Spot,
+  ground: Point,
+  full_height: F64,
+  pose: Pose,
+  now: Motion,
+  is_tried: Bool = false,
+) {
   (looks, height) = (looks_at(spot), full_height * now.size_of(spot))
   oval(pen, ground.x, ground.y, 0.25 * height, 0.07 * height, "rgb(50 60 20 / 0.25)")
   stand_at(pen, ground - point(0.0, now.hop_of(spot) * height), height)

@@ -95,7 +95,15 @@ fn draw_spot(pen: Pen, scene: Scene, spot: Spot, now: Motion) {
     }
     :nobody if is_tried => draw_tried_cross(pen, place)
     :nobody => draw_cross(pen, place, "#7d7850")
-    :child => figures.draw_hider(pen, spot, place, child_height, pose_at(scene, spot, now), now, is_tried: is_tried)
+    :child => figures.draw_hider(
+      pen,
+      spot,
+      place,
+      child_height,
+      pose_at(scene, spot, now),
+      now,
+      is_tried: is_tried,
+    )
   }
 
   pen.global_alpha = 1.0

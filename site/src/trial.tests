@@ -125,6 +125,16 @@ test "a trial can be played by keys alone" {
   expect tab.is_focused("Suppose")
 }
 
+test "the keys can reach Try it, and go on from Hint once it's disabled" {
+  tab = open_tab("/")
+  get_stuck(tab)
+  tab.focus("Hint")
+  for key in "enter shift+tab enter tab tab tab enter enter enter enter".words() { tab.press(key) }
+  expect trial_in(tab) == ("A5", "A4 B4 E1 E5") and tab.is_disabled("Hint")
+  tab.press("shift+tab")
+  expect tab.is_focused("Rule it out")
+}
+
 test "a trial that meets every clue doesn't win until it's kept" {
   tab = open_tab("/")
   click_spots(tab, "B2")

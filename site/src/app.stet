@@ -1,5 +1,6 @@
 // Nowhere to Hide, a puzzle about sight lines. This file lays out the page.
 import icons { Icon }
+import router
 import widgets/dialog
 import widgets/shortcuts
 import widgets/toasts
@@ -13,13 +14,15 @@ import ./horizon { Horizon }
 import ./panel { Heading, Seekers, Sums }
 import ./picker { Picker }
 import ./progress { Progress }
+import ./sharing
 import ./toolbar { Toolbar }
 import ./trial { TrialButtons }
 
 // No part of the page can say that the player agreed to lose their marks, unless they did.
 claim before game.open_fresh(_, agreed) { agreed is none or dialog.confirm returned true }
+claim before game.open_sent(_, agreed) { agreed is none or dialog.confirm returned true }
 claim before game.start_over { dialog.confirm returned true }
-claim never uses Progress.replace_fresh except [game.open_fresh]
+claim never uses Progress.replace_fresh except [game.open_fresh, game.open_sent]
 
 type Popup = picker | help
 
@@ -40,6 +43,13 @@ fn press_key(event: KeyEvent) {
 }
 
 view Page() {
+  // This is the view's, so that damage to what's saved is reported before a link can save over it.
+  task follow_link {
+    restart on router.fragment()
+
+    if await sharing.follow(router.fragment()) { @popup = none }
+  }
+
   <div class="page light" on.keydown={press_key(event)}>
     <Masthead/>
     <Horizon/>

@@ -36,7 +36,7 @@ pub view FreshButton(recipe: Recipe, on.ready, children: view(), ...button) {
   </button>
 }
 
-fn may_replace(detail: Str) -> Bool {
+pub fn may_replace(detail: Str) -> Bool {
   await dialog.confirm(
     "Replace your fresh puzzle?",
     detail,

@@ -133,6 +133,16 @@ pub fn open_fresh(made: Puzzle, agreed: Progress?) -> Bool {
   true
 }
 
+// The same for a puzzle that came by a link, which may be the book's, or the fresh one already.
+pub fn open_sent(sent: Level, agreed: Progress?) -> Bool {
+  if sent.title == fresh_title and not @saved.change(it => it.receive_fresh(sent.chart, agreed)) {
+    return false
+  }
+
+  open(sent.title)
+  true
+}
+
 // Undo mustn't reach into another puzzle, or erase what another tab has done to this one.
 fn catch_up() {
   if @last_seen == (@level, @work) { return }

@@ -104,3 +104,8 @@ pub fn Progress.replace_fresh(edit self, written: Str, agreed: Progress?) -> Boo
   @solved.retain(title => title != fresh_title)
   true
 }
+
+// Takes in a fresh puzzle that came by a link, unless it's the one that's here already.
+pub fn Progress.receive_fresh(edit self, written: Str, agreed: Progress?) -> Bool {
+  @fresh_chart == written or @replace_fresh(written, agreed)
+}

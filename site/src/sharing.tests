@@ -1,0 +1,191 @@
+import json
+import test_tabs { BrowserTab, css, open_blank_tab, open_tab }
+import ./helpers { marked }
+import ./marks { Marks }
+import ./playing { agree, click_spots, decline, is_asking, open_puzzle, spot, spots_saying }
+import ./progress { fresh_title }
+
+with test_tabs
+
+// These have the charts of "Single file", "Counting to ten" and "Nowhere to hide".
+const mine = Level { title: fresh_title, chart: book.levels[0].chart }
+const theirs = Level { title: fresh_title, chart: book.levels[7].chart }
+const largest = Level { title: fresh_title, chart: book.levels[17].chart }
+
+const notice = "That link doesn't hold a puzzle"
+
+fn link_to(level: Level) -> Text { "/#{link.write(level)}" }
+
+fn saved_in(tab: BrowserTab) -> Progress {
+  json.decode<Progress>(tab.stored(:local, "progress") else panic("nothing is saved"))
+}
+
+// A browser that last had "Two queues" open, with a child at A3, and has these marks on `mine`.
+fn with_mine(made: Marks) -> Progress {
+  var saved = Progress { last_opened: "Two queues", fresh_chart: mine.chart }
+  saved.marks["Two queues"] = marked("A3")
+  saved.marks[fresh_title] = made
+  saved
+}
+
+// A visit to a tab that shows the page is a paste, which doesn't load the page again.
+fn arrive(address: Str, saved: Progress, is_pasted: Bool) -> BrowserTab {
+  tab = open_blank_tab()
+  tab.set_reduced_motion(true)
+  tab.store(:local, "progress", json.encode(saved))
+  if is_pasted { tab.visit("/") }
+  tab.visit(address)
+  tab
+}
+
+test "a pasted link opens the book's puzzle as it was left, each time, and then is forgotten" {
+  tab = open_tab("/")
+  open_puzzle(tab, "Just suppose")
+  click_spots(tab, "C3")
+  tab.press("s")
+  tab.right_click(spot("A1"))
+  for _ in 0..2 {
+    open_puzzle(tab, "Single file")
+    tab.visit("/#just-suppose")
+    expect tab.is_visible("Puzzle 13 of 18") and tab.address() == "/"
+    expect spots_saying(tab, "child") == "C3" and spots_saying(tab, "firm") == "C3"
+    expect spots_saying(tab, "the supposition") == "A1"
+  }
+
+  open_puzzle(tab, "Two queues")
+  tab.back()
+  tab.forward()
+  tab.reload()
+  expect tab.is_visible("Puzzle 2 of 18") and tab.address() == "/"
+}
+
+test "a pasted link closes whatever was open over the page, and agrees to nothing" {
+  tab = arrive("/", with_mine(Marks()), false)
+  tab.click(each("Puzzles", "How to play", "Start over"))
+  tab.visit("/#just-suppose")
+  expect tab.is_visible("Puzzle 13 of 18") and tab.count(css("dialog")) == 0
+  expect saved_in(tab) == Progress { ..with_mine(Marks()), last_opened: "Just suppose" }
+}
+
+test "a link takes the place of a blank or a won fresh puzzle without asking, and opens blank" {
+  var saved = with_mine(each(Marks(), marked("B2 C3 D4")))
+  saved.solved = ["Big sky", fresh_title]
+  tab = arrive(link_to(theirs), saved, each(false, true))
+  expect tab.is_visible("0 of 8 children placed") and tab.is_disabled("Start over")
+  expect tab.address() == "/" and not is_asking(tab)
+  _ = saved.marks.swap_remove(fresh_title)
+  expect saved_in(tab) == Progress {
+    ..saved,
+    last_opened: fresh_title,
+    solved: ["Big sky"],
+    fresh_chart: theirs.chart,
+  }
+}
+
+test "a link to the fresh puzzle that's here already opens it as it was left" {
+  var saved = with_mine(marked("B2"))
+  tried = saved.work_on(fresh_title).begun().painted(helpers.spots("C3"), :nobody)
+  saved.keep(copy saved, fresh_title, tried, false)
+  tab = arrive(link_to(mine), saved, each(false, true))
+  expect spots_saying(tab, "child") == "B2" and spots_saying(tab, "the supposition") == "C3"
+  expect not is_asking(tab) and saved_in(tab) == Progress { ..saved, last_opened: fresh_title }
+}
+
+test "a link asks before it replaces a half-played fresh puzzle" {
+  set_time_limit(2m)
+  saved = with_mine(marked("B2"))
+  tab = arrive(link_to(theirs), saved, each(false, true))
+  expect is_asking(tab) and saved_in(tab) == saved
+  if each(false, true) { decline(tab) } else { tab.press("escape") }
+  expect tab.is_visible("Puzzle 2 of 18") and tab.address() == "/" and saved_in(tab) == saved
+  expect not tab.is_visible(notice)
+
+  tab.visit(link_to(theirs))
+  agree(tab)
+  expect tab.is_visible("0 of 8 children placed") and tab.address() == "/"
+  expect saved_in(tab).marks_for("Two queues") == marked("A3")
+}
+
+test "a link goes by what another tab has saved, even if this one missed it" {
+  (sent, tab) = (each(mine, theirs), arrive("/", Progress { fresh_chart: theirs.chart }, false))
+  newer = with_mine(marked("B2"))
+  tab.store(:local, "progress", json.encode(newer), is_heard: false)
+  tab.visit(link_to(sent))
+  expect is_asking(tab) == (sent == theirs)
+  expect saved_in(tab).fresh_chart == mine.chart and saved_in(tab).marks == newer.marks
+}
+
+test "a link asks again if another tab marks the fresh puzzle during the question" {
+  tab = arrive(link_to(theirs), with_mine(marked("B2")), false)
+  newer = with_mine(marked("B2 C3"))
+  tab.store(:local, "progress", json.encode(newer), is_heard: each(true, false))
+  agree(tab)
+  expect is_asking(tab) and saved_in(tab) == newer
+  agree(tab)
+  expect tab.is_visible("0 of 8 children placed")
+}
+
+test "two tabs that follow one link don't rub out each other's marks on it" {
+  first = arrive(link_to(theirs), with_mine(marked("B2")), false)
+  second = open_tab(link_to(theirs))
+  agree(second)
+  click_spots(second, "A2")
+  agree(first)
+  expect not is_asking(first) and spots_saying(first, "child") == "A2"
+}
+
+test "a link that's pasted during another's question takes its place" {
+  tab = arrive(link_to(theirs), with_mine(marked("B2")), each(false, true))
+  tab.visit(link_to(largest))
+  agree(tab)
+  expect tab.is_visible("0 of 16 children placed") and tab.address() == "/" and not is_asking(tab)
+}
+
+test "a link that can't be used gets a notice, and changes nothing" {
+  set_time_limit(2m)
+  whole = link_to(largest)
+  address = each(whole.first_bytes(1 + whole.size / 2), "/#just-sup", "/#%E0%A4%A", "/#<b>")
+  saved = Progress {
+    last_opened: "Two queues",
+    marks: Map.of(["A3"], it => ("Two queues", marked(it))),
+  }
+
+  tab = arrive(address, saved, each(false, true))
+  expect tab.is_visible(notice) and tab.address() == "/" and saved_in(tab) == saved
+  expect tab.is_visible("Puzzle 2 of 18") and spots_saying(tab, "child") == "A3"
+  tab.click("Puzzles")
+  expect tab.count(css(".tile")) == 18
+  tab.reload()
+  expect not tab.is_visible(notice)
+}
+
+test "damage to what's saved is reported and put aside before a link saves over it" {
+  tab = open_blank_tab()
+  damaged = json.encode(with_mine(marked("B2"))).replace("child", "chilb")
+  tab.store(:local, "progress", damaged)
+  tab.visit(each("/#just-suppose", link_to(theirs)))
+  expect tab.count(css(".toast"), showing: "couldn’t be read") == 1
+  expect tab.stored(:local, "progress.unread") == damaged and not tab.is_visible("Puzzle 2 of 18")
+}
+
+test "a link opens even when nothing can be saved" {
+  tab = open_blank_tab()
+  tab.set_storage_full(true)
+  tab.visit(link_to(theirs))
+  click_spots(tab, "A2")
+  expect tab.is_visible("1 of 8 children placed")
+}
+
+// Anyone can make a link by hand, with a plain that the generator would never make.
+test "the smallest, the emptiest and the fullest puzzles that a link can hold can be played" {
+  set_time_limit(2m)
+  written = each(
+    "S",
+    "S o\n. . 0",
+    "S . .\n. . .\n. . .",
+    "S" + " o".repeat(6) + ("\no" + " o".repeat(6)).repeat(6),
+  )
+  tab = arrive(link_to(Level { title: fresh_title, chart: written }), Progress {}, false)
+  expect tab.is_visible(fresh_title)
+  playing.win_by_hints(tab)
+}

@@ -82,6 +82,9 @@ view Controls() {
       "Click a seeker for their sight lines and their horizon. There, B3 is the spot that a child stands on, and +2 means that two more are behind. Point at a spot or a track to name its line’s spots, nearest first."
     </li>
     <li>"On the plain, the arrow keys move, Space marks and X crosses out."</li>
+    <li>
+      "To send the open puzzle to a friend, press Copy link in the list of puzzles. The link has none of your marks."
+    </li>
   </ul>
 }
 

@@ -46,3 +46,9 @@ test "the help and puzzle 13's tip explain a trial, and the help lists its key" 
 
   expect tab.has_text(css("dialog dl"), "Suppose, to begin a trial")
 }
+
+test "the help says how to send a puzzle" with test_tabs {
+  tab = open_tab("/")
+  tab.press("?")
+  expect tab.has_text(css("dialog"), "press Copy link in the list of puzzles")
+}

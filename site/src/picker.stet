@@ -5,6 +5,7 @@ import ./book { Level }
 import ./fresh { FreshButton }
 import ./game
 import ./generator { Recipe }
+import ./sharing { CopyLink }
 
 pub view Picker(on.close) {
   live solved = book.levels.count(level => game.solved_titles.has(level.title))
@@ -33,6 +34,7 @@ pub view Picker(on.close) {
       }
       if game.fresh_level is some(level) { <Tile seal="★" level={level} on.open={on.close()}/> }
     </div>
+    <CopyLink/>
   </dialog.Dialog>
 }
 

@@ -1,5 +1,5 @@
 import json
-import test_tabs { BrowserTab, css, open_blank_tab, open_tab }
+import test_tabs { BrowserTab, becomes_true, css, open_blank_tab, open_tab }
 import ./helpers { marked }
 import ./marks { Marks }
 import ./playing { agree, click_spots, decline, is_asking, open_puzzle, spot, spots_saying }
@@ -38,7 +38,120 @@ fn arrive(address: Str, saved: Progress, is_pasted: Bool) -> BrowserTab {
   tab
 }
 
+fn make_fresh(tab: BrowserTab, button: Str) {
+  tab.click("Puzzles")
+  tab.click(button)
+  expect becomes_true(10s, () => tab.count(css("dialog")) == 0)
+}
+
+// Copies the link to the open puzzle, and returns it from the path on.
+fn copy_link(tab: BrowserTab) -> Text {
+  saved = tab.stored(:local, "progress")
+  tab.click("Puzzles")
+  expect not tab.is_visible("Link copied")
+  tab.click("Copy link")
+  whole = tab.value("The link")
+  expect tab.is_visible("Link copied") and tab.copied() == whole
+  tab.click("Close")
+  expect tab.stored(:local, "progress") == saved
+  address = whole.strip_prefix("https://page.test") else panic("that's another site")
+  expect address.starts_with("/#") and address.size <= 101 and not address.has(' ')
+  address
+}
+
+fn clues_in(tab: BrowserTab) -> List<Text> {
+  [spots_saying(tab, "who sees"), "{tab.count(css(".spot"))}"].list()
+    + tab.texts(css(".says, .row-counts > div, .total"))
+}
+
+test "each of the book's links opens its own puzzle in a new browser, with nothing placed" {
+  set_time_limit(4m)
+  index = each(0..book.levels.size)
+  (level, tab) = (book.levels[index], open_tab("/?from=elsewhere"))
+  open_puzzle(tab, level.title)
+  click_spots(tab, "B3")
+  friend = open_tab(copy_link(tab), browser: "friend")
+  expect friend.texts(css(".heading hgroup > *")) == ["Puzzle {index + 1} of 18", level.title]
+  expect friend.is_visible("0 of {level.puzzle().total} children placed")
+  expect friend.address() == "/" and not friend.is_visible(notice)
+}
+
+test "a fresh 7 × 7 reaches a friend whole, and without any marks" {
+  set_time_limit(3m)
+  tab = open_tab("/")
+  make_fresh(tab, "New 7 × 7")
+  (address, clues) = (copy_link(tab), clues_in(tab))
+  blanks = spots_saying(tab, "unmarked").words().list().map(name => Text(name))
+  click_spots(tab, blanks[..2].join(" "))
+  tab.press("s")
+  tab.right_click(spot(blanks[2]))
+  expect copy_link(tab) == address and tab.is_enabled("Undo")
+  expect spots_saying(tab, "child") == blanks[..2].join(" ")
+  expect spots_saying(tab, "the supposition") == blanks[2]
+
+  friend = open_tab(address, browser: "friend")
+  expect clues_in(friend) == clues and friend.is_disabled("Start over")
+  friend.reload()
+  expect clues_in(friend) == clues and friend.address() == "/"
+  friend.click("Puzzles")
+  expect friend.texts(css(".tile[aria-current=true] .seal")) == ["★"]
+  friend.click("Close")
+  tab.click("Drop")
+  for player in [tab, friend] { playing.win_by_hints(player) }
+  expect spots_saying(friend, "child") == spots_saying(tab, "child")
+}
+
+test "my own link to a fresh puzzle that I've won opens it won, and ticked off" {
+  set_time_limit(2m)
+  tab = open_tab("/")
+  make_fresh(tab, "New 5 × 5")
+  playing.win_by_hints(tab)
+  address = copy_link(tab)
+  open_puzzle(tab, "Single file")
+  tab.visit(address)
+  expect tab.is_visible("Found them all!")
+  tab.click("Puzzles")
+  expect tab.texts(css(".tile.solved b")) == [fresh_title]
+}
+
+test "the link that shows goes when another tab replaces its puzzle" {
+  tab = arrive(link_to(mine), Progress {}, false)
+  tab.click("Puzzles")
+  tab.click("Copy link")
+  _ = open_tab(link_to(theirs))
+  expect not tab.is_visible("Link copied") and tab.count(css("textarea")) == 0
+  tab.click("Copy link")
+  expect tab.value("The link").ends_with(link_to(theirs))
+}
+
+test "the link comes into view, by touch on a phone and by keyboard on a laptop" {
+  set_time_limit(2m)
+  (width, height) = each((375, 700), (812, 375), (1280, 800))
+  tab = open_blank_tab()
+  if width < 1280 { tab.add_touch_screen() }
+  tab.resize(width, height)
+  tab.set_reduced_motion(true)
+  tab.visit(link_to(largest))
+  if width < 1280 {
+    for target in ["Puzzles", "Copy link"] { tab.tap(target) }
+  } else {
+    for key in "tab tab enter tab enter".words() { tab.press(key) }
+  }
+
+  expect tab.is_visible("Link copied") and tab.copied() == tab.value("The link")
+  frame = tab.bounding_box(css("dialog"))
+  expect frame.y >= 0.0 and frame.y + frame.height <= F64(height)
+  for box in tab.bounding_boxes(css(".copying p, textarea")) {
+    expect box.y >= frame.y and box.y + box.height <= frame.y + frame.height
+  }
+
+  for selector in ["html", "dialog", "textarea"] {
+    expect not tab.overflows_horizontally(css(selector))
+  }
+}
+
 test "a pasted link opens the book's puzzle as it was left, each time, and then is forgotten" {
+  set_time_limit(2m)
   tab = open_tab("/")
   open_puzzle(tab, "Just suppose")
   click_spots(tab, "C3")

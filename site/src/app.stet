@@ -1,6 +1,7 @@
 // Nowhere to Hide, a puzzle about sight lines. This file lays out the page.
 import icons { Icon }
 import router
+import site
 import widgets/dialog
 import widgets/shortcuts
 import widgets/toasts
@@ -17,6 +18,9 @@ import ./progress { Progress }
 import ./sharing
 import ./toolbar { Toolbar }
 import ./trial { TrialButtons }
+
+// The site can be put in any folder.
+const config = site.Config { base: "./" }
 
 // No part of the page can say that the player agreed to lose their marks, unless they did.
 claim before game.open_fresh(_, agreed) { agreed is none or dialog.confirm returned true }

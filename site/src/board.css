@@ -10,14 +10,13 @@
   display: grid;
   grid-template: repeat(var(--width), 1fr) / repeat(var(--width), 1fr);
   aspect-ratio: 1;
+  box-shadow: 0 0 0 3px rgb(255 255 255 / 0.45), var(--lift);
 }
 
 .ground {
   position: absolute;
   width: 100%;
   height: 100%;
-  border-radius: 16px;
-  box-shadow: 0 0 0 3px rgb(255 255 255 / 0.45), var(--lift);
 }
 
 .spot {

@@ -9,6 +9,8 @@ import ./picture { Picture }
 import ./plain
 import ./sight { Spot }
 
+const corner_radius = 16.0
+
 // Where the mouse was last, while its button is held, and whether it has been to another spot.
 var pressed: Spot? = none
 var has_dragged = false
@@ -39,6 +41,7 @@ pub view Board() {
     </div>
     <div
       class="field"
+      style.border-radius="{corner_radius}px"
       role="group"
       aria-label="The plain"
       on.pointerup={release()}
@@ -48,7 +51,7 @@ pub view Board() {
         id="plain"
         class="ground"
         aria-hidden="true"
-        on.paint={ground.paint(value, game.scene, animation.now)}
+        on.paint={ground.paint(value, game.scene, animation.now, corner_radius: corner_radius)}
       />
       for spot in plain.grid(@width) key names.spot(spot) { <SpotButton spot={spot}/> }
     </div>

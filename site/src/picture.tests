@@ -200,3 +200,18 @@ test "a trial child on the horizon is white where a firm one has hair" {
   tab.click("Keep")
   expect on_horizon(tab, 520.0, 123.0).b < 100
 }
+
+// test/built_site.py checks that no style cuts the flag off on the screen.
+test "a flag stands out over the plain's rounded corner, and leaves nothing there when it goes" {
+  tab = open_page()
+  tab.resize(375, 700)
+  playing.open_puzzle(tab, "Just suppose")
+  square = tab.bounding_box(css("#plain")).width / 5.0
+  (x, y) = (4.96 * square, 0.06 * square)
+  expect tab.color_at(css("#plain"), x, y).a == 0
+  tab.press("s")
+  click_spots(tab, "A5")
+  expect tab.color_at(css("#plain"), x, y) == TestColor { r: 90, g: 42, b: 130, a: 255 }
+  tab.click("Drop")
+  expect tab.color_at(css("#plain"), x, y).a == 0
+}

@@ -20,11 +20,13 @@ fn place_of(spot: Spot) -> Point {
   point((F64(spot.column) + 0.5) * square, (F64(spot.row) + 0.72) * square)
 }
 
-pub fn paint(canvas: HTMLCanvasElement, scene: Scene, now: Motion) {
+// `corner_radius` is in CSS pixels. It rounds only the grass, so a flag in a corner stays whole.
+pub fn paint(canvas: HTMLCanvasElement, scene: Scene, now: Motion, corner_radius: F64 = 0.0) {
   pen = brush.pen_for(canvas) else return
   side = F64(scene.puzzle.plain.width) * square
-  pen.scale(F64(canvas.client_width) / side, F64(canvas.client_width) / side)
-  draw_grass(pen, scene.puzzle.plain.width)
+  zoom = F64(canvas.client_width) / side
+  pen.scale(zoom, zoom)
+  draw_grass(pen, scene.puzzle.plain.width, corner_radius / zoom)
   for turn in panorama.in_turning_order(scene.eye(), scene.rays()) {
     draw_ray(pen, scene, turn.ray, now.reach(turn.angle / tau))
   }
@@ -37,8 +39,13 @@ pub fn paint(canvas: HTMLCanvasElement, scene: Scene, now: Motion) {
 }
 
 // The grass is mown in stripes, which lead the eye along a row to its count.
-fn draw_grass(pen: Pen, width: Int) {
+fn draw_grass(pen: Pen, width: Int, corner_radius: F64) {
   side = F64(width) * square
+  pen.clear_rect(0, 0, side, side)
+  pen.save()
+  pen.begin_path()
+  pen.round_rect(0, 0, side, side, corner_radius)
+  pen.clip()
   for row in 0..width {
     pen.fill_style = if row % 2 == 0 { "#e6ecb4" } else { "#dde6a4" }
     pen.fill_rect(0, F64(row) * square, side, square + 1.0)
@@ -52,6 +59,8 @@ fn draw_grass(pen: Pen, width: Int) {
       line(pen, root + point(lean * 1.5, 0.0), tip, 1.2, "#c6d486")
     }
   }
+
+  pen.restore()
 }
 
 // A ray is bright as far as the first child on it, and is that child's shadow from there on.

@@ -60,16 +60,29 @@ pub view CopyLink() {
 // Deals with what follows the # in the address, and returns true if that opened a puzzle.
 pub fn follow(fragment: Text) -> Bool {
   if fragment.is_empty() { return false }
+  show_notice.stop()
   is_opened = if link.read(fragment) is some(sent) {
     await ask_and_open(sent)
   } else {
-    toasts.show("That link doesn't hold a puzzle", kind: :warning, duration: 0s)
+    show_notice()
     false
   }
 
   // The dot keeps a path that begins with two slashes from naming another site.
   router.replace(Href.on_this_site("/.{window.location.pathname}") else panic("it's a path"))
   is_opened
+}
+
+// It has a button so that it can be waited for, and so goes when the next link stops the wait.
+action show_notice() {
+  restart if running
+
+  _ = await toasts.show_with_button(
+    "That link doesn't hold a puzzle",
+    "OK",
+    kind: :warning,
+    duration: 0s,
+  )
 }
 
 // This goes round again if another tab marks the fresh puzzle during the question.

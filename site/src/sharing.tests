@@ -272,6 +272,15 @@ test "a link that can't be used gets a notice, and changes nothing" {
   expect not tab.is_visible(notice)
 }
 
+test "the notice is about the latest link, and waits to be read" {
+  tab = open_tab("/#just-sup")
+  tab.visit("/#just")
+  test_tabs.wait(1m)
+  expect tab.count(css(".toast"), showing: notice) == 1
+  tab.visit("/#just-suppose")
+  expect tab.is_visible("Puzzle 13 of 18") and not tab.is_visible(notice)
+}
+
 test "damage to what's saved is reported and put aside before a link saves over it" {
   tab = open_blank_tab()
   damaged = json.encode(with_mine(marked("B2"))).replace("child", "chilb")

@@ -19,6 +19,10 @@ pub fn write(level: Level) -> Text {
 
 // Returns none unless this is exactly what `write` gives for a puzzle that can be played.
 pub fn read(text: Str) -> Level? {
+  claim if result is some(level) and text.starts_with(fresh_prefix) {
+    level.title == fresh_title and write(level) == text and level.puzzle().has_one_answer()
+  }
+
   code = text.strip_prefix(fresh_prefix)
     else return book.levels.first_where(level => name_for(level.title) == text)
 
@@ -27,13 +31,51 @@ pub fn read(text: Str) -> Level? {
   if write(level) == text { level } else { none }
 }
 
+// The build follows every one of the book's links, so two titles that clash can't be released.
+const do_all_come_back = book.levels.all(level => read(write(level)) == level)
+
+pub proof fn the_books_links_open_their_own_puzzles() { claim do_all_come_back }
+
+// A fresh puzzle's link never opens any puzzle but the one that was sent.
+pub proof fn a_fresh_link_opens_no_other(sent: Level) {
+  require sent.title == fresh_title
+  claim if read(write(sent)) is some(opened) {
+    opened.title == fresh_title and are_alike(opened.puzzle(), sent.puzzle())
+  }
+
+  opened = read(write(sent)) else return
+  no_two_share_a_link(opened.puzzle(), sent.puzzle())
+}
+
+// They have the same size, seekers, answer and numbered rows, from which every clue is counted.
+spec fn are_alike(a: Puzzle, b: Puzzle) -> Bool {
+  a.plain.width == b.plain.width
+    and (every spot: Spot {
+      (a.plain.seeker_at(spot) is none) == (b.plain.seeker_at(spot) is none)
+        and a.peek(spot) == b.peek(spot)
+    })
+    and every row in 0..a.plain.width { (a.row_counts[row] is none) == (b.row_counts[row] is none) }
+}
+
+proof fn no_two_share_a_link(a: Puzzle, b: Puzzle) {
+  claim if write_fresh(a) == write_fresh(b) { are_alike(a, b) }
+
+  codec.base64_round_trip(with_checksum(pack(a)), codec.base64_url_safe)
+  codec.base64_round_trip(with_checksum(pack(b)), codec.base64_url_safe)
+}
+
 fn name_for(title: Str) -> Text { title.lower_ascii().replace("’", "").replace(" ", "-") }
 
-// Without the checksum, a slip of one letter could give another puzzle.
 fn write_fresh(sent: Puzzle) -> Text {
-  var bytes = pack(sent)
+  claim result.size < 100
+
+  "{fresh_prefix}{codec.base64_url(with_checksum(pack(sent)))}"
+}
+
+// Without this, a slip of one letter could give another puzzle.
+fn with_checksum(take bytes: List<u8>) -> List<u8> {
   bytes.put_be32(crc.crc32(0, bytes))
-  "{fresh_prefix}{codec.base64_url(bytes)}"
+  bytes
 }
 
 // After a byte for the width and one for the rows that are numbered, each row has a byte for its
@@ -64,6 +106,8 @@ fn from_rows(rows: [u8]) -> List<Spot> {
 }
 
 fn to_bits(is_set: fn(Coordinate) -> Bool) -> u8 {
+  claim every place in 0..widest_plain { has_bit(result, place) == is_set(place) }
+
   var bits: u8 = 0
   for place in 0..widest_plain {
     if is_set(place) { bits |= 1 << place }

@@ -107,5 +107,25 @@ pub fn Progress.replace_fresh(edit self, written: Str, agreed: Progress?) -> Boo
 
 // Takes in a fresh puzzle that came by a link, unless it's the one that's here already.
 pub fn Progress.receive_fresh(edit self, written: Str, agreed: Progress?) -> Bool {
+  claim if result { @fresh_chart == written }
+
+  // The puzzle that's here already stays as it was left, and any other opens blank.
+  claim if old @fresh_chart == written { result and identical(self, old self) }
+  claim if result and old @fresh_chart != written {
+    not @marks.has(fresh_title) and not @trials.has(fresh_title) and not @solved.has(fresh_title)
+  }
+
+  // A link costs no unfinished marks but those that were agreed to, and nothing of the book's.
+  spec is_agreed = agreed is some(asked) and (old self).agrees_with(asked, fresh_title)
+  claim if old @has_unfinished_fresh() and not is_agreed {
+    identical(self, old self)
+  } else {
+    result
+  }
+
+  claim every other, kept in old @marks { other == fresh_title or @marks.get(other) == kept }
+  claim every other, kept in old @trials { other == fresh_title or @trials.get(other) == kept }
+  claim every won in old @solved { won == fresh_title or @solved.has(won) }
+
   @fresh_chart == written or @replace_fresh(written, agreed)
 }

@@ -5,11 +5,14 @@ import codec
 import crc
 import ./book { Level }
 import ./chart
+import ./counting
 import ./offset { widest_plain }
 import ./plain { Plain, Width }
 import ./progress { fresh_title }
 import ./puzzle { Puzzle }
 import ./sight { Coordinate, Spot }
+
+part proofs/link
 
 const fresh_prefix = "fresh-"
 
@@ -40,14 +43,17 @@ pub proof fn the_books_links_open_their_own_puzzles() { claim do_all_come_back }
 pub proof fn a_fresh_link_opens_no_other(sent: Level) {
   require sent.title == fresh_title
   claim if read(write(sent)) is some(opened) {
-    opened.title == fresh_title and are_alike(opened.puzzle(), sent.puzzle())
+    opened.title == fresh_title
+      and are_alike(opened.puzzle(), sent.puzzle())
+      and have_same_counts(opened.puzzle(), sent.puzzle())
   }
 
   opened = read(write(sent)) else return
   no_two_share_a_link(opened.puzzle(), sent.puzzle())
+  counts_follow(opened.puzzle(), sent.puzzle())
 }
 
-// They have the same size, seekers, answer and numbered rows, from which every clue is counted.
+// They have the same size, seekers, answer and numbered rows.
 spec fn are_alike(a: Puzzle, b: Puzzle) -> Bool {
   a.plain.width == b.plain.width
     and (every spot: Spot {
@@ -57,11 +63,14 @@ spec fn are_alike(a: Puzzle, b: Puzzle) -> Bool {
     and every row in 0..a.plain.width { (a.row_counts[row] is none) == (b.row_counts[row] is none) }
 }
 
-proof fn no_two_share_a_link(a: Puzzle, b: Puzzle) {
-  claim if write_fresh(a) == write_fresh(b) { are_alike(a, b) }
-
-  codec.base64_round_trip(with_checksum(pack(a)), codec.base64_url_safe)
-  codec.base64_round_trip(with_checksum(pack(b)), codec.base64_url_safe)
+spec fn have_same_counts(a: Puzzle, b: Puzzle) -> Bool {
+  a.total == b.total
+    and (every row in 0..a.plain.width { a.row_counts.get(row) == b.row_counts.get(row) })
+    and every i, one in a.plain.seekers {
+      every j, other in b.plain.seekers {
+        one.spot != other.spot or a.sightings[i] == b.sightings[j]
+      }
+    }
 }
 
 fn name_for(title: Str) -> Text { title.lower_ascii().replace("’", "").replace(" ", "-") }

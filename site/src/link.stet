@@ -5,7 +5,6 @@ import codec
 import crc
 import ./book { Level }
 import ./chart
-import ./counting
 import ./offset { widest_plain }
 import ./plain { Plain, Width }
 import ./progress { fresh_title }

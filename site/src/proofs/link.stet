@@ -30,7 +30,6 @@ proof fn order_is_not_counted(a: [Spot], b: [Spot], f: fn(Spot) -> Bool, g: fn(S
   claim a.count(f) == b.count(g)
 
   sight.count_among(a, b, g)
-  counting.counts_match(a, f, a, spot => b.has(spot) and g(spot))
 }
 
 proof fn no_two_share_a_link(a: Puzzle, b: Puzzle) {

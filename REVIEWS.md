@@ -1,5 +1,48 @@
 # Reviews
 
+## 2027-01-09, a second look, at c890506
+
+Two more bugs were found. The code is the same as in the review below, whose bug is still open. The built site was played in headless Chromium only, with real clicks, keys and touches.
+
+### Bug: a drag along a diagonal sight line crosses out spots that aren't on it
+
+In a new browser, at 1280 × 800:
+
+1. In "Single file", click Bo. One of his drawn sight lines runs through C2, B3 and A4, which are all empty in the answer.
+2. Press the mouse on C2's dot, move it at an ordinary speed exactly along that line, and let go on A4's dot.
+
+**It should** cross out C2, B3 and A4. README.md says that a drag crosses spots out, those are the only spots on its path, and ruling out a sight line is the game's basic move. The same drag does just that if it's so quick that only its ends are reported.
+
+**What it did,** with 10 or more reported points: it crossed out C3 and B4 too, though the pointer never came nearer to either dot than 0.7 of the gap between spots. A child stands at C3, so Hint then says "The mark at C3 is wrong."
+
+It's the same from A4 to C2, on the other diagonal (B2 to D4 also crosses out C2 and D3), in "Big sky" (F4 to C1 also crosses out F3 and E2), and at 1920 × 1080 and 768 × 1024. In a trial it can refute a true supposition: press S, cross out A2, and make step 2's drag. The advice says that a clue is broken, and offers Rule it out. One Undo takes the drag back, if the player notices.
+
+### Bug: once a saved win is damaged, "Next puzzle" does nothing on that puzzle
+
+1. In a new browser, win "Single file" with B2, C3 and D4.
+2. In what's saved under `progress`, change `"solved":["Single file"]` to `"solved":["Single fil"]`, or cut the text off just before `"solved"`.
+3. Reload. The notice about damage shows, the three children are kept, and the page says "Found them all!". Press "Next puzzle".
+
+**It should** open "Two queues". README.md says that the readable parts of a damaged save are kept, and the button offers another puzzle.
+
+**What it did:** nothing, however often it was pressed. "Single file" stayed open and won, while the list said "0 of 18 solved". That outlasted reloads and later saves, when the notice had gone. The list still opens other puzzles, and Start over and then Undo brings back the tick and the button. No marks are lost.
+
+### For the owner to decide
+
+- **Another page on the same host can wipe all progress.** The site can be put in any folder, but it saves under the bare name `progress`, which the whole host shares. When a second page there saved `7` under that name, the game lost every mark and win. It gave its notice, but `progress.unread` held only the `7`. The game's next move overwrites the other page's value in turn.
+- **A killed browser loses recent play without a notice,** as README.md warns. A win was gone after a kill 1 second later, and kept after one 8 seconds later.
+- **A tap just under a dot marks the spot below.** On a 7 × 7 at 375 × 700, a tap 10 pixels under C3's dot places D3, whose dot is 23 pixels away. A tap on the right edge of a seeker's number places a child next door.
+
+Two blemishes: the S and X keys do nothing on a Russian layout, and with forced colors a row's count doesn't show whether it's met.
+
+### What else was tried, and held
+
+- The names and "+2" tags that are really painted on the horizon, against a separate model, for every seeker of all eighteen answers at six sizes. All were right, and none was off the picture or under the caption or a button.
+- 4,700 random clicks, keys, links and reloads in pairs of tabs, through the list, the help and the questions. Nothing crashed, no save read as damaged, and no move changed the marks of one of the book's puzzles that wasn't open.
+- Double clicks on Suppose, Try it, Keep, a tile, "Keep my marks" and a winning hint. A held Enter, Caps Lock, keys behind a question, Escape on a link's question as the page opens, and a pen's tap.
+- Making 30 fresh puzzles, half of them with the processor four times slower, in under 2 seconds each. Escape during a search keeps the old puzzle and its marks, and two New buttons at once make one puzzle.
+- Storage that the browser blocks (the page plays, and says that it can't save), dark mode, and ten more window sizes from 320 × 568 to 820 × 1100. The small ones scroll down, and none scrolls sideways.
+
 ## 2027-01-09, at 6a0ea6f
 
 One bug was found. The built site was played in headless Chromium, with real clicks, keys and touches. No other browser, real phone or screen reader was tried.

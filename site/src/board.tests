@@ -1,13 +1,78 @@
-import test_tabs { BrowserTab, css, open_tab }
-import ./playing { click_spots, open_puzzle, spot, spots_saying }
+import test_tabs { BrowserTab, css, open_blank_tab, open_tab }
+import ./helpers { at }
+import ./playing { advice_in, click_spots, open_puzzle, point_on_plain, spot, spots_saying }
 
 with test_tabs
 
-fn drag_through(tab: BrowserTab, names: Str) {
-  for index, name in names.words().list() {
-    tab.point_at(spot(name), 20.0, 20.0)
+fn open_still(title: Str) -> BrowserTab {
+  tab = open_blank_tab()
+  tab.set_reduced_motion(true)
+  tab.visit("/")
+  open_puzzle(tab, title)
+  tab
+}
+
+// A place is in gaps from A1's dot, across and then down.
+type Place = (F64, F64)
+
+fn dot(name: Str) -> Place { (F64(at(name).column), F64(at(name).row)) }
+
+// It leaves the button held.
+fn drag_along(tab: BrowserTab, path: [Place]) {
+  for index, (column, row) in path {
+    point_on_plain(tab, column, row)
     if index == 0 { tab.pointer_down() }
   }
+}
+
+fn drag_through(tab: BrowserTab, names: Str) {
+  drag_along(tab, names.words().list().map(name => dot(name)))
+}
+
+fn drag_straight(tab: BrowserTab, from: Place, to: Place, points: Int) {
+  shares = List.filled_by(points, index => F64(index) / F64(points - 1))
+  drag_along(tab, shares.map(it => (from.0 + it * (to.0 - from.0), from.1 + it * (to.1 - from.1))))
+  tab.pointer_up()
+}
+
+test "a drag from dot to dot crosses out just the spots in line, either way and at any speed" {
+  set_time_limit(4m)
+  (title, from, to, crossed) = each(
+    ("Single file", "C2", "A4", "A4 B3 C2"),
+    ("Single file", "B2", "D4", "B2 C3 D4"),
+    ("Single file", "A2", "C3", "A2 C3"),
+    ("Single file", "B1", "B4", "B1 B2 B3 B4"),
+    ("Big sky", "F4", "C1", "C1 D2 E3 F4"),
+    ("Big sky", "D4", "G6", "D4 G6"),
+  )
+
+  tab = open_still(title)
+  for points in [2, 30] {
+    for (start, end) in [(from, to), (to, from)] {
+      drag_straight(tab, dot(start), dot(end), points)
+      expect spots_saying(tab, "crossed out") == crossed
+      tab.click("Undo")
+      expect tab.is_disabled("Start over") and tab.is_disabled("Undo")
+    }
+  }
+}
+
+test "a drag reaches a fifth of a gap, but not two fifths" {
+  (tab, points) = (open_still("Single file"), each(2, 30))
+  drag_straight(tab, (0.0, 0.8), (3.0, 0.8), points)
+  expect spots_saying(tab, "crossed out") == "B1 B2 B3 B4"
+  tab.click("Undo")
+  drag_straight(tab, (0.0, 0.6), (3.0, 0.6), points)
+  expect tab.is_disabled("Start over") and tab.is_disabled("Undo")
+}
+
+test "a drag along an empty sight line refutes no true supposition" {
+  tab = open_still("Single file")
+  tab.press("s")
+  tab.right_click(spot("A2"))
+  drag_straight(tab, dot("C2"), dot("A4"), 30)
+  expect spots_saying(tab, "crossed out") == "A2 A4 B3 C2"
+  expect advice_in(tab) == "You’re supposing that nobody stands at A2. Mark what would follow."
 }
 
 test "a drag crosses out blank spots, spares children, and is one step to undo" {
@@ -76,7 +141,7 @@ test "Undo in the middle of a drag leaves the rest of it as a step of its own" {
   tab = open_tab("/")
   drag_through(tab, "B1 B2")
   tab.press("ctrl+z")
-  tab.point_at(spot("B3"), 20.0, 20.0)
+  point_on_plain(tab, 2.0, 1.0)
   tab.pointer_up()
   expect tab.is_disabled("Redo")
   tab.click("Undo")

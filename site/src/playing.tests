@@ -7,6 +7,17 @@ pub fn click_spots(tab: BrowserTab, names: Str) {
   for name in names.words() { tab.click(spot(name)) }
 }
 
+// The pixel of the plain that's this many gaps to the right of A1's dot, and this many under it.
+pub fn pixel_at(tab: BrowserTab, column: F64, row: F64) -> (F64, F64) {
+  gap = tab.bounding_box(spot("A1")).width
+  ((column + 0.5) * gap, (row + 0.72) * gap)
+}
+
+pub fn point_on_plain(tab: BrowserTab, column: F64, row: F64) {
+  (x, y) = pixel_at(tab, column, row)
+  tab.point_at(css(".field"), x, y)
+}
+
 // The names of the spots whose description has these words, in reading order.
 pub fn spots_saying(tab: BrowserTab, words: Str) -> Text {
   var found = List<Text>()

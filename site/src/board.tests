@@ -1,3 +1,4 @@
+import random { Rng }
 import test_tabs { BrowserTab, css, open_blank_tab, open_tab }
 import ./helpers { at }
 import ./playing { advice_in, click_spots, open_puzzle, point_on_plain, spot, spots_saying }
@@ -73,6 +74,62 @@ test "a drag along an empty sight line refutes no true supposition" {
   drag_straight(tab, dot("C2"), dot("A4"), 30)
   expect spots_saying(tab, "crossed out") == "A2 A4 B3 C2"
   expect advice_in(tab) == "You’re supposing that nobody stands at A2. Mark what would follow."
+}
+
+// It creeps and leaps about the largest plain and a little way off it, and ends far from its start.
+fn any_path(edit rng: Rng) -> List<Place> {
+  start = (6.0 * rng.float(), 6.0 * rng.float())
+  var path: List<Place> = [start]
+  loop {
+    (column, row) = path[path.size - 1]
+    if path.size > 5 and (column - start.0).hypot(row - start.1) > 2.0 { return path }
+    path.push(
+      if rng.chance(0.6) {
+        (column + 0.6 * rng.float() - 0.3, row + 0.6 * rng.float() - 0.3)
+      } else {
+        (8.0 * rng.float() - 1.0, 7.5 * rng.float() - 1.0)
+      }
+    )
+  }
+}
+
+// This walks the path in tiny steps, and is right to within a hundredth of a gap.
+fn closest_pass(path: [Place], to: Place) -> F64 {
+  var least = 100.0
+  for leg in 1..path.size {
+    (start, end) = (path[leg - 1], path[leg])
+    for step in 0..=1000 {
+      share = F64(step) / 1000.0
+      (column, row) = (start.0 + share * (end.0 - start.0), start.1 + share * (end.1 - start.1))
+      least = min(least, (column - to.0).hypot(row - to.1))
+    }
+  }
+
+  least
+}
+
+test "any drag crosses out just the blank spots that it passes within a quarter of a gap" {
+  set_time_limit(3m)
+  (across, down) = each((1280, 800), (375, 700), (768, 1024))
+  var rng = random.new(across)
+  tab = open_still("Nowhere to hide")
+  tab.resize(across, down)
+  click_spots(tab, "C3 D5")
+  blanks = spots_saying(tab, "unmarked")
+  for _ in 0..10 {
+    path = any_path(edit rng)
+    drag_along(tab, path)
+    tab.pointer_up()
+    crossed = spots_saying(tab, "crossed out")
+    for name in blanks.words() {
+      pass = closest_pass(path, dot(name))
+      expect crossed.contains(name) == (pass < 0.25) or (pass - 0.25).abs() < 0.01
+    }
+
+    expect spots_saying(tab, "child") == "C3 D5"
+    if not crossed.is_empty() { tab.click("Undo") }
+    expect tab.count(css(".spot[aria-label*='crossed out']")) == 0
+  }
 }
 
 test "a drag crosses out blank spots, spares children, and is one step to undo" {

@@ -32,6 +32,13 @@
   -webkit-tap-highlight-color: transparent;
 }
 
+/* The corners are only round for the focus ring's sake, and take presses too. */
+.spot::before {
+  content: "";
+  position: absolute;
+  inset: 0;
+}
+
 .row-names,
 .row-counts,
 .column-names {

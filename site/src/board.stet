@@ -1,19 +1,24 @@
 // The plain: a canvas, with a clear button over each spot for the pointer, keys and screen readers.
 import browser
+import page
+import ./aim
 import ./animation
+import ./art/brush { Point }
 import ./art/ground
 import ./game
+import ./marks { Mark }
 import ./names
-import ./offset
 import ./picture { Picture }
 import ./plain
 import ./sight { Spot }
 
 const corner_radius = 16.0
 
-// Where the mouse was last, while its button is held, and whether it has been to another spot.
+// The spot that was pressed last. It's none once the press has left it, and so become a drag.
 var pressed: Spot? = none
-var has_dragged = false
+
+// While the mouse's button is held, this is the part of its path that hasn't been swept yet.
+var trail: List<Point> = []
 
 // The plain is one stop for Tab, which comes back to this spot.
 var last_focused = Spot { column: 0, row: 0 }
@@ -25,6 +30,7 @@ live tab_stop = nearest_spot(@last_focused.column, @last_focused.row)
 task end_drag {
   restart on game.puzzle
 
+  @pressed = none
   release()
 }
 
@@ -44,7 +50,13 @@ pub view Board() {
       style.border-radius="{corner_radius}px"
       role="group"
       aria-label="The plain"
-      on.pointerup={release()}
+      on.pointerenter={move(event)}
+      on.pointermove={move(event)}
+      on.pointerup={
+        drag_to(event)
+        release()
+      }
+      on.pointercancel={release()}
       on.pointerleave={leave(event)}
     >
       <Picture
@@ -68,10 +80,11 @@ view SpotButton(spot: Spot) {
     class="plain spot"
     aria-label="{names.spot(spot)}, {describe(spot)}{firmness(spot)}{hinted(spot)}"
     tabindex={if spot == @tab_stop { 0 } else { -1 }}
-    on.click={click(spot, event)}
-    on.contextmenu.prevent={game.toggle(spot, :nobody)}
+    on.click={mark(spot, game.tool, event.click_count > 0)}
+    // A long touch and a Mac's Control-click send this too, and so does the menu key.
+    on.contextmenu.prevent={mark(spot, :nobody, event.button == 2 or event.touch or event.ctrl)}
+    // With on.pointermove here too, Stet would drop the click of a press that moved a few pixels.
     on.pointerdown={press(spot, event)}
-    on.pointerenter={enter(spot, event)}
     on.keydown={press_key(spot, event)}
     on.focus={
       @last_focused = spot
@@ -81,36 +94,53 @@ view SpotButton(spot: Spot) {
   ></button>
 }
 
-// A drag that ends where it began is also a click, which mustn't undo the drag's work.
-fn click(spot: Spot, event: PointerEvent) {
-  is_from_key = event.click_count == 0
-  if is_from_key or not @has_dragged { game.toggle(spot, game.tool) }
+fn place_of(event: PointerEvent) -> Point {
+  box = page.rect("#plain") else panic("the plain is always drawn")
+  share = brush.point((event.client_x - box.x) / box.width, (event.client_y - box.y) / box.height)
+  share * (F64(@width) * ground.square)
 }
 
-fn press(spot: Spot, event: PointerEvent) {
+fn spot_under(event: PointerEvent) -> Spot? { aim.spot_at(game.scene, place_of(event)) }
+
+// A drag ends in a click too, which mustn't undo its work.
+fn mark(own_spot: Spot, made: Mark, is_from_pointer: Bool) {
+  spot = (if is_from_pointer { @pressed } else { own_spot }) else return
+  game.toggle(spot, made)
+}
+
+fn press(own_spot: Spot, event: PointerEvent) {
   release()
-  @has_dragged = false
-  if event.button == 0 and not event.touch { @pressed = spot }
+  @pressed = spot_under(event)
+  game.point_at(@pressed)
+  if event.button != 0 or event.touch { return }
+  @trail = [place_of(event)]
+
+  // The drag is then heard even off the plain. The browser refuses a pointer that a script made up.
+  button = document.get_element_by_id(id_of(own_spot)) else panic("it has just been pressed")
+  button.set_pointer_capture(event.id) catch _ { release() }
 }
 
-fn enter(spot: Spot, event: PointerEvent) {
-  game.point_at(spot)
+fn move(event: PointerEvent) {
+  if event.touch { return }
+  game.point_at(spot_under(event))
 
   // The button may have been let go where the page couldn't hear it.
   if event.pressure == 0.0 { release() }
-  last = @pressed else return
-  @pressed = spot
-  @has_dragged = true
-  game.sweep([last, spot] + spots_between(last, spot))
+  drag_to(event)
 }
 
-// A quick drag is only reported now and then, but it must have passed over these.
-fn spots_between(from: Spot, to: Spot) -> List<Spot> {
-  plain.grid(@width).filter(spot => offset.blocks(spot.offset_from(from), to.offset_from(from)))
+fn drag_to(event: PointerEvent) {
+  place = place_of(event)
+  if @trail.is_empty() or @trail.last() == place { return }
+  @trail.push(place)
+  if @pressed is some(spot) and spot_under(event) == spot { return }
+  @pressed = none
+  game.sweep(aim.spots_along(game.puzzle.plain, @trail))
+  @trail = [place]
 }
 
 fn release() {
-  @pressed = none
+  @trail.clear()
   game.end_sweep()
 }
 

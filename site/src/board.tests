@@ -185,6 +185,20 @@ test "a drag that comes back to its start places no child, and the next click st
   expect spots_saying(tab, "child") == "B1 B2"
 }
 
+test "a press that never leaves its spot is a click, however it wanders there" {
+  tab = open_tab("/")
+  drag_along(tab, [(1.0, 1.0), (1.4, 1.1), (0.7, 0.6), (1.1, 1.0)])
+  tab.pointer_up()
+  expect spots_saying(tab, "child") == "B2" and spots_saying(tab, "crossed out") == ""
+}
+
+test "the path that a press took before it left its spot is part of the drag" {
+  tab = open_tab("/")
+  drag_along(tab, [(0.6, 0.6), (1.0, 1.0), (1.4, 0.6), (2.0, 0.6)])
+  tab.pointer_up()
+  expect spots_saying(tab, "crossed out") == "B2" and spots_saying(tab, "child") == ""
+}
+
 test "a drag that's let go off the plain is over" {
   tab = open_tab("/")
   drag_through(tab, "B3 B4")

@@ -7,6 +7,10 @@ pub type Pen = CanvasRenderingContext2D
 pub data Point { x: F64, y: F64 }
 pub Point is vector
 
+pub fn Point.dot(self, other: Point) -> F64 { @x * other.x + @y * other.y }
+
+pub fn Point.length(self) -> F64 { @x.hypot(@y) }
+
 pub const ink = "#33291f"
 pub const paper = "#fffaf0"
 pub const shade = "#2c3a52"

@@ -12,11 +12,11 @@ import ../sight { Spot }
 import ./brush { Pen, Point, disc, ink, line, oval, paper, point, slab }
 import ./figures { Pose }
 
-const square = 100.0
+pub const square = 100.0
 const child_height = 66.0
 
 // A spot is low in its square, so that a child who stands on it is all inside the square.
-fn place_of(spot: Spot) -> Point {
+pub fn place_of(spot: Spot) -> Point {
   point((F64(spot.column) + 0.5) * square, (F64(spot.row) + 0.72) * square)
 }
 

@@ -1,0 +1,33 @@
+// Which spots the pointer means. Its places are in the units that the plain is drawn in.
+import ./art/brush { Point }
+import ./art/ground { place_of, square }
+import ./plain { Plain }
+import ./scene { Scene }
+import ./sight { Spot }
+
+// A sight line with two spots can pass within 0.277 of a gap of a third, so this can't grow much.
+const reach = square / 4.0
+
+// Returns none if the place is off the plain.
+pub fn spot_at(scene: Scene, place: Point) -> Spot? {
+  side = F64(scene.puzzle.plain.width) * square
+  if not (0.0 <= place.x < side and 0.0 <= place.y < side) { return none }
+  Spot { column: try (place.x / square).to_int(), row: try (place.y / square).to_int() }
+}
+
+// The spots whose dots a drag comes close to. It runs straight from each of its points to the next.
+pub fn spots_along(field: Plain, path: [Point]) -> List<Spot> {
+  field.spots.filter(spot => {
+    for leg in 1..path.size {
+      if distance_to_leg(place_of(spot), path[leg - 1], path[leg]) <= reach { return true }
+    }
+
+    false
+  })
+}
+
+fn distance_to_leg(place: Point, start: Point, end: Point) -> F64 {
+  (leg, offset) = (end - start, place - start)
+  share = if start == end { 0.0 } else { (offset.dot(leg) / leg.dot(leg)).clamp(0.0, 1.0) }
+  (offset - leg * share).length()
+}

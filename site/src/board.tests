@@ -1,7 +1,9 @@
 import random { Rng }
 import test_tabs { BrowserTab, css, open_blank_tab, open_tab }
 import ./helpers { at }
-import ./playing { advice_in, click_spots, open_puzzle, point_on_plain, spot, spots_saying }
+import ./playing {
+  advice_in, click_spots, open_puzzle, pixel_at, point_on_plain, spot, spots_saying,
+}
 
 with test_tabs
 
@@ -217,6 +219,59 @@ test "Undo in the middle of a drag leaves the rest of it as a step of its own" {
   expect tab.is_disabled("Redo")
   tab.click("Undo")
   expect spots_saying(tab, "crossed out") == ""
+}
+
+// This 7 × 7 has Ada at A2, Bo at B5, Cleo at F1 and Dev at G6.
+fn open_largest(across: Int, down: Int) -> BrowserTab {
+  tab = open_blank_tab()
+  if across < 500 { tab.add_touch_screen() }
+  tab.resize(across, down)
+  tab.set_reduced_motion(true)
+  tab.visit("/#fresh-ByECEAAAASAEMA4uEioAEkyHq2s")
+  tab
+}
+
+type Way = click | right_click | tap
+
+// `right` and `under` are in pixels from the spot's dot.
+fn press_near(tab: BrowserTab, way: Way, name: Str, right: F64, under: F64) {
+  (x, y) = pixel_at(tab, dot(name).0, dot(name).1)
+  if way == :tap {
+    tab.finger_down(css(".field"), x + right, y + under)
+    return tab.finger_up()
+  }
+
+  tab.point_at(css(".field"), x + right, y + under)
+  if way == :right_click { return tab.right_click(css(".field")) }
+  tab.pointer_down()
+  tab.pointer_up()
+}
+
+test "a tap on bare ground goes to the nearest dot, and so do the keys that follow it" {
+  set_time_limit(2m)
+  (under, meant) = each((10.0, "C3"), (20.0, "D3"), (-20.0, "B3"))
+  tab = open_largest(375, 700)
+  expect 32.0 < tab.bounding_box(spot("C3")).width < 33.0
+  press_near(tab, :tap, "C3", 0.0, under)
+  expect spots_saying(tab, "child") == meant and tab.has_text(css(".sight-line"), meant)
+  tab.press("x")
+  expect spots_saying(tab, "crossed out") == meant
+  tab.press("enter")
+  expect spots_saying(tab, "child") == meant
+}
+
+test "a tap on a child's head takes them off, though another dot is nearer" {
+  tab = open_largest(375, 700)
+  click_spots(tab, "C3")
+  press_near(tab, :tap, "C3", 0.0, -18.0)
+  expect tab.is_disabled("Start over")
+}
+
+test "a tap on the far side of a seeker's number selects them, and marks nothing" {
+  tab = open_largest(375, 700)
+  tab.press("1")
+  press_near(tab, :tap, "B5", 17.0, -8.0)
+  expect tab.texts(css("figcaption b")) == ["Bo’s view"] and tab.is_disabled("Start over")
 }
 
 test "a puzzle can be played by keys alone" {

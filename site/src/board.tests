@@ -274,6 +274,92 @@ test "a tap on the far side of a seeker's number selects them, and marks nothing
   expect tab.texts(css("figcaption b")) == ["Bo’s view"] and tab.is_disabled("Start over")
 }
 
+// Hair, skin, a trial's white and violet, the hats of all but Ada, and the numbers' fills.
+const figure_colors = """
+  4a2f1d 211b1a b4552a 2e211b d9a441 f8d3b0 c98d5e eab588 935f3c fbdcc4 ffffff 5a2a82
+  2467c9 8a3fc0 087b86 fffaf0 2f7d43 a31515
+  """
+
+type Paint = grass | figure | unclear
+
+// What's painted at a pixel of the plain, and all round it.
+fn paint_at(tab: BrowserTab, x: F64, y: F64) -> Paint {
+  colors = [(-1.0, -1.0), (-1.0, 1.0), (1.0, -1.0), (1.0, 1.0)].map(((right, under)) => {
+    color = tab.color_at(css("#plain"), x + right, y + under)
+    "{color.r.hex(2)}{color.g.hex(2)}{color.b.hex(2)}"
+  })
+
+  if colors.all(color => color is "e6ecb4" | "dde6a4") { return :grass }
+  if colors.all(color => figure_colors.contains(color)) { :figure } else { :unclear }
+}
+
+// The ends of the ranges, in gaps from the dot, in which a figure may be nearer to another dot.
+const round_head = ((-0.2, 0.2), (-0.75, -0.5))
+const round_number = ((0.5, 0.65), (-0.5, 0.0))
+
+test "any press goes to the figure that's painted under it, or else to the nearest dot" {
+  set_time_limit(4m)
+  way = each(Way.all)
+  var rng = random.new(Int(way))
+  tab = open_largest(1280, 1100)
+
+  // From Ada, D2 is hidden and so is the trial's E2. Cleo sees too many, so her number is square.
+  click_spots(tab, "C2 D2 C3 D5 E7")
+  tab.press("s")
+  tab.right_click(spot("G1"))
+  click_spots(tab, "E2 E4 F5 G3 G4 D7 C6 A6 B7 A4")
+  tab.press("1")
+  gap = tab.bounding_box(spot("A1")).width
+  zones = "C2 D2 C3 D5 E7 E2 E4 B5 F1".words().list().map(name => (name, round_head))
+    + "B5 F1 G6".words().list().map(name => (name, round_number))
+    + "B3 F3".words().list().map(name => (name, ((-1.0, 1.0), (-1.0, 1.0))))
+
+  var seen = Set<Paint>()
+  for (name, (across, down)) in zones {
+    for _ in 0..6 {
+      right = across.0 + rng.float() * (across.1 - across.0)
+      under = down.0 + rng.float() * (down.1 - down.0)
+      (column, row) = (dot(name).0 + right, dot(name).1 + under)
+      (x, y) = pixel_at(tab, column, row)
+      paint = paint_at(tab, x, y)
+      is_owned = paint == :figure and down.1 <= 0.0
+      if paint != :grass and not is_owned { continue }
+      _ = seen.add(paint)
+      nearest = Spot {
+        column: column.round().to_int_clamped(0, 6),
+        row: row.round().to_int_clamped(0, 6),
+      }
+
+      expect_press(
+        tab,
+        way,
+        name,
+        right * gap,
+        under * gap,
+        if is_owned { name } else { names.spot(nearest) },
+      )
+    }
+  }
+
+  expect seen.size == 2
+}
+
+// Checks that the press reaches the spot `meant`, and then takes it back.
+fn expect_press(tab: BrowserTab, way: Way, name: Str, right: F64, under: F64, meant: Str) {
+  before = tab.name_of(spot(meant))
+  press_near(tab, way, name, right, under)
+  expect tab.is_focused(spot(meant))
+  if before.contains("who sees") {
+    expect before.contains(tab.texts(css(".seeker[aria-pressed=true] .name"))[0])
+    return tab.press("1")
+  }
+
+  expect tab.has_text(css(".sight-line"), meant)
+  if before.contains("firm") or before.contains("supposition") { return }
+  expect tab.name_of(spot(meant)) != before
+  tab.press("ctrl+z")
+}
+
 test "a puzzle can be played by keys alone" {
   tab = open_tab("/")
   tab.focus(spot("A1"))

@@ -8,11 +8,12 @@ import ./sight { Spot }
 // A sight line with two spots can pass within 0.277 of a gap of a third, so this can't grow much.
 const reach = square / 4.0
 
-// Returns none if the place is off the plain.
+// The spot of the figure that's there, or else the nearest dot's. It's none off the plain.
 pub fn spot_at(scene: Scene, place: Point) -> Spot? {
   side = F64(scene.puzzle.plain.width) * square
   if not (0.0 <= place.x < side and 0.0 <= place.y < side) { return none }
-  Spot { column: try (place.x / square).to_int(), row: try (place.y / square).to_int() }
+  if ground.figure_at(scene, place) is some(spot) { return spot }
+  plain.grid(scene.puzzle.plain.width).min_by(spot => (place_of(spot) - place).length())
 }
 
 // The spots whose dots a drag comes close to. It runs straight from each of its points to the next.

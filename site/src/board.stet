@@ -1,4 +1,5 @@
-// The plain: a canvas, with a clear button over each spot for the pointer, keys and screen readers.
+// The plain: a canvas, with a clear button over each spot's square. Keys and screen readers go by
+// the buttons, but the pointer goes by what's painted, which may be a neighboring spot's.
 import browser
 import page
 import ./aim
@@ -39,6 +40,10 @@ fn nearest_spot(column: Int, row: Int) -> Spot {
 }
 
 fn id_of(spot: Spot) -> HtmlName { "spot-{names.spot(spot)}" }
+
+fn button_for(spot: Spot) -> Element {
+  document.get_element_by_id(id_of(spot)) else panic("every spot has a button")
+}
 
 pub view Board() {
   <div class="board" style.--width={@width}>
@@ -85,6 +90,7 @@ view SpotButton(spot: Spot) {
     on.contextmenu.prevent={mark(spot, :nobody, event.button == 2 or event.touch or event.ctrl)}
     // With on.pointermove here too, Stet would drop the click of a press that moved a few pixels.
     on.pointerdown={press(spot, event)}
+    on.mousedown.prevent={focus_pressed()}
     on.keydown={press_key(spot, event)}
     on.focus={
       @last_focused = spot
@@ -116,8 +122,14 @@ fn press(own_spot: Spot, event: PointerEvent) {
   @trail = [place_of(event)]
 
   // The drag is then heard even off the plain. The browser refuses a pointer that a script made up.
-  button = document.get_element_by_id(id_of(own_spot)) else panic("it has just been pressed")
-  button.set_pointer_capture(event.id) catch _ { release() }
+  button_for(own_spot).set_pointer_capture(event.id) catch _ { release() }
+}
+
+// The browser would give the focus to the button that was pressed, which may be a neighbor's.
+fn focus_pressed() {
+  if @pressed is some(spot) {
+    button_for(spot).focus(focus_visible: false, prevent_scroll: true)
+  }
 }
 
 fn move(event: PointerEvent) {

@@ -360,6 +360,27 @@ fn expect_press(tab: BrowserTab, way: Way, name: Str, right: F64, under: F64, me
   tab.press("ctrl+z")
 }
 
+test "pointing names the line of the spot that a click would go to" {
+  tab = open_largest(1280, 800)
+  click_spots(tab, "C3")
+  for (row, line) in [
+    (2.3, "C3, E4 and G5"),
+    (1.45, "C3, E4 and G5"),
+    (1.25, "B3, C4, D5, E6 and F7"),
+  ] {
+    point_on_plain(tab, 2.0, row)
+    expect tab.texts(css(".sight-line")) == ["Sight line: {line}"]
+  }
+}
+
+test "the menu key crosses out the focused spot, wherever the mouse was pressed" {
+  tab = open_tab("/")
+  click_spots(tab, "B2")
+  tab.press("right")
+  tab.press("ContextMenu")
+  expect spots_saying(tab, "crossed out") == "B3" and spots_saying(tab, "child") == "B2"
+}
+
 test "a puzzle can be played by keys alone" {
   tab = open_tab("/")
   tab.focus(spot("A1"))

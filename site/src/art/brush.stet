@@ -38,6 +38,18 @@ pub fn slab(pen: Pen, x: F64, y: F64, width: F64, height: F64, radius: F64, colo
   pen.fill()
 }
 
+// Whether `oval` would paint this point.
+pub fn Point.is_in_oval(self, x: F64, y: F64, half_width: F64, half_height: F64) -> Bool {
+  ((@x - x) / half_width).hypot((@y - y) / half_height) <= 1.0
+}
+
+// Whether `slab` would paint this point.
+pub fn Point.is_in_slab(self, x: F64, y: F64, width: F64, height: F64, radius: F64) -> Bool {
+  across = max((@x - x).abs() - (width / 2.0 - radius), 0.0)
+  down = max((@y - y).abs() - (height / 2.0 - radius), 0.0)
+  across.hypot(down) <= radius
+}
+
 pub fn line(pen: Pen, from: Point, to: Point, width: F64, color: Str) {
   pen.begin_path()
   pen.move_to(from.x, from.y)

@@ -14,6 +14,8 @@ type Hairstyle = short | bunches | curls | topknot
 
 data Looks { skin: Str, hair: Str, style: Hairstyle, jumper: Str }
 
+const crouch_depth = 24.0
+
 const skins = ["#f8d3b0", "#c98d5e", "#eab588", "#935f3c", "#fbdcc4"]
 const hair_colors = ["#4a2f1d", "#211b1a", "#b4552a", "#2e211b", "#d9a441"]
 const jumpers = ["#f6b93b", "#3fb8af", "#f58a7a", "#7aa7f0", "#fff3dc", "#b99ae8"]
@@ -49,7 +51,7 @@ pub fn draw_hider(
 fn draw_in_color(pen: Pen, looks: Looks, pose: Pose) {
   if pose == :crouching {
     draw_huddle(pen, looks)
-    pen.translate(0, 24)
+    pen.translate(0, crouch_depth)
   } else {
     draw_body(pen, looks, if pose == :cheering { point(27.0, -66.0) } else { point(22.0, -27.0) })
   }
@@ -64,7 +66,7 @@ fn draw_cut_out(pen: Pen, pose: Pose) {
   if pose == :crouching {
     pen.round_rect(-22.0, -36.0, 44.0, 34.0, 12.0)
     brush.cut_out(pen, 6.0)
-    pen.translate(0, 24)
+    pen.translate(0, crouch_depth)
     pen.begin_path()
     pen.arc(0, -75.0, 25.0, 0, 2.0 * pi)
   } else {
@@ -142,18 +144,40 @@ fn draw_huddle(pen: Pen, looks: Looks) {
   }
 }
 
-fn draw_head(pen: Pen, looks: Looks) {
-  match looks.style {
-    :short => {}
-    :bunches => for side in [-1.0, 1.0] { oval(pen, side * 23.0, -70.0, 7.0, 10.0, looks.hair) }
-    :curls => for curl in 0..7 {
+// The ovals that a head's outline is made of, each as its middle, half width and half height.
+fn hair_in(style: Hairstyle) -> List<(F64, F64, F64, F64)> {
+  tufts: List<(F64, F64, F64, F64)> = match style {
+    :short => []
+    :bunches => [(-23.0, -70.0, 7.0, 10.0), (23.0, -70.0, 7.0, 10.0)]
+    :curls => List.filled_by(7, curl => {
       angle = pi * F64(curl) / 6.0
-      disc(pen, 19.0 * angle.cos(), -74.0 - 18.0 * angle.sin(), 8.5, looks.hair)
-    }
-    :topknot => disc(pen, 0.0, -96.0, 8.0, looks.hair)
+      (19.0 * angle.cos(), -74.0 - 18.0 * angle.sin(), 8.5, 8.5)
+    })
+    :topknot => [(0.0, -96.0, 8.0, 8.0)]
   }
 
-  disc(pen, 0.0, -73.0, 22.0, looks.hair)
+  tufts + [(0.0, -73.0, 22.0, 22.0)]
+}
+
+// These three take a point in the figure's own units.
+pub fn is_on_head(place: Point, spot: Spot, pose: Pose, is_outline: Bool) -> Bool {
+  upright = if pose == :crouching { place - point(0.0, crouch_depth) } else { place }
+  if is_outline { return upright.is_in_oval(0.0, -75.0, 28.0, 28.0) }
+  is_on_hair(upright, looks_at(spot).style)
+}
+
+pub fn is_on_seekers_head(place: Point) -> Bool {
+  is_on_hair(place, :short)
+    or place.is_in_slab(0.0, -95.0, 36.0, 20.0, 10.0)
+    or place.is_in_oval(0.0, -86.0, 31.0, 6.0)
+}
+
+fn is_on_hair(place: Point, style: Hairstyle) -> Bool {
+  hair_in(style).any(((x, y, across, down)) => place.is_in_oval(x, y, across, down))
+}
+
+fn draw_head(pen: Pen, looks: Looks) {
+  for (x, y, across, down) in hair_in(looks.style) { oval(pen, x, y, across, down, looks.hair) }
   oval(pen, 0.0, -68.0, 19.5, 17.5, looks.skin)
   oval(pen, -7.0, -85.0, 13.0, 7.0, looks.hair)
   oval(pen, 10.0, -84.0, 9.0, 5.5, looks.hair)

@@ -9,6 +9,7 @@ import ../panorama
 import ../plain { SeekerIndex }
 import ../scene { Ray, Scene }
 import ../sight { Spot }
+import ../tally { Tally }
 import ./brush { Pen, Point, disc, ink, line, oval, paper, point, slab }
 import ./figures { Pose }
 
@@ -162,16 +163,26 @@ fn draw_seeker(pen: Pen, scene: Scene, index: SeekerIndex, place: Point) {
   oval(pen, place.x, place.y, 22.0, 10.0, paper)
   figures.draw_seeker(pen, index, place, child_height)
 
-  // The squares of a wide plain are small, so its bubbles take up more of them.
-  growth = 0.5 + 0.11 * F64(scene.puzzle.plain.width)
-  is_at_edge = place.x + square > F64(scene.puzzle.plain.width) * square
-  side = if is_at_edge { -1.0 } else { 1.0 }
+  (middle, growth) = bubble_beside(scene, place)
   pen.save()
-  pen.translate(place.x + side * (15.0 + 17.0 * growth), place.y - 26.0)
+  pen.translate(middle.x, middle.y)
   pen.scale(growth, growth)
   draw_bubble(pen, scene, index)
   pen.restore()
 }
+
+// Where a seeker's bubble is, and its scale.
+fn bubble_beside(scene: Scene, place: Point) -> (Point, F64) {
+  // The squares of a wide plain are small, so its bubbles take up more of them.
+  growth = 0.5 + 0.11 * F64(scene.puzzle.plain.width)
+  is_at_edge = place.x + square > F64(scene.puzzle.plain.width) * square
+  side = if is_at_edge { -1.0 } else { 1.0 }
+  (place + point(side * (15.0 + 17.0 * growth), -26.0), growth)
+}
+
+const bubble_size = 35.0
+
+fn bubble_radius(tally: Tally) -> F64 { if tally.standing() == :over { 5.0 } else { bubble_size / 2.0 } }
 
 // The bubble has the seeker's count, and changes as a row's count does when it's met or passed.
 fn draw_bubble(pen: Pen, scene: Scene, index: SeekerIndex) {
@@ -185,8 +196,34 @@ fn draw_bubble(pen: Pen, scene: Scene, index: SeekerIndex) {
     :over => ("#a31515", "white", 3.0)
   }
 
-  slab(pen, 0.0, 0.0, 35.0, 35.0, radius + 2.0, names.seeker(index).color)
+  slab(pen, 0.0, 0.0, bubble_size, bubble_size, bubble_radius(tally), names.seeker(index).color)
   slab(pen, 0.0, 0.0, 32.0, 32.0, radius, fill)
   size = if tally.want < 10 { 23.0 } else { 19.0 }
   brush.label(pen, "{tally.want}", 0.0, 0.0, size, text)
+}
+
+// Whose head or number is painted at this place, once everyone is still. The rest of a figure is
+// nearer to its own dot than to any other.
+pub fn figure_at(scene: Scene, place: Point) -> Spot? {
+  // The seekers are painted last, in order.
+  for index, seeker in reverse scene.puzzle.plain.seekers {
+    (middle, growth) = bubble_beside(scene, place_of(seeker.spot))
+    radius = bubble_radius(scene.tallies.seekers[index])
+    if ((place - middle) / growth).is_in_slab(0.0, 0.0, bubble_size, bubble_size, radius)
+      or figures.is_on_seekers_head(from_feet(seeker.spot, place)) {
+      return seeker.spot
+    }
+  }
+
+  scene.puzzle.plain.spots.last_where(spot => is_on_child(scene, spot, from_feet(spot, place)))
+}
+
+// A place in the units of the figure who stands on this spot.
+fn from_feet(spot: Spot, place: Point) -> Point { (place - place_of(spot)) * (100.0 / child_height) }
+
+fn is_on_child(scene: Scene, spot: Spot, place: Point) -> Bool {
+  if scene.supposed_at(spot) == :child { return figures.is_on_head(place, spot, :standing, true) }
+  if scene.marks.at(spot) != :child { return false }
+  pose = if scene.is_hidden(spot) { Pose.crouching } else { :standing }
+  figures.is_on_head(place, spot, pose, scene.firmness_at(spot) != :firm)
 }

@@ -1,0 +1,70 @@
+// The page shares its host's storage with other pages, and with the name that it once saved under.
+import test_tabs { BrowserTab, css, open_blank_tab }
+import ./playing { click_spots, open_puzzle, spots_saying }
+
+with test_tabs
+
+fn open_beside(text: Str) -> BrowserTab {
+  tab = open_blank_tab()
+  tab.set_reduced_motion(true)
+  tab.store(:local, "progress", text)
+  tab.visit("/")
+  tab
+}
+
+fn notices_in(tab: BrowserTab) -> Int { tab.count(css(".toast")) }
+
+// A puzzle's marks as they're saved, with children at these of its 49 points.
+fn points(children: [Int]) -> Text {
+  each_point = List.filled_by(49, point => if children.has(point) { `"child"` } else { `"blank"` })
+  `{"points":[` + each_point.join(",") + "]}"
+}
+
+// The page wrote this while it still saved under `progress`.
+const older_save = [
+  `{"last_opened":"A fresh plain","marks":{"Single file":`,
+  points([8, 16, 24]),
+  `,"Just suppose":`,
+  points([16]),
+  `,"A fresh plain":`,
+  points([0]),
+  `},"trials":{"Just suppose":{"supposition":{"column":2,"row":1},`,
+  `"tried":[[{"column":2,"row":1},"child"]]}},"solved":["Single file"],`,
+  `"fresh_chart":". . S . .\n. . o . .\nS o o o . 3\n. . o S .\no . o . o"}`,
+].join("")
+
+test "another page's value under `progress` is left alone, and costs no marks or wins" {
+  tab = open_beside("7")
+  expect notices_in(tab) == 0
+  click_spots(tab, "B2 C3 D4")
+  expect tab.stored(:local, "progress") == "7"
+  tab.store(:local, "progress", "8")
+  tab.reload()
+  expect notices_in(tab) == 0 and spots_saying(tab, "child") == "B2 C3 D4"
+  tab.click("Puzzles")
+  expect tab.is_visible("1 of 18 solved")
+}
+
+fn expect_older_work(tab: BrowserTab) {
+  expect notices_in(tab) == 0
+  expect tab.is_visible("1 of 8 children placed") and spots_saying(tab, "child") == "A1"
+  open_puzzle(tab, "Just suppose")
+  expect spots_saying(tab, "firm") == "C3" and spots_saying(tab, "the supposition") == "B3"
+  open_puzzle(tab, "Single file, solved")
+  expect tab.is_visible("Found them all!")
+}
+
+test "a save under `progress` opens whole, and is never written to or needed again" {
+  set_time_limit(2m)
+  tab = open_beside(older_save)
+  expect_older_work(tab)
+  open_puzzle(tab, "Two queues")
+  click_spots(tab, "A3")
+  open_puzzle(tab, "A fresh plain")
+  expect tab.stored(:local, "progress") == older_save
+  tab.store(:local, "progress", "7")
+  tab.reload()
+  expect_older_work(tab)
+  open_puzzle(tab, "Two queues")
+  expect spots_saying(tab, "child") == "A3"
+}

@@ -68,3 +68,28 @@ test "a save under `progress` opens whole, and is never written to or needed aga
   open_puzzle(tab, "Two queues")
   expect spots_saying(tab, "child") == "A3"
 }
+
+test "whatever other pages keep under plain names, the game neither heeds it nor touches it" {
+  set_time_limit(3m)
+  text = each("", `{oops`, "[1]", `{"marks":{"Ann":9},"solved":["Level 1"],"last_opened":"notes"}`)
+  theirs = ["progress", "progress.unread", "progress.replaced", "save", "marks", "settings"]
+  tab = open_beside(text)
+  for name in theirs { tab.store(:local, name, text) }
+  expect notices_in(tab) == 0 and tab.is_disabled("Start over")
+
+  // These save in each way that there is: a move, another puzzle, a link, a new puzzle and damage.
+  click_spots(tab, "B2")
+  open_puzzle(tab, "Two queues")
+  tab.visit("/#fresh-BQQEAAEIAAAAAAQOBBUAAJV626o")
+  for button in ["Puzzles", "New 5 × 5"] { tab.click(button) }
+  expect test_tabs.becomes_true(10s, () => tab.count(css("dialog")) == 0)
+  for name in tab.stored_keys(:local).filter(name => not theirs.has(name)) {
+    tab.store(:local, name, "damaged")
+  }
+
+  expect notices_in(tab) == 1
+  click_spots(tab, "C3")
+  for name in theirs { expect tab.stored(:local, name) == text }
+  expect tab.stored_keys(:local)
+    .all(name => theirs.has(name) or name.starts_with("nowhere-to-hide."))
+}

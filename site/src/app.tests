@@ -2,7 +2,9 @@ import json
 import test_tabs { BrowserTab, css, open_blank_tab, open_tab }
 import ./book { Level }
 import ./marks { Marks }
-import ./playing { click_spots, get_stuck, open_puzzle, reach_supposing, spot, spots_saying }
+import ./playing {
+  click_spots, get_stuck, open_puzzle, reach_supposing, save_name, spot, spots_saying,
+}
 import ./progress { Progress }
 
 with test_tabs
@@ -203,7 +205,7 @@ fn ask_with_every_mark_wrong(tab: BrowserTab, level: Level) {
   }
 
   saved = Progress { marks: Map.of([wrong], it => (level.title, it)) }
-  tab.store(:local, "progress", json.encode(saved))
+  tab.store(:local, save_name, json.encode(saved))
   tab.press("h")
 }
 

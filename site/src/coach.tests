@@ -4,7 +4,9 @@ import ./book
 import ./hint
 import ./marks { Marks }
 import ./names
-import ./playing { advice_in, agree, click_spots, open_puzzle, reach_supposing, spot, spots_saying }
+import ./playing {
+  advice_in, agree, click_spots, open_puzzle, reach_supposing, save_name, spot, spots_saying,
+}
 import ./progress { Progress }
 
 with test_tabs
@@ -68,7 +70,7 @@ test "holding H down gives just one hint" {
 fn finish_book(fresh_chart: Str) -> BrowserTab {
   tab = open_tab("/")
   solved = book.levels[1..].map(level => level.title)
-  tab.store(:local, "progress", json.encode(Progress { solved, fresh_chart }))
+  tab.store(:local, save_name, json.encode(Progress { solved, fresh_chart }))
   click_spots(tab, "B2 C3 D4")
   tab
 }

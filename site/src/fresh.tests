@@ -1,5 +1,7 @@
 import test_tabs { BrowserTab, becomes_true, css, open_tab, wait }
-import ./playing { agree, decline, is_asking, open_puzzle, spot, spots_saying, win_by_hints }
+import ./playing {
+  agree, decline, is_asking, open_puzzle, save_name, spot, spots_saying, win_by_hints,
+}
 
 with test_tabs
 
@@ -54,7 +56,7 @@ test "a fresh puzzle that another tab replaces with a smaller one is still playa
 
 test "a saved fresh puzzle that can't be read gives way to the book" {
   tab = open_tab("/")
-  tab.store(:local, "progress", `{"last_opened":"A fresh plain","fresh_chart":"S x"}`)
+  tab.store(:local, save_name, `{"last_opened":"A fresh plain","fresh_chart":"S x"}`)
   tab.reload()
   expect tab.is_visible("Puzzle 1 of 18")
 }
@@ -63,7 +65,7 @@ test "so does one that has more than one answer" {
   tab = open_tab("/")
   tab.store(
     :local,
-    "progress",
+    save_name,
     `{"last_opened":"A fresh plain","fresh_chart":"S o o\n. . .\n. . ."}`,
   )
   tab.reload()
@@ -76,7 +78,7 @@ test "a new puzzle asks before it replaces a half-played one, but not a blank or
   make(tab, "New 5 × 5")
   child = first_blank(tab)
   tab.click(spot(child))
-  saved = tab.stored(:local, "progress")
+  saved = tab.stored(:local, save_name)
   tab.click("Puzzles")
   tab.click("New 6 × 6")
   expect is_asking(tab)
@@ -84,7 +86,7 @@ test "a new puzzle asks before it replaces a half-played one, but not a blank or
   wait(2s)
   expect not is_asking(tab) and tab.is_visible("New 6 × 6")
   tab.reload()
-  expect tab.stored(:local, "progress") == saved
+  expect tab.stored(:local, save_name) == saved
   expect tab.count(css(".spot")) == 25 and spots_saying(tab, "child") == child
 
   tab.click("Puzzles")

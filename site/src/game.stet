@@ -16,8 +16,19 @@ import ./sight { Spot }
 import ./tally
 import ./work { Work }
 
+const save_name = "nowhere-to-hide.progress"
+
+// The page once saved under this name, which any other page on the host may use. It's only read.
+const older_name = "progress"
+
+live older =
+  storage.slot(older_name, Progress {}, from_text: salvage.read, on.outside_change: hear_older())
+
+// This stands in until the first save, even if another page overwrites it meanwhile.
+var carried = @older.value
+
 live saved =
-  storage.slot("progress", Progress {}, from_text: salvage.read, on.outside_change: hear_save())
+  storage.slot(save_name, @carried, from_text: salvage.read, on.outside_change: hear_save())
 
 // Each tab has its own puzzle open, and begins with the one that was opened last.
 var title = @saved.value.last_opened
@@ -100,15 +111,25 @@ var last_seen = (@level, @work)
 task check_first_read { report_damage() }
 
 fn hear_save() {
+  @carried = @older.value
   report_damage()
   catch_up()
 }
 
+fn is_carrying_on() -> Bool {
+  Storage.get(:local, save_name) is none and @older.value != Progress {}
+}
+
+// A tab that has been open since before the name changed still saves under the older one.
+fn hear_older() {
+  if is_carrying_on() { hear_save() }
+}
+
 // The next save leaves out whatever couldn't be read, so the old text is put aside first.
 fn report_damage() {
-  text = Storage.get(:local, "progress") else return
+  text = Storage.get(:local, if is_carrying_on() { older_name } else { save_name }) else return
   if not salvage.is_damaged(text) { return }
-  _ = Storage.set(:local, "progress.unread", text)
+  _ = Storage.set(:local, "{save_name}.unread", text)
   toasts.show(
     "Saved progress that couldn’t be read has started afresh. Anything that could be read is kept.",
     kind: :warning,

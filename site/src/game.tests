@@ -3,24 +3,26 @@ import random
 import test_tabs { BrowserTab, becomes_true, css, open_blank_tab, open_tab }
 import ./helpers { marked, spots }
 import ./marks { Marks }
-import ./playing { agree, click_spots, decline, is_asking, open_puzzle, spot, spots_saying }
+import ./playing {
+  agree, click_spots, decline, is_asking, open_puzzle, spot, spots_saying, unread_name,
+}
 
 with test_tabs
 
 fn open_with(saved: Progress) -> BrowserTab {
   tab = open_blank_tab()
   tab.set_reduced_motion(true)
-  tab.store(:local, "progress", json.encode(saved))
+  tab.store(:local, save_name, json.encode(saved))
   tab.visit("/")
   tab
 }
 
 // Another tab saves.
-fn hear(tab: BrowserTab, saved: Progress) { tab.store(:local, "progress", json.encode(saved)) }
+fn hear(tab: BrowserTab, saved: Progress) { tab.store(:local, save_name, json.encode(saved)) }
 
 // Another tab saves, and the news doesn't reach this one.
 fn miss(tab: BrowserTab, saved: Progress) {
-  tab.store(:local, "progress", json.encode(saved), is_heard: false)
+  tab.store(:local, save_name, json.encode(saved), is_heard: false)
 }
 
 fn marks_on(title: Str, made: Marks) -> Map<Text, Marks> { Map.of([made], it => (title, it)) }
@@ -70,7 +72,7 @@ fn make(tab: BrowserTab, play: Play) {
 }
 
 fn saved_in(tab: BrowserTab) -> Progress {
-  json.decode<Progress>(tab.stored(:local, "progress") else panic("nothing is saved"))
+  json.decode<Progress>(tab.stored(:local, save_name) else panic("nothing is saved"))
 }
 
 test "no move changes a puzzle that the player hasn't seen as it now stands" {
@@ -257,9 +259,9 @@ test "damage that comes while the page is open is reported once, and its text is
   whole = Progress { marks: marks_on("Two queues", marked("A3")), solved: ["Big sky"] }
   tab = open_with(if is_known { whole } else { Progress { solved: whole.solved } })
   damaged = json.encode(whole).replace("child", "chilb")
-  tab.store(:local, "progress", damaged, is_heard: is_heard)
+  tab.store(:local, save_name, damaged, is_heard: is_heard)
   click_spots(tab, "B2 C3")
-  expect tab.count(css(".toast")) == 1 and tab.stored(:local, "progress.unread") == damaged
+  expect tab.count(css(".toast")) == 1 and tab.stored(:local, unread_name) == damaged
   expect saved_in(tab) == Progress { ..whole, marks: marks_on("Single file", marked("B2 C3")) }
 }
 

@@ -1,5 +1,5 @@
 import test_tabs { BrowserTab, css, open_tab }
-import ./playing { click_spots, open_puzzle, spot, spots_saying }
+import ./playing { click_spots, open_puzzle, save_name, spot, spots_saying, unread_name }
 
 with test_tabs
 
@@ -41,7 +41,7 @@ test "two tabs can play different puzzles without losing each other's work" {
 
 test "the page can be played when what was saved is damaged, or nothing can be saved" {
   tab = open_tab("/")
-  tab.store(:local, "progress", `{"last_opened":"Gone","marks":{"Single file":{"points":[]}}}`)
+  tab.store(:local, save_name, `{"last_opened":"Gone","marks":{"Single file":{"points":[]}}}`)
   tab.reload()
   tab.set_storage_full(true)
   click_spots(tab, "B2 C3 D4")
@@ -60,8 +60,8 @@ test "one puzzle's damaged marks cost nothing else, and the page says that they 
   tab.right_click(spot("C1"))
   open_puzzle(tab, "Nowhere to hide")
   click_spots(tab, "A5 A6")
-  damaged = tab.stored(:local, "progress")?.replace(`"nobody"`, each(`"banana"`, "banana"))
-  tab.store(:local, "progress", damaged, is_heard: false)
+  damaged = tab.stored(:local, save_name)?.replace(`"nobody"`, each(`"banana"`, "banana"))
+  tab.store(:local, save_name, damaged, is_heard: false)
   tab.reload()
   expect tab.is_visible("Puzzle 18 of 18") and spots_saying(tab, "child") == "A5 A6"
   expect has_notice(tab)
@@ -76,16 +76,16 @@ test "one puzzle's damaged marks cost nothing else, and the page says that they 
   open_puzzle(tab, "Nowhere to hide")
   expect spots_saying(tab, "child") == "A5 A6"
   tab.click("Puzzles")
-  expect tab.is_visible("1 of 18 solved") and tab.stored(:local, "progress.unread") == damaged
+  expect tab.is_visible("1 of 18 solved") and tab.stored(:local, unread_name) == damaged
 }
 
 test "losing all that was saved gets a notice that can be dismissed, and a first visit gets none" {
   tab = open_tab("/")
   expect not has_notice(tab)
-  tab.store(:local, "progress", `{oops`, is_heard: false)
+  tab.store(:local, save_name, `{oops`, is_heard: false)
   tab.reload()
   expect tab.is_visible("Puzzle 1 of 18") and tab.is_disabled("Start over") and has_notice(tab)
   tab.click("Dismiss")
   click_spots(tab, "B2")
-  expect not has_notice(tab) and tab.stored(:local, "progress.unread") == `{oops`
+  expect not has_notice(tab) and tab.stored(:local, unread_name) == `{oops`
 }

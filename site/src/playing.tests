@@ -1,6 +1,9 @@
 // Steps and questions that the page tests share.
 import test_tabs { BrowserTab, css }
 
+pub const save_name = "nowhere-to-hide.progress"
+pub const unread_name = "nowhere-to-hide.progress.unread"
+
 pub fn spot(name: Str) -> Text { css("#spot-{name}") }
 
 pub fn click_spots(tab: BrowserTab, names: Str) {

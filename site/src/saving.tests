@@ -1,6 +1,6 @@
 // The page shares its host's storage with other pages, and with the name that it once saved under.
 import test_tabs { BrowserTab, css, open_blank_tab }
-import ./playing { click_spots, open_puzzle, spots_saying }
+import ./playing { click_spots, open_puzzle, save_name, spots_saying, unread_name }
 
 with test_tabs
 
@@ -92,4 +92,68 @@ test "whatever other pages keep under plain names, the game neither heeds it nor
   for name in theirs { expect tab.stored(:local, name) == text }
   expect tab.stored_keys(:local)
     .all(name => theirs.has(name) or name.starts_with("nowhere-to-hide."))
+}
+
+test "a damaged save under `progress` keeps what can be read, and its text is put aside" {
+  damaged = older_save.replace(`"tried"`, "tried")
+  tab = open_beside(damaged)
+  expect notices_in(tab) == 1 and spots_saying(tab, "child") == "A1"
+  tab.reload()
+  expect notices_in(tab) == 1 and tab.stored(:local, unread_name) == damaged
+  click_spots(tab, "A2")
+  tab.reload()
+  expect notices_in(tab) == 0 and spots_saying(tab, "child") == "A1 A2"
+  expect tab.stored(:local, "progress") == damaged and tab.stored(:local, "progress.unread") is none
+}
+
+test "marks, a win or a fresh puzzle is enough to carry on from" {
+  (text, showing) = each(
+    (`{"marks":{"Single file":` + points([8]), css("#spot-B2[aria-label*=child]")),
+    (`"solved":["Big sky"]`, css(".tile.solved")),
+    (`{"fresh_chart":"S o\n. . 0"}`, css(".recipes .tile")),
+  )
+
+  tab = open_beside(text)
+  tab.click("Puzzles")
+  expect tab.count(showing) == 1
+}
+
+test "once anything is under the new name, even damage, `progress` counts for nothing" {
+  tab = open_beside(older_save)
+  tab.store(:local, save_name, each(`{}`, "7"))
+  tab.reload()
+  tab.store(:local, "progress", older_save.replace("child", "nobody"))
+  expect tab.is_visible("Puzzle 1 of 18") and tab.is_disabled("Start over")
+}
+
+test "until its first save, the page follows an older tab's saves, but not another page's" {
+  tab = open_beside(older_save)
+  tab.store(:local, "progress", older_save.replace(points([0]), points([0, 1])))
+  expect spots_saying(tab, "child") == "A1 A2"
+  tab.store(:local, "progress", "7")
+  click_spots(tab, "B1")
+  tab.reload()
+  expect spots_saying(tab, "child") == "A1 A2 B1" and notices_in(tab) == 0
+}
+
+test "clearing the browser's storage brings no older save back" {
+  tab = open_beside(older_save)
+  click_spots(tab, "A2")
+  for key in ["progress", save_name] { tab.store(:local, key, none) }
+  expect tab.is_visible("Puzzle 1 of 18") and tab.is_disabled("Start over")
+}
+
+test "two tabs that carry on from one older save lose none of each other's moves" {
+  (first, second) = (open_beside(older_save), test_tabs.open_tab("/"))
+  click_spots(first, "A2")
+  click_spots(second, "B1")
+  expect spots_saying(first, "child") == "A1 A2 B1"
+}
+
+test "an older save opens, and can be played, when nothing more can be saved" {
+  tab = open_beside(older_save)
+  tab.set_storage_full(true)
+  tab.reload()
+  click_spots(tab, "A2")
+  expect spots_saying(tab, "child") == "A1 A2"
 }

@@ -2,7 +2,9 @@ import json
 import test_tabs { BrowserTab, becomes_true, css, open_blank_tab, open_tab }
 import ./helpers { marked }
 import ./marks { Marks }
-import ./playing { agree, click_spots, decline, is_asking, open_puzzle, spot, spots_saying }
+import ./playing {
+  agree, click_spots, decline, is_asking, open_puzzle, save_name, spot, spots_saying, unread_name,
+}
 import ./progress { fresh_title }
 
 with test_tabs
@@ -17,7 +19,7 @@ const notice = "That link doesn't hold a puzzle"
 fn link_to(level: Level) -> Text { "/#{link.write(level)}" }
 
 fn saved_in(tab: BrowserTab) -> Progress {
-  json.decode<Progress>(tab.stored(:local, "progress") else panic("nothing is saved"))
+  json.decode<Progress>(tab.stored(:local, save_name) else panic("nothing is saved"))
 }
 
 // A browser that last had "Two queues" open, with a child at A3, and has these marks on `mine`.
@@ -32,7 +34,7 @@ fn with_mine(made: Marks) -> Progress {
 fn arrive(address: Str, saved: Progress, is_pasted: Bool) -> BrowserTab {
   tab = open_blank_tab()
   tab.set_reduced_motion(true)
-  tab.store(:local, "progress", json.encode(saved))
+  tab.store(:local, save_name, json.encode(saved))
   if is_pasted { tab.visit("/") }
   tab.visit(address)
   tab
@@ -46,14 +48,14 @@ fn make_fresh(tab: BrowserTab, button: Str) {
 
 // Copies the link to the open puzzle, and returns it from the path on.
 fn copy_link(tab: BrowserTab) -> Text {
-  saved = tab.stored(:local, "progress")
+  saved = tab.stored(:local, save_name)
   tab.click("Puzzles")
   expect not tab.is_visible("Link copied")
   tab.click("Copy link")
   whole = tab.value("The link")
   expect tab.is_visible("Link copied") and tab.copied() == whole
   tab.click("Close")
-  expect tab.stored(:local, "progress") == saved
+  expect tab.stored(:local, save_name) == saved
   address = whole.strip_prefix("https://page.test") else panic("that's another site")
   expect address.starts_with("/#") and address.size <= 101 and not address.has(' ')
   address
@@ -222,7 +224,7 @@ test "a link asks before it replaces a half-played fresh puzzle" {
 test "a link goes by what another tab has saved, even if this one missed it" {
   (sent, tab) = (each(mine, theirs), arrive("/", Progress { fresh_chart: theirs.chart }, false))
   newer = with_mine(marked("B2"))
-  tab.store(:local, "progress", json.encode(newer), is_heard: false)
+  tab.store(:local, save_name, json.encode(newer), is_heard: false)
   tab.visit(link_to(sent))
   expect is_asking(tab) == (sent == theirs)
   expect saved_in(tab).fresh_chart == mine.chart and saved_in(tab).marks == newer.marks
@@ -231,7 +233,7 @@ test "a link goes by what another tab has saved, even if this one missed it" {
 test "a link asks again if another tab marks the fresh puzzle during the question" {
   tab = arrive(link_to(theirs), with_mine(marked("B2")), false)
   newer = with_mine(marked("B2 C3"))
-  tab.store(:local, "progress", json.encode(newer), is_heard: each(true, false))
+  tab.store(:local, save_name, json.encode(newer), is_heard: each(true, false))
   agree(tab)
   expect is_asking(tab) and saved_in(tab) == newer
   agree(tab)
@@ -284,10 +286,10 @@ test "the notice is about the latest link, and waits to be read" {
 test "damage to what's saved is reported and put aside before a link saves over it" {
   tab = open_blank_tab()
   damaged = json.encode(with_mine(marked("B2"))).replace("child", "chilb")
-  tab.store(:local, "progress", damaged)
+  tab.store(:local, save_name, damaged)
   tab.visit(each("/#just-suppose", link_to(theirs)))
   expect tab.count(css(".toast"), showing: "couldn’t be read") == 1
-  expect tab.stored(:local, "progress.unread") == damaged and not tab.is_visible("Puzzle 2 of 18")
+  expect tab.stored(:local, unread_name) == damaged and not tab.is_visible("Puzzle 2 of 18")
 }
 
 test "a link opens even when nothing can be saved" {

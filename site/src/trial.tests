@@ -1,7 +1,7 @@
 import test_tabs { BrowserTab, becomes_true, css, open_tab }
 import ./playing {
-  advice_in, agree, click_spots, decline, get_stuck, is_asking, open_puzzle, spot, spots_saying,
-  stuck_crosses, sums_in,
+  advice_in, agree, click_spots, decline, get_stuck, is_asking, open_puzzle, save_name, spot,
+  spots_saying, stuck_crosses, sums_in,
 }
 
 with test_tabs
@@ -221,8 +221,8 @@ test "Start over clears a trial, Undo brings it back, and damage to it costs no 
   tab.click("Undo")
   expect marks_in(tab) == ("B3 C3 D3 E3", stuck_crosses) and trial_in(tab) == ("A2", "")
 
-  damaged = tab.stored(:local, "progress")?.replace(`"tried":`, each(`"tried":7,"x":`, "tried"))
-  tab.store(:local, "progress", damaged, is_heard: false)
+  damaged = tab.stored(:local, save_name)?.replace(`"tried":`, each(`"tried":7,"x":`, "tried"))
+  tab.store(:local, save_name, damaged, is_heard: false)
   tab.reload()
   expect tab.count(css(".toast"), showing: "couldn’t be read") == 1
   expect marks_in(tab) == ("B3 C3 D3 E3", crosses) and offered(tab) == ["Suppose"]

@@ -182,7 +182,9 @@ fn bubble_beside(scene: Scene, place: Point) -> (Point, F64) {
 
 const bubble_size = 35.0
 
-fn bubble_radius(tally: Tally) -> F64 { if tally.standing() == :over { 5.0 } else { bubble_size / 2.0 } }
+fn bubble_radius(tally: Tally) -> F64 {
+  if tally.standing() == :over { 5.0 } else { bubble_size / 2.0 }
+}
 
 // The bubble has the seeker's count, and changes as a row's count does when it's met or passed.
 fn draw_bubble(pen: Pen, scene: Scene, index: SeekerIndex) {
@@ -210,7 +212,7 @@ pub fn figure_at(scene: Scene, place: Point) -> Spot? {
     (middle, growth) = bubble_beside(scene, place_of(seeker.spot))
     radius = bubble_radius(scene.tallies.seekers[index])
     if ((place - middle) / growth).is_in_slab(0.0, 0.0, bubble_size, bubble_size, radius)
-      or figures.is_on_seekers_head(from_feet(seeker.spot, place)) {
+        or figures.is_on_seekers_head(from_feet(seeker.spot, place)) {
       return seeker.spot
     }
   }
@@ -219,7 +221,9 @@ pub fn figure_at(scene: Scene, place: Point) -> Spot? {
 }
 
 // A place in the units of the figure who stands on this spot.
-fn from_feet(spot: Spot, place: Point) -> Point { (place - place_of(spot)) * (100.0 / child_height) }
+fn from_feet(spot: Spot, place: Point) -> Point {
+  (place - place_of(spot)) * (100.0 / child_height)
+}
 
 fn is_on_child(scene: Scene, spot: Spot, place: Point) -> Bool {
   if scene.supposed_at(spot) == :child { return figures.is_on_head(place, spot, :standing, true) }

@@ -256,6 +256,51 @@ test "a link that's pasted during another's question takes its place" {
   expect tab.is_visible("0 of 16 children placed") and tab.address() == "/" and not is_asking(tab)
 }
 
+const link_p = "/#fresh-BQQEAAEIAAAAAAQOBBUAAJV626o"
+const link_q = "/#fresh-ByECEAAAASAEMA4uEioAEkyHq2s"
+const link_r = "/#fresh-BQQAAAACCAAACAgICAcAAHgSs7Q"
+
+type Question = start_over | new_puzzle | link_q
+
+fn half_play_p() -> BrowserTab {
+  tab = arrive(link_p, Progress {}, false)
+  click_spots(tab, "A1")
+  tab
+}
+
+fn leave_showing(tab: BrowserTab, question: Question) {
+  match question {
+    :start_over => tab.click("Start over")
+    :new_puzzle => for button in ["Puzzles", "New 5 × 5"] { tab.click(button) }
+    :link_q => tab.visit(link_q)
+  }
+
+  expect is_asking(tab)
+}
+
+test "a link that's pasted during a question asks its own" {
+  set_time_limit(2m)
+  (question, is_agreed, tab) = (each(Question.all), each(false, true), half_play_p())
+  leave_showing(tab, question)
+  tab.visit(link_q)
+  expect is_asking(tab) and tab.is_visible("Replace your fresh puzzle?")
+  tab.click(if is_agreed { "Replace it" } else { "Keep my marks" })
+  test_tabs.wait(2s)
+  expect not is_asking(tab) and tab.address() == "/"
+  expect tab.texts(css(".total b")) == [if is_agreed { "0 of 16" } else { "1 of 8" }]
+}
+
+test "neither Back nor Forward follows a link whose question was never answered" {
+  tab = half_play_p()
+  leave_showing(tab, :link_q)
+  tab.visit(link_r)
+  tab.click("Replace it")
+  for is_back in [true, true, false, false] {
+    if is_back { tab.back() } else { tab.forward() }
+    expect tab.is_visible("0 of 7 children placed") and not is_asking(tab)
+  }
+}
+
 test "a link that can't be used gets a notice, and changes nothing" {
   set_time_limit(2m)
   whole = link_to(largest)

@@ -1,4 +1,5 @@
 import json
+import random
 import test_tabs { BrowserTab, becomes_true, css, open_blank_tab, open_tab }
 import ./helpers { marked }
 import ./marks { Marks }
@@ -298,6 +299,86 @@ test "neither Back nor Forward follows a link whose question was never answered"
   for is_back in [true, true, false, false] {
     if is_back { tab.back() } else { tab.forward() }
     expect tab.is_visible("0 of 7 children placed") and not is_asking(tab)
+  }
+}
+
+// Each has its own total, by which it's known on the page.
+table Pasted | to: Str         | total: Int {
+  p          | link_p          | 8
+  q          | link_q          | 16
+  r          | link_r          | 7
+  book       | "/#single-file" | 3
+  bad        | "/#single-fil"  | 0
+}
+
+// What README.md says should be so. `asking` is the link whose question shows, if it's a link's.
+data Model {
+  open: Pasted = :p,
+  fresh: Pasted = :p,
+  is_half_played: Bool = true,
+  is_asking: Bool = false,
+  asking: Pasted? = none,
+  has_notice: Bool = false,
+}
+
+fn Model.declined(self) -> Model { Model { ..self, is_asking: false, asking: none } }
+
+fn Model.replaced_by(self, sent: Pasted) -> Model {
+  Model { open: sent, fresh: sent, is_half_played: false }
+}
+
+fn Model.after(self, sent: Pasted) -> Model {
+  calm = Model { ..@declined(), has_notice: sent == :bad }
+  if sent == :bad { return calm }
+  if sent == :book or sent == @fresh { return Model { ..calm, open: sent } }
+  if @is_half_played { Model { ..calm, is_asking: true, asking: sent } } else { @replaced_by(sent) }
+}
+
+test "whatever is showing, each link is dealt with once, and costs no marks without its own yes" {
+  set_time_limit(4m)
+  var rng = random.new(each(0..4)), model = Model {}, behind = 0, ahead = 0
+  tab = half_play_p()
+  for _ in 0..50 {
+    is_in_play = not model.is_asking and model.open == model.fresh
+    if not model.is_asking and tab.count(css("dialog.picker")) == 1 { tab.click("Close") }
+    match rng.below(8) {
+      0 | 1 | 2 if is_in_play and not model.is_half_played => {
+        click_spots(tab, "A1")
+        model.is_half_played = true
+      }
+      0 | 1 | 2 if is_in_play => {
+        leave_showing(tab, if rng.chance(0.5) { :start_over } else { :new_puzzle })
+        model.is_asking = true
+      }
+      0 if model.is_asking => {
+        decline(tab)
+        model = model.declined()
+      }
+      1 if model.asking is some(sent) => {
+        agree(tab)
+        model = model.replaced_by(sent)
+      }
+      3 if behind > 0 => {
+        tab.back()
+        (model, behind, ahead) = (model.declined(), behind - 1, ahead + 1)
+      }
+      4 if ahead > 0 => {
+        tab.forward()
+        (model, behind, ahead) = (model.declined(), behind + 1, ahead - 1)
+      }
+      else => {
+        sent = Pasted.all[rng.below(Pasted.all.size)]
+        tab.visit(sent.to)
+        (model, behind, ahead) = (model.after(sent), behind + 1, 0)
+      }
+    }
+
+    expect is_asking(tab) == model.is_asking
+    expect tab.count(css("dialog.confirm"), showing: "This link has another")
+      == Int(model.asking is not none)
+    expect tab.count(css(".toast"), showing: notice) == Int(model.has_notice)
+    expect tab.texts(css(".total b"))[0].ends_with(" of {model.open.total}")
+    expect (saved_in(tab).marks_for(fresh_title) == marked("A1")) == model.is_half_played
   }
 }
 

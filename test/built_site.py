@@ -14,6 +14,7 @@ import time
 import urllib.parse
 
 FRESH = "#fresh-ByECEAAAASAEMA4uEioAEkyHq2s"
+SMALL_FRESH = "#fresh-BQQEAAEIAAAAAAQOBBUAAJV626o"
 
 
 class Site(http.server.SimpleHTTPRequestHandler):
@@ -121,6 +122,25 @@ def links_work_in_any_folder(tab, origin):
     Site.folder = "/"
 
 
+# A page test has a clock of its own, and this turns on the order of the browser's real events.
+def a_link_outlasts_the_question_that_it_declines(tab, origin):
+    tab.load(origin + "/" + SMALL_FRESH)
+    tab.expect_text(".total b", "0 of 8")
+    tab.click("#spot-A1")
+    for _ in range(5):
+        tab.click("[aria-label='Start over']")
+        tab.expect("document.querySelector('dialog.confirm').textContent.includes('Start over?')")
+        for _ in range(2):
+            tab.send("Page.navigate", url=origin + "/" + FRESH)
+            tab.expect("location.href", origin + "/")
+            time.sleep(0.2)
+            tab.expect_text("dialog.confirm[open] .danger", "Replace it")
+        tab.click("dialog.confirm button:not(.danger)")
+        tab.expect("document.querySelector('dialog') == null")
+        tab.expect_text(".total b", "1 of 8")
+    tab.run("localStorage.clear()")
+
+
 def only_a_real_copy_is_called_copied(tab, origin):
     permissions = ["clipboardReadWrite", "clipboardSanitizedWrite"]
     tab.send("Browser.grantPermissions", permissions=permissions)
@@ -187,5 +207,10 @@ signal.alarm(300)
 with open_tab() as tab:
     server = http.server.ThreadingHTTPServer(("127.0.0.1", 0), Site)
     threading.Thread(target=server.serve_forever, daemon=True).start()
-    for check in [links_work_in_any_folder, only_a_real_copy_is_called_copied, the_whole_flag_shows]:
+    for check in [
+        links_work_in_any_folder,
+        a_link_outlasts_the_question_that_it_declines,
+        only_a_real_copy_is_called_copied,
+        the_whole_flag_shows,
+    ]:
         check(tab, f"http://127.0.0.1:{server.server_port}")

@@ -46,12 +46,19 @@ fn press_key(event: KeyEvent) {
   }
 }
 
+// This outlasts the link in the address, and only the next link stops it.
+action follow_link(fragment: Text) {
+  restart if running
+
+  if await sharing.follow(fragment) { @popup = none }
+}
+
 view Page() {
   // This is the view's, so that damage to what's saved is reported before a link can save over it.
-  task follow_link {
+  task hear_link {
     restart on router.fragment()
 
-    if await sharing.follow(router.fragment()) { @popup = none }
+    if not router.fragment().is_empty() { follow_link(router.fragment()) }
   }
 
   <div class="page light" on.keydown={press_key(event)}>

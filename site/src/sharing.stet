@@ -59,18 +59,13 @@ pub view CopyLink() {
 
 // Deals with what follows the # in the address, and returns true if that opened a puzzle.
 pub fn follow(fragment: Text) -> Bool {
-  if fragment.is_empty() { return false }
-  show_notice.stop()
-  is_opened = if link.read(fragment) is some(sent) {
-    await ask_and_open(sent)
-  } else {
-    show_notice()
-    false
-  }
-
+  // The link leaves the history at once, so that neither Back nor Forward can come to it again.
   // The dot keeps a path that begins with two slashes from naming another site.
   router.replace(Href.on_this_site("/.{window.location.pathname}") else panic("it's a path"))
-  is_opened
+  show_notice.stop()
+  if link.read(fragment) is some(sent) { return await ask_and_open(sent) }
+  show_notice()
+  false
 }
 
 // It has a button so that it can be waited for, and so goes when the next link stops the wait.
@@ -90,6 +85,8 @@ fn ask_and_open(sent: Level) -> Bool {
   var detail = "This link has another. Yours isn’t finished, and would go for good, along with your marks on it."
   var agreed: Progress? = none
   while not game.open_sent(sent, agreed) {
+    // The event that brings a link declines any question, even one that's asked while it lasts.
+    await sleep(0s)
     agreed = game.so_far
     if not await fresh.may_replace(detail) { return false }
     detail = "Another tab has just marked it. It would go for good, along with those marks."

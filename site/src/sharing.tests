@@ -340,7 +340,7 @@ test "whatever is showing, each link is dealt with once, and costs no marks with
   tab = half_play_p()
   for _ in 0..50 {
     is_in_play = not model.is_asking and model.open == model.fresh
-    if not model.is_asking and tab.count(css("dialog.picker")) == 1 { tab.click("Close") }
+    if not model.is_asking and tab.count(css("dialog.picker")) == 1 { tab.press("escape") }
     match rng.below(8) {
       0 | 1 | 2 if is_in_play and not model.is_half_played => {
         click_spots(tab, "A1")

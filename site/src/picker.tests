@@ -79,6 +79,23 @@ test "one puzzle's damaged marks cost nothing else, and the page says that they 
   expect tab.is_visible("1 of 18 solved") and tab.stored(:local, unread_name) == damaged
 }
 
+test "marks that win are ticked off though their saved win is damaged, and Next goes on" {
+  set_time_limit(2m)
+  (is_open, tab) = (each(true, false), open_tab("/"))
+  click_spots(tab, "B2 C3 D4")
+  if not is_open { open_puzzle(tab, "Two queues") }
+  damaged =
+    tab.stored(:local, save_name)?.replace(`"solved":["Single file"]`, `"solved":["Single fil"]`)
+  tab.store(:local, save_name, damaged, is_heard: false)
+  tab.reload()
+  expect has_notice(tab)
+  tab.click("Dismiss")
+  if is_open { tab.click("Next puzzle") }
+  expect tab.texts(css("h2")) == ["Two queues"]
+  tab.click("Puzzles")
+  expect tab.is_visible("1 of 18 solved") and tab.texts(css(".tile.solved b")) == ["Single file"]
+}
+
 test "losing all that was saved gets a notice that can be dismissed, and a first visit gets none" {
   tab = open_tab("/")
   expect not has_notice(tab)

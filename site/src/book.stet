@@ -23,6 +23,18 @@ pub fn Level.of(title: Str, written: Str) -> Level? {
   if chart.read(written) is not none and is_solvable(level) { level } else { none }
 }
 
+// The next puzzle after the open one that isn't solved yet, going round to the start if need be.
+pub fn next_unsolved(all: [Level], open: Int, solved: [Text]) -> Level? {
+  require 0 <= open < all.size
+  claim if result is some(next) {
+    next.title != all[open].title and not solved.has(next.title) and all.has(next)
+  } else {
+    every level in all { level.title == all[open].title or solved.has(level.title) }
+  }
+
+  (all[open..] + all[..open]).first_where(level => not solved.has(level.title))
+}
+
 // The build runs the solver on every level, so a chart with two answers can't be released.
 const are_all_solvable = levels.all(is_solvable)
 

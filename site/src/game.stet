@@ -22,13 +22,13 @@ const save_name = "nowhere-to-hide.progress"
 const older_name = "progress"
 
 live older =
-  storage.slot(older_name, Progress {}, from_text: salvage.read, on.outside_change: hear_older())
+  storage.slot(older_name, Progress {}, from_text: salvage.restore, on.outside_change: hear_older())
 
 // This stands in until the first save, even if another page overwrites it meanwhile.
 var carried = @older.value
 
 live saved =
-  storage.slot(save_name, @carried, from_text: salvage.read, on.outside_change: hear_save())
+  storage.slot(save_name, @carried, from_text: salvage.restore, on.outside_change: hear_save())
 
 // Each tab has its own puzzle open, and begins with the one that was opened last.
 var title = @saved.value.last_opened
@@ -100,10 +100,7 @@ pub live scene = Scene {
   is_solved: @is_solved,
 }
 
-// The next puzzle that isn't solved yet, going round to the start if need be.
-pub live next_unsolved = (@levels[@level_index..] + @levels[..@level_index]).first_where(
-  level => not @solved_titles.has(level.title)
-)
+pub live next_unsolved = book.next_unsolved(@levels, @level_index, @solved_titles)
 
 // The puzzle and the work that the history leads up to.
 var last_seen = (@level, @work)

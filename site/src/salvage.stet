@@ -5,9 +5,35 @@ import ./book { Level }
 import ./chart
 import ./marks { Marks }
 import ./progress { Progress, fresh_title }
-import ./work { Trial }
+import ./puzzle { Puzzle }
+import ./work { Trial, Work }
 
-// Keeps every part that can be read. It's never none, but a slot's reader has to be optional.
+// What the page carries on from. It's never none, but a slot's reader has to be optional.
+pub fn restore(saved: Str) -> Progress? {
+  // The wins are those that were saved, and those that the saved firm marks make.
+  claim if read(saved) is some(parts) {
+    result is some(kept)
+      and identical(kept, Progress { ..parts, solved: kept.solved })
+      and every title: Text {
+        kept.solved.has(title) == (parts.solved.has(title) or has_winning_marks(parts, title))
+      }
+  }
+
+  read(saved)
+}
+
+fn has_winning_marks(kept: Progress, title: Str) -> Bool {
+  claim result
+    == (kept.marks.get(title) is some(firm)
+      and puzzle_in(kept, title) is some(given)
+      and given.is_true_of(firm.children(given.plain)))
+
+  firm = kept.marks.get(title) else return false
+  given = puzzle_in(kept, title) else return false
+  Work { firm }.is_won(given)
+}
+
+// Keeps every part that can be read.
 pub fn read(saved: Str) -> Progress? {
   var kept = Progress {}, is_among_wins = false, rest = saved
   while rest.cut('"') is (_, some(from_quote)) {
@@ -42,8 +68,11 @@ pub fn read(saved: Str) -> Progress? {
 // A trial means nothing without the firm marks that it was made on.
 fn has_footing(kept: Progress, title: Str, trial: Trial) -> Bool {
   firm = kept.marks.get(title) else return false
-  written = book.levels.first_where(level => level.title == title)?.chart else kept.fresh_chart
-  chart.read(written).map(given => trial.fits(given.plain, firm)) else true
+  puzzle_in(kept, title).map(given => trial.fits(given.plain, firm)) else true
+}
+
+fn puzzle_in(kept: Progress, title: Str) -> Puzzle? {
+  chart.read(book.levels.first_where(level => level.title == title)?.chart else kept.fresh_chart)
 }
 
 // Whether the text holds anything that `read` doesn't keep.

@@ -4,7 +4,6 @@ import ./helpers { marked, spots }
 import ./marks { Mark, Marks }
 import ./plain
 import ./progress { fresh_title }
-import ./work { Work }
 
 fn any_progress(edit rng: Rng) -> Progress {
   all = book.levels.map(level => level.title) + [fresh_title]

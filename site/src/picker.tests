@@ -96,6 +96,18 @@ test "marks that win are ticked off though their saved win is damaged, and Next 
   expect tab.is_visible("1 of 18 solved") and tab.texts(css(".tile.solved b")) == ["Single file"]
 }
 
+test "a win that only its marks show stays ticked off after Start over" {
+  tab = open_tab("/")
+  click_spots(tab, "B2 C3 D4")
+  unticked = tab.stored(:local, save_name)?.replace(`["Single file"]`, "[]")
+  tab.store(:local, save_name, unticked, is_heard: each(true, false))
+  tab.click("Start over")
+  playing.agree(tab)
+  tab.reload()
+  tab.click("Puzzles")
+  expect tab.is_visible("1 of 18 solved") and not has_notice(tab)
+}
+
 test "losing all that was saved gets a notice that can be dismissed, and a first visit gets none" {
   tab = open_tab("/")
   expect not has_notice(tab)

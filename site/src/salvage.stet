@@ -19,7 +19,10 @@ pub fn restore(saved: Str) -> Progress? {
       }
   }
 
-  read(saved)
+  parts = try read(saved)
+  unticked = parts.marks.keys()
+    .filter(title => not parts.solved.has(title) and has_winning_marks(parts, title))
+  Progress { ..parts, solved: parts.solved + unticked }
 }
 
 fn has_winning_marks(kept: Progress, title: Str) -> Bool {

@@ -148,3 +148,20 @@ test "a part that's lost through damage to its name counts as damage" {
   saved = json.encode(Progress { marks: Map.of([Marks()], it => ("Big sky", it)) })
   expect is_damaged(saved.replace(each("marks", "Big sky", "points"), "x"))
 }
+
+test "each puzzle's winning firm marks are a win, which isn't damage, and a trial's aren't" {
+  level = each(book.levels + [Level { title: fresh_title, chart: book.levels[8].chart }])
+  given = level.puzzle()
+  answer = given.plain.spots.filter(spot => given.peek(spot))
+  for (made, is_win) in [
+    (Work {}.painted(answer, :child), true),
+    (Work {}.painted(answer[1..], :child), false),
+    (Work {}.painted(answer[1..], :child).begun().painted(answer[..1], :child), false),
+  ] {
+    var whole = Progress { fresh_chart: book.levels[8].chart }
+    whole.keep(copy whole, level.title, made, false)
+    saved = json.encode(whole)
+    expect restore(saved) == Progress { ..whole, solved: if is_win { [level.title] } else { [] } }
+    expect not is_damaged(saved)
+  }
+}

@@ -32,6 +32,12 @@ test "a fresh puzzle can be won by hints, outlasts a reload, and leads to anothe
   expect tab.is_visible("0 of 18 solved") and tab.count(css(".tile.solved")) == 0
 }
 
+test "a fresh puzzle has the same heading whether it was made here or sent by a friend" {
+  tab = open_tab("/#fresh-BQQAAAACCAAACAgICAcAAHgSs7Q")
+  if each(false, true) { make(tab, "New 5 × 5") }
+  expect tab.texts(css(".heading hgroup > *")) == ["Not in the book", "A fresh plain"]
+}
+
 test "closing the list calls the search off" {
   tab = open_tab("/")
   tab.click("Puzzles")

@@ -118,3 +118,19 @@ test "losing all that was saved gets a notice that can be dismissed, and a first
   click_spots(tab, "B2")
   expect not has_notice(tab) and tab.stored(:local, unread_name) == `{oops`
 }
+
+test "every name is wholly inside its tile, however wide the window" {
+  set_time_limit(2m)
+  tab = open_tab("/#fresh-BQQAAAACCAAACAgICAcAAHgSs7Q")
+  tab.click("Puzzles")
+  for width in [375, 320, 340, 414, 540, 600, 768, 1280] {
+    tab.resize(width, 700)
+    (tiles, names) = (tab.bounding_boxes(css(".tile")), tab.bounding_boxes(css(".tile b")))
+    expect tiles.size == 19
+    for index, name in names {
+      tile = tiles[index]
+      expect tile.x <= name.x and name.x + name.width <= tile.x + tile.width
+      expect tile.y <= name.y and name.y + name.height <= tile.y + tile.height
+    }
+  }
+}

@@ -16,7 +16,7 @@ pub view Heading() {
     <hgroup>
       <p>
         if game.is_fresh {
-          "Made just for you"
+          "Not in the book"
         } else {
           "Puzzle {game.level_index + 1} of {book.levels.size}"
         }

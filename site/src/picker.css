@@ -4,7 +4,7 @@
 
 .levels {
   display: grid;
-  grid-template-columns: repeat(auto-fill, minmax(min(11.5rem, 45%), 1fr));
+  grid-template-columns: repeat(auto-fill, minmax(clamp(8.5rem, 45%, 11.5rem), 1fr));
   gap: 0.4rem;
 }
 
@@ -62,6 +62,10 @@
 .recipes > :global(button) {
   min-height: 3rem;
   white-space: nowrap;
+}
+
+.recipes > .tile {
+  white-space: normal;
 }
 
 h3 {

@@ -2,7 +2,7 @@ import random { Rng }
 import test_tabs { BrowserTab, css, open_blank_tab, open_tab }
 import ./helpers { at }
 import ./playing {
-  advice_in, click_spots, open_puzzle, pixel_at, point_on_plain, spot, spots_saying,
+  advice_in, click_spots, gap_in, open_puzzle, pixel_at, point_on_plain, spot, spots_saying,
 }
 
 with test_tabs
@@ -221,7 +221,7 @@ test "Undo in the middle of a drag leaves the rest of it as a step of its own" {
   expect spots_saying(tab, "crossed out") == ""
 }
 
-// This 7 × 7 has Ada at A2, Bo at B5, Cleo at F1 and Dev at G6.
+// This 7 × 7 has Ada at A2, Bo at B5, Cleo at E1, Dev at F6 and Esme at G3.
 fn open_largest(across: Int, down: Int) -> BrowserTab {
   tab = open_blank_tab()
   if across < 500 { tab.add_touch_screen() }
@@ -251,7 +251,7 @@ test "a tap on bare ground goes to the nearest dot, and so do the keys that foll
   set_time_limit(2m)
   (under, meant) = each((10.0, "C3"), (20.0, "D3"), (-20.0, "B3"))
   tab = open_largest(375, 700)
-  expect 32.0 < tab.bounding_box(spot("C3")).width < 33.0
+  expect 32.0 < gap_in(tab) < 33.0
   press_near(tab, :tap, "C3", 0.0, under)
   expect spots_saying(tab, "child") == meant and tab.has_text(css(".sight-line"), meant)
   tab.press("x")
@@ -277,7 +277,7 @@ test "a tap on the far side of a seeker's number selects them, and marks nothing
 // Hair, skin, a trial's white and violet, the hats of all but Ada, and the numbers' fills.
 const figure_colors = """
   4a2f1d 211b1a b4552a 2e211b d9a441 f8d3b0 c98d5e eab588 935f3c fbdcc4 ffffff 5a2a82
-  2467c9 8a3fc0 087b86 fffaf0 2f7d43 a31515
+  2467c9 8a3fc0 087b86 c42a7c fffaf0 2f7d43 a31515
   """
 
 type Paint = grass | figure | unclear
@@ -303,17 +303,19 @@ test "any press goes to the figure that's painted under it, or else to the neare
   var rng = random.new(Int(way))
   tab = open_largest(1280, 1100)
 
-  // From Ada, D2 is hidden and so is the trial's E2. Cleo sees too many, so her number is square.
+  // D2 and the trial's E2 are hidden from Ada. She sees too many, so her number is square.
   click_spots(tab, "C2 D2 C3 D5 E7")
   tab.press("s")
   tab.right_click(spot("G1"))
-  click_spots(tab, "E2 E4 F5 G3 G4 D7 C6 A6 B7 A4")
+  click_spots(tab, "E2 E4 F5 G4 D7 C6 A6 B7 A4")
   tab.press("1")
-  gap = tab.bounding_box(spot("A1")).width
-  zones = "C2 D2 C3 D5 E7 E2 E4 B5 F1".words().list().map(name => (name, round_head))
-    + "B5 F1 G6".words().list().map(name => (name, round_number))
+  gap = gap_in(tab)
+  zones = "C2 D2 C3 D5 E7 E2 E4 B5 E1 F6 G3".words().list().map(name => (name, round_head))
+    + "A2 B5 E1 F6 G3".words().list().map(name => (name, round_number))
     + "B3 F3".words().list().map(name => (name, ((-1.0, 1.0), (-1.0, 1.0))))
 
+  expect spots_saying(tab, "who sees") == "A2 B5 E1 F6 G3"
+    and tab.count(css(".seeker[aria-pressed=true] .over")) == 1
   var seen = Set<Paint>()
   for (name, (across, down)) in zones {
     for _ in 0..6 {

@@ -10,9 +10,14 @@ pub fn click_spots(tab: BrowserTab, names: Str) {
   for name in names.words() { tab.click(spot(name)) }
 }
 
+// In pixels. A single square's width is rounded, so this measures the whole plain.
+pub fn gap_in(tab: BrowserTab) -> F64 {
+  tab.bounding_box(css(".field")).width / F64(tab.count(css(".spot"))).sqrt()
+}
+
 // The pixel of the plain that's this many gaps to the right of A1's dot, and this many under it.
 pub fn pixel_at(tab: BrowserTab, column: F64, row: F64) -> (F64, F64) {
-  gap = tab.bounding_box(spot("A1")).width
+  gap = gap_in(tab)
   ((column + 0.5) * gap, (row + 0.72) * gap)
 }
 

@@ -32,7 +32,9 @@ pub fn next_unsolved(all: [Level], open: Int, solved: [Text]) -> Level? {
     every level in all { level.title == all[open].title or solved.has(level.title) }
   }
 
-  (all[open..] + all[..open]).first_where(level => level.title != all[open].title and not solved.has(level.title))
+  (all[open..] + all[..open]).first_where(
+    level => level.title != all[open].title and not solved.has(level.title)
+  )
 }
 
 // The build runs the solver on every level, so a chart with two answers can't be released.

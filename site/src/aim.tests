@@ -1,10 +1,9 @@
 import ./book
-import ./helpers { at, marked, spots }
+import ./helpers { at, marked, scene_of, spots }
 import ./hint { Hint }
 import ./marks { Marks }
 import ./plain
 import ./puzzle { Puzzle }
-import ./tally
 
 fn lone_seeker(post: Spot) -> Plain {
   Plain.of(7, [post]) else panic("one seeker is never in the way")
@@ -30,10 +29,6 @@ test "a drag between two dots of any sight line reaches no spot off it, at any s
 test "a drag that's reported twice at one place reaches what's there" {
   field = lone_seeker(at("A1"))
   expect spots_along(field, [brush.point(160.0, 160.0); 2]) == spots("B2")
-}
-
-fn scene_of(given: Puzzle, shown: Marks) -> Scene {
-  Scene { puzzle: given, marks: shown, tallies: tally.of(given, shown), watcher: 0 }
 }
 
 // A place that's this many gaps to the right of a dot, and this many under it.

@@ -1,9 +1,9 @@
-import json
-import test_tabs { BrowserTab, css, open_blank_tab, open_tab }
+import test_tabs { BrowserTab, css, open_tab }
 import ./book { Level }
+import ./helpers { marks_on }
 import ./marks { Marks }
 import ./playing {
-  click_spots, get_stuck, open_puzzle, reach_supposing, save_name, spot, spots_saying,
+  click_spots, get_stuck, hear, open_page, open_puzzle, reach_supposing, spot, spots_saying,
 }
 import ./progress { Progress }
 
@@ -98,23 +98,16 @@ test "no run of clicks, keys and reloads breaks the page" {
   open_tab("/").run_random_steps(120)
 }
 
-// Each way up, with a mouse or with a finger, for which the look has larger buttons.
-fn each_phone() -> (BrowserTab, F64) {
-  (width, height) = each((375, 700), (812, 375))
-  tab = open_blank_tab()
-  if each(false, true) { tab.add_touch_screen() }
-  tab.resize(width, height)
-  tab.set_reduced_motion(true)
-  tab.visit("/")
-  (tab, F64(height))
-}
+// A phone is tried each way up, with a mouse and with a finger, for which the look has larger
+// buttons.
+const phones = [(375, 700), (812, 375)]
 
 // They're all in the window at once, with the page at its top, and none covers another.
-fn expect_in_view(tab: BrowserTab, height: F64, selectors: Str, spacing: F64 = 32.0) {
+fn expect_in_view(tab: BrowserTab, height: Int, selectors: Str, spacing: F64 = 32.0) {
   expect tab.bounding_box(css("html")).y == 0.0 and not tab.overflows_horizontally(css("html"))
   boxes = selectors.words().list().map(selector => tab.bounding_box(css(selector)))
   for i, box in boxes {
-    expect box.y >= 0.0 and box.y + box.height <= height
+    expect box.y >= 0.0 and box.y + box.height <= F64(height)
     expect not boxes[..i].any(other => other.overlaps(box))
   }
 
@@ -127,7 +120,8 @@ const for_reading = ".horizon .board .sums .toolbar .trial-buttons .coach"
 
 test "a phone shows the largest plain, the tools, Hint and the horizon together" {
   set_time_limit(2m)
-  (tab, height) = each_phone()
+  (width, height) = each(phones)
+  tab = open_page(size: (width, height), has_touch: each(false, true))
   open_puzzle(tab, "Nowhere to hide")
   expect_in_view(tab, height, for_play)
   click_spots(tab, "A5 A6 B2 B3 B4 C2 C3 C4 C6 D2 D5 E2 E4 E6 G2 G5 G3")
@@ -139,14 +133,16 @@ test "a phone shows the largest plain, the tools, Hint and the horizon together"
 
 test "a phone shows a hint's words, its button and the plain together" {
   set_time_limit(2m)
-  (tab, height) = each_phone()
+  (width, height) = each(phones)
+  tab = open_page(size: (width, height), has_touch: each(false, true))
   reach_supposing(tab)
   expect_in_view(tab, height, for_reading)
 }
 
 test "a phone keeps all of a trial in view at each step, when it's played by touch" {
   set_time_limit(3m)
-  (tab, height) = each_phone()
+  (width, height) = each(phones)
+  tab = open_page(size: (width, height), has_touch: each(false, true))
   get_stuck(tab)
   place = tab.bounding_box(css(".field"))
   for target in [
@@ -171,20 +167,16 @@ test "a phone keeps all of a trial in view at each step, when it's played by tou
 
 test "a tablet has room for a trial on the largest plain, and for the longest hint" {
   set_time_limit(2m)
-  tab = open_blank_tab()
-  if each(false, true) { tab.add_touch_screen() }
-  tab.resize(768, 1024)
-  tab.set_reduced_motion(true)
-  tab.visit("/")
+  tab = open_page(size: (768, 1024), has_touch: each(false, true))
   open_puzzle(tab, "Nowhere to hide")
   for target in ["Suppose", spot("A5"), "Hint", spot("F1")] {
     tab.click(target)
-    expect_in_view(tab, 1024.0, "{for_reading} .seekers", spacing: 64.0)
+    expect_in_view(tab, 1024, "{for_reading} .seekers", spacing: 64.0)
   }
 
   expect tab.is_visible("Rule it out")
   ask_with_every_mark_wrong(tab, book.levels[17])
-  expect_in_view(tab, 1024.0, "{for_reading} .seekers", spacing: 64.0)
+  expect_in_view(tab, 1024, "{for_reading} .seekers", spacing: 64.0)
 }
 
 test "a laptop shows a trial's buttons and its advice beside the largest plain" {
@@ -193,7 +185,7 @@ test "a laptop shows a trial's buttons and its advice beside the largest plain" 
   tab.resize(width, height)
   open_puzzle(tab, "Nowhere to hide")
   for target in ["Suppose", spot("A5"), "Hint"] { tab.click(target) }
-  expect_in_view(tab, F64(height), "{for_reading} .seekers")
+  expect_in_view(tab, height, "{for_reading} .seekers")
 }
 
 // The hint then lists every spot.
@@ -204,14 +196,14 @@ fn ask_with_every_mark_wrong(tab: BrowserTab, level: Level) {
     wrong.set(at, if given.peek(at) { :nobody } else { :child })
   }
 
-  saved = Progress { marks: Map.of([wrong], it => (level.title, it)) }
-  tab.store(:local, save_name, json.encode(saved))
+  hear(tab, Progress { marks: marks_on(level.title, wrong) })
   tab.press("h")
 }
 
 test "every puzzle fits a phone with its tip or a long hint, which doesn't move the plain" {
   set_time_limit(4m)
-  (tab, height) = each_phone()
+  (width, height) = each(phones)
+  tab = open_page(size: (width, height), has_touch: each(false, true))
   for level in book.levels {
     open_puzzle(tab, level.title)
     for selectors in [for_play, for_reading] { expect_in_view(tab, height, selectors) }

@@ -1,19 +1,12 @@
 import random { Rng }
-import test_tabs { BrowserTab, css, open_blank_tab, open_tab }
+import test_tabs { BrowserTab, css, open_tab }
 import ./helpers { at }
 import ./playing {
-  advice_in, click_spots, gap_in, open_puzzle, pixel_at, point_on_plain, spot, spots_saying,
+  advice_in, click_spots, gap_in, link_q, open_page, open_puzzle, pixel_at, point_on_plain, spot,
+  spots_saying,
 }
 
 with test_tabs
-
-fn open_still(title: Str) -> BrowserTab {
-  tab = open_blank_tab()
-  tab.set_reduced_motion(true)
-  tab.visit("/")
-  open_puzzle(tab, title)
-  tab
-}
 
 // A place is in gaps from A1's dot, across and then down.
 type Place = (F64, F64)
@@ -49,7 +42,8 @@ test "a drag from dot to dot crosses out just the spots in line, either way and 
     ("Big sky", "D4", "G6", "D4 G6"),
   )
 
-  tab = open_still(title)
+  tab = open_page()
+  open_puzzle(tab, title)
   for points in [2, 30] {
     for (start, end) in [(from, to), (to, from)] {
       drag_straight(tab, dot(start), dot(end), points)
@@ -61,7 +55,7 @@ test "a drag from dot to dot crosses out just the spots in line, either way and 
 }
 
 test "a drag reaches a fifth of a gap, but not two fifths" {
-  (tab, points) = (open_still("Single file"), each(2, 30))
+  (tab, points) = (open_page(), each(2, 30))
   drag_straight(tab, (0.0, 0.8), (3.0, 0.8), points)
   expect spots_saying(tab, "crossed out") == "B1 B2 B3 B4"
   tab.click("Undo")
@@ -70,7 +64,7 @@ test "a drag reaches a fifth of a gap, but not two fifths" {
 }
 
 test "a drag along an empty sight line refutes no true supposition" {
-  tab = open_still("Single file")
+  tab = open_page()
   tab.press("s")
   tab.right_click(spot("A2"))
   drag_straight(tab, dot("C2"), dot("A4"), 30)
@@ -114,7 +108,8 @@ test "any drag crosses out just the blank spots that it passes within a quarter 
   set_time_limit(3m)
   (across, down) = each((1280, 800), (375, 700), (768, 1024))
   var rng = random.new(across)
-  tab = open_still("Nowhere to hide")
+  tab = open_page()
+  open_puzzle(tab, "Nowhere to hide")
   tab.resize(across, down)
   click_spots(tab, "C3 D5")
   blanks = spots_saying(tab, "unmarked")
@@ -221,16 +216,6 @@ test "Undo in the middle of a drag leaves the rest of it as a step of its own" {
   expect spots_saying(tab, "crossed out") == ""
 }
 
-// This 7 × 7 has Ada at A2, Bo at B5, Cleo at E1, Dev at F6 and Esme at G3.
-fn open_largest(across: Int, down: Int) -> BrowserTab {
-  tab = open_blank_tab()
-  if across < 500 { tab.add_touch_screen() }
-  tab.resize(across, down)
-  tab.set_reduced_motion(true)
-  tab.visit("/#fresh-ByECEAAAASAEMA4uEioAEkyHq2s")
-  tab
-}
-
 type Way = click | right_click | tap
 
 // `right` and `under` are in pixels from the spot's dot.
@@ -250,7 +235,7 @@ fn press_near(tab: BrowserTab, way: Way, name: Str, right: F64, under: F64) {
 test "a tap on bare ground goes to the nearest dot, and so do the keys that follow it" {
   set_time_limit(2m)
   (under, meant) = each((10.0, "C3"), (20.0, "D3"), (-20.0, "B3"))
-  tab = open_largest(375, 700)
+  tab = open_page(address: link_q, size: (375, 700), has_touch: true)
   expect 32.0 < gap_in(tab) < 33.0
   press_near(tab, :tap, "C3", 0.0, under)
   expect spots_saying(tab, "child") == meant and tab.has_text(css(".sight-line"), meant)
@@ -261,14 +246,14 @@ test "a tap on bare ground goes to the nearest dot, and so do the keys that foll
 }
 
 test "a tap on a child's head takes them off, though another dot is nearer" {
-  tab = open_largest(375, 700)
+  tab = open_page(address: link_q, size: (375, 700), has_touch: true)
   click_spots(tab, "C3")
   press_near(tab, :tap, "C3", 0.0, -18.0)
   expect tab.is_disabled("Start over")
 }
 
 test "a tap on the far side of a seeker's number selects them, and marks nothing" {
-  tab = open_largest(375, 700)
+  tab = open_page(address: link_q, size: (375, 700), has_touch: true)
   tab.press("1")
   press_near(tab, :tap, "B5", 17.0, -8.0)
   expect tab.texts(css("figcaption b")) == ["Bo’s view"] and tab.is_disabled("Start over")
@@ -301,7 +286,7 @@ test "any press goes to the figure that's painted under it, or else to the neare
   set_time_limit(4m)
   way = each(Way.all)
   var rng = random.new(Int(way))
-  tab = open_largest(1280, 1100)
+  tab = open_page(address: link_q, size: (1280, 1100))
 
   // D2 and the trial's E2 are hidden from Ada. She sees too many, so her number is square.
   click_spots(tab, "C2 D2 C3 D5 E7")
@@ -363,7 +348,7 @@ fn expect_press(tab: BrowserTab, way: Way, name: Str, right: F64, under: F64, me
 }
 
 test "pointing names the line of the spot that a click would go to" {
-  tab = open_largest(1280, 800)
+  tab = open_page(address: link_q, size: (1280, 800))
   click_spots(tab, "C3")
   for (row, line) in [
     (2.3, "C3, E4 and G5"),

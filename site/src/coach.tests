@@ -1,11 +1,10 @@
-import json
 import test_tabs { BrowserTab, css, open_tab }
 import ./book
 import ./hint
 import ./marks { Marks }
 import ./names
 import ./playing {
-  advice_in, agree, click_spots, open_puzzle, reach_supposing, save_name, spot, spots_saying,
+  advice_in, agree, click_spots, hear, open_puzzle, reach_supposing, spot, spots_saying,
 }
 import ./progress { Progress }
 
@@ -70,7 +69,7 @@ test "holding H down gives just one hint" {
 fn finish_book(fresh_chart: Str) -> BrowserTab {
   tab = open_tab("/")
   solved = book.levels[1..].map(level => level.title)
-  tab.store(:local, save_name, json.encode(Progress { solved, fresh_chart }))
+  hear(tab, Progress { solved, fresh_chart })
   click_spots(tab, "B2 C3 D4")
   tab
 }

@@ -1,25 +1,16 @@
 import test_tabs { BrowserTab, becomes_true, css, open_tab, wait }
 import ./playing {
-  agree, decline, is_asking, open_puzzle, save_name, spot, spots_saying, win_by_hints,
+  agree, decline, is_asking, link_r, make_fresh, open_puzzle, save_name, spot, spots_saying,
+  wait_for_puzzle, win_by_hints,
 }
 
 with test_tabs
-
-fn make(tab: BrowserTab, button: Str) {
-  tab.click("Puzzles")
-  tab.click(button)
-  wait_for_puzzle(tab)
-}
-
-fn wait_for_puzzle(tab: BrowserTab) {
-  expect becomes_true(10s, () => tab.count(css("dialog")) == 0)
-}
 
 fn first_blank(tab: BrowserTab) -> Text { spots_saying(tab, "unmarked").first_bytes(2) }
 
 test "a fresh puzzle can be won by hints, outlasts a reload, and leads to another" {
   tab = open_tab("/")
-  make(tab, "New 5 × 5")
+  make_fresh(tab, "New 5 × 5")
   expect tab.count(css(".spot")) == 25 and tab.texts(css(".total")) == ["0 of 7 children placed"]
   win_by_hints(tab)
   answer = spots_saying(tab, "child")
@@ -33,8 +24,8 @@ test "a fresh puzzle can be won by hints, outlasts a reload, and leads to anothe
 }
 
 test "a fresh puzzle has the same heading whether it was made here or sent by a friend" {
-  tab = open_tab("/#fresh-BQQAAAACCAAACAgICAcAAHgSs7Q")
-  if each(false, true) { make(tab, "New 5 × 5") }
+  tab = open_tab(link_r)
+  if each(false, true) { make_fresh(tab, "New 5 × 5") }
   expect tab.texts(css(".heading hgroup > *")) == ["Not in the book", "A fresh plain"]
 }
 
@@ -53,10 +44,10 @@ test "closing the list calls the search off" {
 test "a fresh puzzle that another tab replaces with a smaller one is still playable" {
   set_time_limit(2m)
   tab = open_tab("/")
-  make(tab, "New 6 × 6")
+  make_fresh(tab, "New 6 × 6")
   tab.press("4")
   expect tab.texts(css("figcaption b")) == ["Dev’s view"]
-  make(open_tab("/"), "New 5 × 5")
+  make_fresh(open_tab("/"), "New 5 × 5")
   expect tab.count(css(".spot")) == 25 and tab.count(css(".seeker[aria-pressed=true]")) == 1
 }
 
@@ -81,7 +72,7 @@ test "so does one that has more than one answer" {
 test "a new puzzle asks before it replaces a half-played one, but not a blank or a won one" {
   set_time_limit(2m)
   tab = open_tab("/")
-  make(tab, "New 5 × 5")
+  make_fresh(tab, "New 5 × 5")
   child = first_blank(tab)
   tab.click(spot(child))
   saved = tab.stored(:local, save_name)
@@ -101,7 +92,7 @@ test "a new puzzle asks before it replaces a half-played one, but not a blank or
   wait_for_puzzle(tab)
   expect tab.count(css(".spot")) == 36 and tab.is_disabled("Start over")
 
-  make(tab, "New 5 × 5")
+  make_fresh(tab, "New 5 × 5")
   win_by_hints(tab)
   tab.click("Make a fresh one")
   expect not is_asking(tab) and becomes_true(10s, () => tab.is_visible("Hint"))
@@ -109,7 +100,7 @@ test "a new puzzle asks before it replaces a half-played one, but not a blank or
 
 test "it asks even if the fresh puzzle isn't the one that's open" {
   tab = open_tab("/")
-  make(tab, "New 5 × 5")
+  make_fresh(tab, "New 5 × 5")
   crossed = first_blank(tab)
   tab.right_click(spot(crossed))
   open_puzzle(tab, "Single file")

@@ -1,41 +1,24 @@
 import json
 import random
-import test_tabs { BrowserTab, becomes_true, css, open_blank_tab, open_tab }
-import ./helpers { marked, spots }
+import test_tabs { BrowserTab, becomes_true, css, open_tab }
+import ./helpers { marked, marks_on, spots }
 import ./marks { Marks }
 import ./playing {
-  agree, click_spots, decline, is_asking, open_puzzle, spot, spots_saying, unread_name,
+  agree, click_spots, decline, hear, is_asking, miss, open_page, open_puzzle, saved_in, spot,
+  spots_saying, unread_name, wait_for_puzzle,
 }
 
 with test_tabs
 
-fn open_with(saved: Progress) -> BrowserTab {
-  tab = open_blank_tab()
-  tab.set_reduced_motion(true)
-  tab.store(:local, save_name, json.encode(saved))
-  tab.visit("/")
-  tab
-}
-
-// Another tab saves.
-fn hear(tab: BrowserTab, saved: Progress) { tab.store(:local, save_name, json.encode(saved)) }
-
-// Another tab saves, and the news doesn't reach this one.
-fn miss(tab: BrowserTab, saved: Progress) {
-  tab.store(:local, save_name, json.encode(saved), is_heard: false)
-}
-
-fn marks_on(title: Str, made: Marks) -> Map<Text, Marks> { Map.of([made], it => (title, it)) }
-
 test "a tab that missed a save doesn't rub out the marks that were saved" {
-  tab = open_with(Progress {})
+  tab = open_page(saved: Progress {})
   miss(tab, Progress { marks: marks_on("Single file", marked("C3", nobody: "B1")) })
   click_spots(tab, "B2")
   expect spots_saying(tab, "child") == "C3" and spots_saying(tab, "crossed out") == "B1"
 }
 
 test "winning a fresh puzzle that has been replaced doesn't tick off the new one" {
-  tab = open_with(Progress { last_opened: fresh_title, fresh_chart: book.levels[0].chart })
+  tab = open_page(saved: Progress { last_opened: fresh_title, fresh_chart: book.levels[0].chart })
   click_spots(tab, "B2 C3")
   miss(tab, Progress { last_opened: fresh_title, fresh_chart: book.levels[8].chart })
   click_spots(tab, "D4")
@@ -48,7 +31,7 @@ type Play = click | right_click | key | drag | hint | undo | redo | start_over
 
 // Leaves a child at B2, something to undo and to redo, and a hint to follow.
 fn mid_game() -> BrowserTab {
-  tab = open_with(Progress { last_opened: fresh_title, fresh_chart: book.levels[0].chart })
+  tab = open_page(saved: Progress { last_opened: fresh_title, fresh_chart: book.levels[0].chart })
   click_spots(tab, "B2 C3")
   tab.click("Undo")
   tab.click("Hint")
@@ -69,10 +52,6 @@ fn make(tab: BrowserTab, play: Play) {
       agree(tab)
     }
   }
-}
-
-fn saved_in(tab: BrowserTab) -> Progress {
-  json.decode<Progress>(tab.stored(:local, save_name) else panic("nothing is saved"))
 }
 
 test "no move changes a puzzle that the player hasn't seen as it now stands" {
@@ -110,7 +89,7 @@ test "every move is still saved when the missed save was of another puzzle" {
 }
 
 test "marks that couldn't be saved are saved by the next move that can be" {
-  tab = open_with(Progress {})
+  tab = open_page(saved: Progress {})
   click_spots(tab, "B2")
   tab.set_storage_full(true)
   click_spots(tab, "C3")
@@ -141,7 +120,7 @@ test "a new puzzle asks just when it would take unfinished marks, whenever they 
     (marked("B2 C3 C4"), true),
   )
 
-  tab = open_with(with_fresh(if news == :during_question { marked("B1") } else { Marks() }))
+  tab = open_page(saved: with_fresh(if news == :during_question { marked("B1") } else { Marks() }))
   newer = with_fresh(made)
   if news == :heard { hear(tab, newer) }
   if news == :missed { miss(tab, newer) }
@@ -212,7 +191,7 @@ fn interrupt(tab: BrowserTab, interruption: Interruption) {
       tab.click("Puzzles")
       tab.click("New 5 × 5")
       agree(tab)
-      expect becomes_true(10s, () => tab.count(css("dialog")) == 0)
+      wait_for_puzzle(tab)
     }
     :other_tab_marks_it => click_spots(open_tab("/"), "D4")
     :other_tab_marks_and_undoes => click_spots(open_tab("/"), "D4 D4")
@@ -248,7 +227,7 @@ test "a first visit's Undo outlasts choosing its puzzle, and another tab's new o
 }
 
 test "a first move can be undone, though it's how the page learns of a missed save" {
-  tab = open_with(Progress {})
+  tab = open_page(saved: Progress {})
   miss(tab, Progress { marks: marks_on("Two queues", marked("A3")) })
   click_spots(tab, "B2")
   expect tab.is_enabled("Undo")
@@ -257,7 +236,7 @@ test "a first move can be undone, though it's how the page learns of a missed sa
 test "damage that comes while the page is open is reported once, and its text is kept" {
   (is_heard, is_known) = (each(true, false), each(true, false))
   whole = Progress { marks: marks_on("Two queues", marked("A3")), solved: ["Big sky"] }
-  tab = open_with(if is_known { whole } else { Progress { solved: whole.solved } })
+  tab = open_page(saved: if is_known { whole } else { Progress { solved: whole.solved } })
   damaged = json.encode(whole).replace("child", "chilb")
   tab.store(:local, save_name, damaged, is_heard: is_heard)
   click_spots(tab, "B2 C3")
@@ -279,7 +258,7 @@ fn with_trial(crosses: Str) -> Progress {
 
 test "no move or ending overwrites a trial that the player hasn't seen as it now stands" {
   set_time_limit(2m)
-  tab = open_with(with_trial("C3"))
+  tab = open_page(saved: with_trial("C3"))
   miss(tab, with_trial("C3 C4"))
   tab.click(each("Keep", "Drop", "Rule it out", spot("D4")))
   expect saved_in(tab) == with_trial("C3 C4") and spots_saying(tab, "a trial mark") == "C4"
@@ -287,7 +266,7 @@ test "no move or ending overwrites a trial that the player hasn't seen as it now
 }
 
 test "a tab that missed the start of a trial makes no firm mark" {
-  tab = open_with(with_fresh(marked("B2")))
+  tab = open_page(saved: with_fresh(marked("B2")))
   miss(tab, with_trial(""))
   click_spots(tab, "C3")
   expect saved_in(tab) == with_trial("") and tab.is_visible("Drop")
@@ -295,7 +274,7 @@ test "a tab that missed the start of a trial makes no firm mark" {
 
 test "Start over and a new puzzle ask again if another tab adds to the trial meanwhile" {
   set_time_limit(2m)
-  tab = open_with(with_trial("C3"))
+  tab = open_page(saved: with_trial("C3"))
   for button in each(["Start over"].list(), ["Puzzles", "New 5 × 5"].list()) { tab.click(button) }
   if each(true, false) { hear(tab, with_trial("C3 C4")) } else { miss(tab, with_trial("C3 C4")) }
   agree(tab)
@@ -307,7 +286,7 @@ test "Start over and a new puzzle ask again if another tab adds to the trial mea
 test "no run of moves in two tabs changes a firm mark, or ticks a puzzle off, before a trial ends" {
   set_time_limit(3m)
   var rng = random.new(each(0..3))
-  tabs = [open_with(Progress {}), open_tab("/")]
+  tabs = [open_page(saved: Progress {}), open_tab("/")]
   click_spots(tabs[0], "B2")
   tabs[0].right_click(spot("A2"))
   tabs[0].click("Suppose")

@@ -2,9 +2,11 @@ import random { Rng }
 import ./chart
 import ./generator { Recipe }
 import ./marks { Marks }
-import ./plain { Plain, Width }
+import ./plain { Plain, SeekerIndex, Width }
 import ./puzzle { Puzzle }
+import ./scene { Scene }
 import ./sight { Spot }
+import ./tally
 
 // A spot by its name on the page, such as "B3" for the third spot of the second row.
 pub fn at(name: Str) -> Spot { Spot { row: Int(name[0] - 'A'), column: Int(name[1] - '1') } }
@@ -20,6 +22,12 @@ pub fn marked(children: Str, nobody: Str = "") -> Marks {
   made.set_all(spots(children), :child)
   made.set_all(spots(nobody), :nobody)
   made
+}
+
+pub fn marks_on(title: Str, made: Marks) -> Map<Text, Marks> { Map.of([made], it => (title, it)) }
+
+pub fn scene_of(given: Puzzle, known: Marks, watcher: SeekerIndex = 0) -> Scene {
+  Scene { puzzle: given, marks: known, tallies: tally.of(given, known), watcher }
 }
 
 // Any puzzle at all, which may have many answers. Half of them have their children in queues, since

@@ -1,17 +1,14 @@
-import ./helpers { at, marked, puzzle_of }
-import ./tally
+import ./helpers { at, marked, puzzle_of, scene_of }
 
-fn scene_with(children: Str, is_solved: Bool) -> Scene {
-  (given, known) = (puzzle_of(["S o o", ". . .", "S . ."]), marked(children))
-  Scene { puzzle: given, marks: known, tallies: tally.of(given, known), watcher: 0, is_solved }
-}
+const lines = ["S o o", ". . .", "S . ."]
 
 test "everything comes to rest, whatever was interrupted" (
   was_solved: Bool,
   is_solved: Bool,
   frames: u8,
 ) {
-  (before, scene) = (scene_with("A2 B2", was_solved), scene_with("A2 A3", is_solved))
+  before = Scene { ..scene_of(puzzle_of(lines), marked("A2 B2")), is_solved: was_solved }
+  scene = Scene { ..scene_of(puzzle_of(lines), marked("A2 A3")), is_solved }
   var moving = Motion {}.after(F64(frames) / 60.0, before)
   for _ in 0..200 { moving = moving.after(1.0 / 60.0, scene) }
   expect moving == at_rest(scene)
@@ -20,7 +17,7 @@ test "everything comes to rest, whatever was interrupted" (
 }
 
 test "selecting another seeker fans the lines out again, and pointing at a spot doesn't" {
-  scene = scene_with("A2", false)
+  scene = scene_of(puzzle_of(lines), marked("A2"))
   expect at_rest(scene).after(0.0, Scene { ..scene, watcher: 1 }).reach(0.0) == 0.0
   expect at_rest(scene).after(0.0, Scene { ..scene, pointed: at("B2") }) == at_rest(scene)
 }

@@ -1,17 +1,10 @@
 import ./book
-import ./helpers { marked, puzzle_of }
+import ./helpers { marked, puzzle_of, scene_of }
 import ./marks { Marks }
 import ./names
-import ./plain { SeekerIndex }
-import ./puzzle { Puzzle }
-import ./tally
-
-fn scene_of(given: Puzzle, known: Marks, watcher: SeekerIndex) -> Scene {
-  Scene { puzzle: given, marks: known, tallies: tally.of(given, known), watcher }
-}
 
 fn left_to_right(lines: [Str]) -> Text {
-  view = lay_out(scene_of(puzzle_of(lines), Marks(), 0), 900.0, 100.0)
+  view = lay_out(scene_of(puzzle_of(lines), Marks()), 900.0, 100.0)
   view.columns.map(column => names.spot(column.ray.spots[0])).join(" ")
 }
 
@@ -22,7 +15,7 @@ test "a seeker's left hand is on the left of the horizon" {
 }
 
 test "with room to spare, lines are at their true angles" {
-  view = lay_out(scene_of(puzzle_of(["S . .", ". . .", ". . ."]), marked("B2"), 0), 900.0, 100.0)
+  view = lay_out(scene_of(puzzle_of(["S . .", ". . .", ". . ."]), marked("B2")), 900.0, 100.0)
   xs = view.columns.map(column => column.x)
 
   // B3 is 26.57 degrees round a quarter turn, and the diagonal is half way.
@@ -40,7 +33,7 @@ test "everyone who's seen is drawn once, in the picture and clear of the rest" (
   given = book.levels[level % book.levels.size].puzzle()
   var known = Marks()
   known.set_all(if is_packed { given.plain.spots } else { children }, :child)
-  scene = scene_of(given, known, seeker % given.sightings.size)
+  scene = scene_of(given, known, watcher: seeker % given.sightings.size)
   width = 280.0 + 3.0 * F64(extra_width)
   view = lay_out(scene, width, 110.0)
 

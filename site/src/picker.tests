@@ -1,5 +1,7 @@
-import test_tabs { BrowserTab, css, open_tab }
-import ./playing { click_spots, open_puzzle, save_name, spot, spots_saying, unread_name }
+import test_tabs { css, open_tab }
+import ./playing {
+  click_spots, has_damage_notice, link_r, open_puzzle, save_name, spot, spots_saying, unread_name,
+}
 
 with test_tabs
 
@@ -48,10 +50,6 @@ test "the page can be played when what was saved is damaged, or nothing can be s
   expect tab.is_visible("Found them all!")
 }
 
-fn has_notice(tab: BrowserTab) -> Bool {
-  tab.count(css(".toast"), showing: "couldn’t be read") == 1
-}
-
 test "one puzzle's damaged marks cost nothing else, and the page says that they were lost" {
   set_time_limit(2m)
   tab = open_tab("/")
@@ -64,13 +62,13 @@ test "one puzzle's damaged marks cost nothing else, and the page says that they 
   tab.store(:local, save_name, damaged, is_heard: false)
   tab.reload()
   expect tab.is_visible("Puzzle 18 of 18") and spots_saying(tab, "child") == "A5 A6"
-  expect has_notice(tab)
+  expect has_damage_notice(tab)
   open_puzzle(tab, "Two queues")
   expect tab.is_disabled("Start over")
   click_spots(tab, "A3")
 
   tab.reload()
-  expect not has_notice(tab) and spots_saying(tab, "child") == "A3"
+  expect not has_damage_notice(tab) and spots_saying(tab, "child") == "A3"
   open_puzzle(tab, "Single file")
   expect spots_saying(tab, "child") == "B2 C3 D4"
   open_puzzle(tab, "Nowhere to hide")
@@ -88,7 +86,7 @@ test "marks that win are ticked off though their saved win is damaged, and Next 
     tab.stored(:local, save_name)?.replace(`"solved":["Single file"]`, `"solved":["Single fil"]`)
   tab.store(:local, save_name, damaged, is_heard: false)
   tab.reload()
-  expect has_notice(tab)
+  expect has_damage_notice(tab)
   tab.click("Dismiss")
   if is_open { tab.click("Next puzzle") }
   expect tab.texts(css("h2")) == ["Two queues"]
@@ -105,23 +103,25 @@ test "a win that only its marks show stays ticked off after Start over" {
   playing.agree(tab)
   tab.reload()
   tab.click("Puzzles")
-  expect tab.is_visible("1 of 18 solved") and not has_notice(tab)
+  expect tab.is_visible("1 of 18 solved") and not has_damage_notice(tab)
 }
 
 test "losing all that was saved gets a notice that can be dismissed, and a first visit gets none" {
   tab = open_tab("/")
-  expect not has_notice(tab)
+  expect not has_damage_notice(tab)
   tab.store(:local, save_name, `{oops`, is_heard: false)
   tab.reload()
-  expect tab.is_visible("Puzzle 1 of 18") and tab.is_disabled("Start over") and has_notice(tab)
+  expect tab.is_visible("Puzzle 1 of 18")
+    and tab.is_disabled("Start over")
+    and has_damage_notice(tab)
   tab.click("Dismiss")
   click_spots(tab, "B2")
-  expect not has_notice(tab) and tab.stored(:local, unread_name) == `{oops`
+  expect not has_damage_notice(tab) and tab.stored(:local, unread_name) == `{oops`
 }
 
 test "every name is wholly inside its tile, however wide the window" {
   set_time_limit(2m)
-  tab = open_tab("/#fresh-BQQAAAACCAAACAgICAcAAHgSs7Q")
+  tab = open_tab(link_r)
   tab.click("Puzzles")
   for width in [375, 320, 340, 414, 540, 600, 768, 1280] {
     tab.resize(width, 700)

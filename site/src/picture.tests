@@ -1,6 +1,6 @@
 // These read the canvases' own pixels, at places that were worked out by hand.
-import test_tabs { BrowserTab, TestColor, css, open_blank_tab, wait }
-import ./playing { click_spots, reach_supposing, spot }
+import test_tabs { BrowserTab, TestColor, css, wait }
+import ./playing { click_spots, gap_in, open_page, pixel_at, reach_supposing }
 
 with test_tabs
 
@@ -9,18 +9,12 @@ const bo_blue = TestColor { r: 36, g: 103, b: 201, a: 255 }
 const tag_navy = TestColor { r: 44, g: 58, b: 82, a: 255 }
 
 // In this window the horizon's canvas is 1040 by 232, and the horizon itself is 139 from its top.
-fn open_page(is_still: Bool = true) -> BrowserTab {
-  tab = open_blank_tab()
-  tab.resize(1040, 800)
-  tab.set_reduced_motion(is_still)
-  tab.visit("/")
-  tab
-}
+const laptop = (1040, 800)
 
-// The color of the first puzzle's plain, where (0, 0) is the spot A1 and (3, 3) is D4.
+// The plain's color this many gaps to the right of A1's dot, and this many under it.
 fn on_plain(tab: BrowserTab, column: F64, row: F64) -> TestColor {
-  square = tab.bounding_box(css("#plain")).width / 4.0
-  tab.color_at(css("#plain"), (column + 0.5) * square, (row + 0.72) * square)
+  (x, y) = pixel_at(tab, column, row)
+  tab.color_at(css("#plain"), x, y)
 }
 
 fn on_horizon(tab: BrowserTab, x: F64, y: F64) -> TestColor { tab.color_at(css("#horizon"), x, y) }
@@ -28,7 +22,7 @@ fn on_horizon(tab: BrowserTab, x: F64, y: F64) -> TestColor { tab.color_at(css("
 fn is_shaded(color: TestColor) -> Bool { color.r < 190 and color.g < 195 and color.b > 120 }
 
 test "a sight line is bright up to the first child, and in shadow behind" {
-  tab = open_page()
+  tab = open_page(size: laptop)
   click_spots(tab, "C3")
   expect on_plain(tab, 1.3, 1.3) == ada_orange and is_shaded(on_plain(tab, 2.5, 2.5))
   click_spots(tab, "B2")
@@ -41,7 +35,7 @@ test "a sight line is bright up to the first child, and in shadow behind" {
 }
 
 test "a child ducks when hidden, and stands when seen" {
-  tab = open_page()
+  tab = open_page(size: laptop)
   grass = on_plain(tab, 3.0, 2.41)
   click_spots(tab, "D4")
   expect on_plain(tab, 3.0, 2.41) != grass
@@ -58,7 +52,7 @@ fn numeral_in(tab: BrowserTab, row: F64) -> List<Bool> {
 }
 
 test "a bubble shows what its seeker says, and not the count so far" {
-  tab = open_page()
+  tab = open_page(size: laptop)
   three = numeral_in(tab, 3.0)
   expect three != numeral_in(tab, 0.0)
   click_spots(tab, "B2")
@@ -66,7 +60,7 @@ test "a bubble shows what its seeker says, and not the count so far" {
 }
 
 test "the lines take a moment to fan out" {
-  tab = open_page(is_still: false)
+  tab = open_page(size: laptop, is_still: false)
   click_spots(tab, "B2 D1")
   expect on_plain(tab, 0.8, 1.4) != bo_blue
   wait(1s)
@@ -74,7 +68,7 @@ test "the lines take a moment to fan out" {
 }
 
 test "a seeker's bubble is green when their count is met, and red when it's passed" {
-  tab = open_page()
+  tab = open_page(size: laptop)
   expect on_plain(tab, 0.19, -0.26) == TestColor { r: 255, g: 250, b: 240, a: 255 }
   click_spots(tab, "C1 B1")
   expect on_plain(tab, 0.19, -0.26) == TestColor { r: 47, g: 125, b: 67, a: 255 }
@@ -84,7 +78,7 @@ test "a seeker's bubble is green when their count is met, and red when it's pass
 
 // Ada's diagonal is in the middle of her view. A child at B2 is 79 tall there, with feet at 194.
 test "the horizon draws only the front child of a line, with a tag for those behind" {
-  tab = open_page()
+  tab = open_page(size: laptop)
   chest = (520.0, 160.0)
   tag = (508.0, 207.0)
   bare = on_horizon(tab, chest.0, chest.1)
@@ -103,7 +97,7 @@ fn lettering_at(tab: BrowserTab, y: F64) -> List<Bool> {
 
 // What the figures say is proved in art/vista.stet. This checks that they reach the canvas.
 test "the number over a child and the tag at their feet show, and each follows its own count" {
-  tab = open_page()
+  tab = open_page(size: laptop)
   click_spots(tab, "B2 C3")
   (first, one_behind) = (lettering_at(tab, 98.0), lettering_at(tab, 207.0))
   expect first.has(true) and one_behind.has(true)
@@ -119,21 +113,21 @@ test "the number over a child and the tag at their feet show, and each follows i
 // The child at B2 has their name at 79, and the one at C3 at 84.
 test "a name is written over each child's number" {
   (child, y) = each(("B2", 79.0), ("C3", 84.0))
-  tab = open_page()
+  tab = open_page(size: laptop)
   expect not lettering_at(tab, y).has(false)
   click_spots(tab, child)
   expect lettering_at(tab, y).has(false) and lettering_at(tab, y).has(true)
 }
 
 test "pointing at a line on the horizon lights it on the plain" {
-  tab = open_page()
+  tab = open_page(size: laptop)
   expect on_plain(tab, 1.55, 1.45).b < 200
   tab.point_at(css("#horizon"), 525.0, 180.0)
   expect on_plain(tab, 1.55, 1.45).b > 220
 }
 
 test "the lineup has a child for each who's still to be placed" {
-  tab = open_page()
+  tab = open_page(size: laptop)
   click_spots(tab, "B2")
 
   // The children stand 31 apart.
@@ -141,7 +135,7 @@ test "the lineup has a child for each who's still to be placed" {
 }
 
 test "the sun sets on a win, and comes back for the next puzzle" {
-  tab = open_page()
+  tab = open_page(size: laptop)
   click_spots(tab, "B2 C3 D4")
   dusk = on_horizon(tab, 2.0, 2.0)
   tab.click("Next puzzle")
@@ -151,7 +145,7 @@ test "the sun sets on a win, and comes back for the next puzzle" {
 
 // How light each point is, in a row across the top of the head of a child at A4 of a 5 by 5.
 fn across_hair(tab: BrowserTab) -> List<Int> {
-  square = tab.bounding_box(css("#plain")).width / 5.0
+  square = gap_in(tab)
   List.filled_by(15, i => {
     color = tab.color_at(css("#plain"), (3.43 + 0.01 * F64(i)) * square, 0.105 * square)
     (color.r + color.g + color.b) / 3
@@ -159,7 +153,7 @@ fn across_hair(tab: BrowserTab) -> List<Int> {
 }
 
 test "a supposed child is hollow where a real one is solid, even without color" {
-  tab = open_page()
+  tab = open_page(size: laptop)
   reach_supposing(tab)
   expect across_hair(tab).count(lightness => lightness > 180) > 10
   click_spots(tab, "A4")
@@ -168,7 +162,7 @@ test "a supposed child is hollow where a real one is solid, even without color" 
 
 // Which points of a square are dark, in a 5 by 5, as they'd be for someone who can't see color.
 fn shape_at(tab: BrowserTab, column: F64, row: F64) -> List<Bool> {
-  square = tab.bounding_box(css("#plain")).width / 5.0
+  square = gap_in(tab)
   List.filled_by(64, i => {
     (x, y) = (column + 0.33 + 0.075 * F64(i % 8), row + 0.12 + 0.11 * F64(i / 8))
     color = tab.color_at(css("#plain"), x * square, y * square)
@@ -179,7 +173,7 @@ fn shape_at(tab: BrowserTab, column: F64, row: F64) -> List<Bool> {
 test "supposed, supposition, trial and firm marks all differ in shape" {
   set_time_limit(2m)
   (tool, name, column, row) = each(("Child", "A4", 3.0, 0.0), ("Empty", "E5", 4.0, 4.0))
-  tab = open_page()
+  tab = open_page(size: laptop)
   reach_supposing(tab)
   tab.click(tool)
   var shapes = [shape_at(tab, column, row)].list()
@@ -193,7 +187,7 @@ test "supposed, supposition, trial and firm marks all differ in shape" {
 }
 
 test "a trial child on the horizon is white where a firm one has hair" {
-  tab = open_page()
+  tab = open_page(size: laptop)
   tab.click("Suppose")
   click_spots(tab, "B2")
   expect on_horizon(tab, 520.0, 123.0) == TestColor { r: 255, g: 255, b: 255, a: 255 }
@@ -203,10 +197,10 @@ test "a trial child on the horizon is white where a firm one has hair" {
 
 // test/built_site.py checks that no style cuts the flag off on the screen.
 test "a flag stands out over the plain's rounded corner, and leaves nothing there when it goes" {
-  tab = open_page()
+  tab = open_page(size: laptop)
   tab.resize(375, 700)
   playing.open_puzzle(tab, "Just suppose")
-  square = tab.bounding_box(css("#plain")).width / 5.0
+  square = gap_in(tab)
   (x, y) = (4.96 * square, 0.06 * square)
   expect tab.color_at(css("#plain"), x, y).a == 0
   tab.press("s")

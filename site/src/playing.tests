@@ -1,8 +1,57 @@
 // Steps and questions that the page tests share.
-import test_tabs { BrowserTab, css }
+import json
+import test_tabs { BrowserTab, becomes_true, css, open_blank_tab }
+import ./progress { Progress }
 
 pub const save_name = "nowhere-to-hide.progress"
 pub const unread_name = "nowhere-to-hide.progress.unread"
+
+// A 5 × 5 with 8 children.
+pub const link_p = "/#fresh-BQQEAAEIAAAAAAQOBBUAAJV626o"
+
+// A 7 × 7 with 16, which has Ada at A2, Bo at B5, Cleo at E1, Dev at F6 and Esme at G3.
+pub const link_q = "/#fresh-ByECEAAAASAEMA4uEioAEkyHq2s"
+
+// A 5 × 5 with 7.
+pub const link_r = "/#fresh-BQQAAAACCAAACAgICAcAAHgSs7Q"
+
+// Opens a tab whose browser is set up before the page loads. `saved` goes under the game's own
+// name, and `older` under `progress`. A pasted address comes to a tab that shows the page already.
+pub fn open_page(
+  address: Str = "/",
+  saved: Progress? = none,
+  older: Str? = none,
+  size: (Int, Int)? = none,
+  has_touch: Bool = false,
+  is_still: Bool = true,
+  is_pasted: Bool = false,
+) -> BrowserTab {
+  tab = open_blank_tab()
+  if has_touch { tab.add_touch_screen() }
+  if size is some((width, height)) { tab.resize(width, height) }
+  tab.set_reduced_motion(is_still)
+  if saved is some(progress) { tab.store(:local, save_name, json.encode(progress)) }
+  if older is some(text) { tab.store(:local, "progress", text) }
+  if is_pasted { tab.visit("/") }
+  tab.visit(address)
+  tab
+}
+
+pub fn saved_in(tab: BrowserTab) -> Progress {
+  json.decode<Progress>(tab.stored(:local, save_name) else panic("nothing is saved"))
+}
+
+// Another tab saves.
+pub fn hear(tab: BrowserTab, saved: Progress) { tab.store(:local, save_name, json.encode(saved)) }
+
+// Another tab saves, and the news doesn't reach this one.
+pub fn miss(tab: BrowserTab, saved: Progress) {
+  tab.store(:local, save_name, json.encode(saved), is_heard: false)
+}
+
+pub fn has_damage_notice(tab: BrowserTab) -> Bool {
+  tab.count(css(".toast"), showing: "couldn’t be read") == 1
+}
 
 pub fn spot(name: Str) -> Text { css("#spot-{name}") }
 
@@ -46,6 +95,18 @@ pub fn sums_in(tab: BrowserTab) -> Text { tab.texts(css(".sums")).join("") }
 pub fn open_puzzle(tab: BrowserTab, title: Str) {
   tab.click("Puzzles")
   tab.click(css(".tile[aria-label^=\"{title}\"]"))
+}
+
+// `button` is one of the list's, such as "New 5 × 5".
+pub fn make_fresh(tab: BrowserTab, button: Str) {
+  tab.click("Puzzles")
+  tab.click(button)
+  wait_for_puzzle(tab)
+}
+
+// The list closes once its search has found one.
+pub fn wait_for_puzzle(tab: BrowserTab) {
+  expect becomes_true(10s, () => tab.count(css("dialog")) == 0)
 }
 
 pub fn is_asking(tab: BrowserTab) -> Bool { tab.count(css("dialog.confirm")) == 1 }

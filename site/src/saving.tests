@@ -1,16 +1,10 @@
 // The page shares its host's storage with other pages, and with the name that it once saved under.
-import test_tabs { BrowserTab, css, open_blank_tab }
-import ./playing { click_spots, open_puzzle, save_name, spots_saying, unread_name }
+import test_tabs { BrowserTab, css }
+import ./playing {
+  click_spots, link_p, make_fresh, open_page, open_puzzle, save_name, spots_saying, unread_name,
+}
 
 with test_tabs
-
-fn open_beside(text: Str) -> BrowserTab {
-  tab = open_blank_tab()
-  tab.set_reduced_motion(true)
-  tab.store(:local, "progress", text)
-  tab.visit("/")
-  tab
-}
 
 fn notices_in(tab: BrowserTab) -> Int { tab.count(css(".toast")) }
 
@@ -34,7 +28,7 @@ const older_save = [
 ].join("")
 
 test "another page's value under `progress` is left alone, and costs no marks or wins" {
-  tab = open_beside("7")
+  tab = open_page(older: "7")
   expect notices_in(tab) == 0
   click_spots(tab, "B2 C3 D4")
   expect tab.stored(:local, "progress") == "7"
@@ -56,7 +50,7 @@ fn expect_older_work(tab: BrowserTab) {
 
 test "a save under `progress` opens whole, and is never written to or needed again" {
   set_time_limit(2m)
-  tab = open_beside(older_save)
+  tab = open_page(older: older_save)
   expect_older_work(tab)
   open_puzzle(tab, "Two queues")
   click_spots(tab, "A3")
@@ -73,16 +67,15 @@ test "whatever other pages keep under plain names, the game neither heeds it nor
   set_time_limit(3m)
   text = each("", `{oops`, "[1]", `{"marks":{"Ann":9},"solved":["Level 1"],"last_opened":"notes"}`)
   theirs = ["progress", "progress.unread", "progress.replaced", "save", "marks", "settings"]
-  tab = open_beside(text)
+  tab = open_page(older: text)
   for name in theirs { tab.store(:local, name, text) }
   expect notices_in(tab) == 0 and tab.is_disabled("Start over")
 
   // These save in each way that there is: a move, another puzzle, a link, a new puzzle and damage.
   click_spots(tab, "B2")
   open_puzzle(tab, "Two queues")
-  tab.visit("/#fresh-BQQEAAEIAAAAAAQOBBUAAJV626o")
-  for button in ["Puzzles", "New 5 × 5"] { tab.click(button) }
-  expect test_tabs.becomes_true(10s, () => tab.count(css("dialog")) == 0)
+  tab.visit(link_p)
+  make_fresh(tab, "New 5 × 5")
   for name in tab.stored_keys(:local).filter(name => not theirs.has(name)) {
     tab.store(:local, name, "damaged")
   }
@@ -96,7 +89,7 @@ test "whatever other pages keep under plain names, the game neither heeds it nor
 
 test "a damaged save under `progress` keeps what can be read, and its text is put aside" {
   damaged = older_save.replace(`"tried"`, "tried")
-  tab = open_beside(damaged)
+  tab = open_page(older: damaged)
   expect notices_in(tab) == 1 and spots_saying(tab, "child") == "A1"
   tab.reload()
   expect notices_in(tab) == 1 and tab.stored(:local, unread_name) == damaged
@@ -113,13 +106,13 @@ test "marks, a win or a fresh puzzle is enough to carry on from" {
     (`{"fresh_chart":"S o\n. . 0"}`, css(".recipes .tile")),
   )
 
-  tab = open_beside(text)
+  tab = open_page(older: text)
   tab.click("Puzzles")
   expect tab.count(showing) == 1
 }
 
 test "once anything is under the new name, even damage, `progress` counts for nothing" {
-  tab = open_beside(older_save)
+  tab = open_page(older: older_save)
   tab.store(:local, save_name, each(`{}`, "7"))
   tab.reload()
   tab.store(:local, "progress", older_save.replace("child", "nobody"))
@@ -127,7 +120,7 @@ test "once anything is under the new name, even damage, `progress` counts for no
 }
 
 test "until its first save, the page follows an older tab's saves, but not another page's" {
-  tab = open_beside(older_save)
+  tab = open_page(older: older_save)
   tab.store(:local, "progress", older_save.replace(points([0]), points([0, 1])))
   expect spots_saying(tab, "child") == "A1 A2"
   tab.store(:local, "progress", "7")
@@ -137,21 +130,21 @@ test "until its first save, the page follows an older tab's saves, but not anoth
 }
 
 test "clearing the browser's storage brings no older save back" {
-  tab = open_beside(older_save)
+  tab = open_page(older: older_save)
   click_spots(tab, "A2")
   for key in ["progress", save_name] { tab.store(:local, key, none) }
   expect tab.is_visible("Puzzle 1 of 18") and tab.is_disabled("Start over")
 }
 
 test "two tabs that carry on from one older save lose none of each other's moves" {
-  (first, second) = (open_beside(older_save), test_tabs.open_tab("/"))
+  (first, second) = (open_page(older: older_save), test_tabs.open_tab("/"))
   click_spots(first, "A2")
   click_spots(second, "B1")
   expect spots_saying(first, "child") == "A1 A2 B1"
 }
 
 test "an older save opens, and can be played, when nothing more can be saved" {
-  tab = open_beside(older_save)
+  tab = open_page(older: older_save)
   tab.set_storage_full(true)
   tab.reload()
   click_spots(tab, "A2")

@@ -1,10 +1,11 @@
 import json
 import random
-import test_tabs { BrowserTab, becomes_true, css, open_blank_tab, open_tab }
-import ./helpers { marked }
+import test_tabs { BrowserTab, css, open_blank_tab, open_tab }
+import ./helpers { marked, marks_on }
 import ./marks { Marks }
 import ./playing {
-  agree, click_spots, decline, is_asking, open_puzzle, save_name, spot, spots_saying, unread_name,
+  agree, click_spots, decline, has_damage_notice, hear, is_asking, link_p, link_q, link_r,
+  make_fresh, miss, open_page, open_puzzle, save_name, saved_in, spot, spots_saying, unread_name,
 }
 import ./progress { fresh_title }
 
@@ -19,32 +20,12 @@ const notice = "That link doesn't hold a puzzle"
 
 fn link_to(level: Level) -> Text { "/#{link.write(level)}" }
 
-fn saved_in(tab: BrowserTab) -> Progress {
-  json.decode<Progress>(tab.stored(:local, save_name) else panic("nothing is saved"))
-}
-
 // A browser that last had "Two queues" open, with a child at A3, and has these marks on `mine`.
 fn with_mine(made: Marks) -> Progress {
   var saved = Progress { last_opened: "Two queues", fresh_chart: mine.chart }
   saved.marks["Two queues"] = marked("A3")
   saved.marks[fresh_title] = made
   saved
-}
-
-// A visit to a tab that shows the page is a paste, which doesn't load the page again.
-fn arrive(address: Str, saved: Progress, is_pasted: Bool) -> BrowserTab {
-  tab = open_blank_tab()
-  tab.set_reduced_motion(true)
-  tab.store(:local, save_name, json.encode(saved))
-  if is_pasted { tab.visit("/") }
-  tab.visit(address)
-  tab
-}
-
-fn make_fresh(tab: BrowserTab, button: Str) {
-  tab.click("Puzzles")
-  tab.click(button)
-  expect becomes_true(10s, () => tab.count(css("dialog")) == 0)
 }
 
 // Copies the link to the open puzzle, and returns it from the path on.
@@ -118,7 +99,7 @@ test "my own link to a fresh puzzle that I've won opens it won, and ticked off" 
 }
 
 test "the link that shows goes when another tab replaces its puzzle" {
-  tab = arrive(link_to(mine), Progress {}, false)
+  tab = open_page(address: link_to(mine), saved: Progress {})
   tab.click("Puzzles")
   tab.click("Copy link")
   _ = open_tab(link_to(theirs))
@@ -130,11 +111,7 @@ test "the link that shows goes when another tab replaces its puzzle" {
 test "the link comes into view, by touch on a phone and by keyboard on a laptop" {
   set_time_limit(2m)
   (width, height) = each((375, 700), (812, 375), (1280, 800))
-  tab = open_blank_tab()
-  if width < 1280 { tab.add_touch_screen() }
-  tab.resize(width, height)
-  tab.set_reduced_motion(true)
-  tab.visit(link_to(largest))
+  tab = open_page(address: link_to(largest), size: (width, height), has_touch: width < 1280)
   if width < 1280 {
     for target in ["Puzzles", "Copy link"] { tab.tap(target) }
   } else {
@@ -176,7 +153,7 @@ test "a pasted link opens the book's puzzle as it was left, each time, and then 
 }
 
 test "a pasted link closes whatever was open over the page, and agrees to nothing" {
-  tab = arrive("/", with_mine(Marks()), false)
+  tab = open_page(saved: with_mine(Marks()))
   tab.click(each("Puzzles", "How to play", "Start over"))
   tab.visit("/#just-suppose")
   expect tab.is_visible("Puzzle 13 of 18") and tab.count(css("dialog")) == 0
@@ -186,7 +163,7 @@ test "a pasted link closes whatever was open over the page, and agrees to nothin
 test "a link takes the place of a blank or a won fresh puzzle without asking, and opens blank" {
   var saved = with_mine(each(Marks(), marked("B2 C3 D4")))
   saved.solved = ["Big sky", fresh_title]
-  tab = arrive(link_to(theirs), saved, each(false, true))
+  tab = open_page(address: link_to(theirs), saved: saved, is_pasted: each(false, true))
   expect tab.is_visible("0 of 8 children placed") and tab.is_disabled("Start over")
   expect tab.address() == "/" and not is_asking(tab)
   _ = saved.marks.swap_remove(fresh_title)
@@ -202,7 +179,7 @@ test "a link to the fresh puzzle that's here already opens it as it was left" {
   var saved = with_mine(marked("B2"))
   tried = saved.work_on(fresh_title).begun().painted(helpers.spots("C3"), :nobody)
   saved.keep(copy saved, fresh_title, tried, false)
-  tab = arrive(link_to(mine), saved, each(false, true))
+  tab = open_page(address: link_to(mine), saved: saved, is_pasted: each(false, true))
   expect spots_saying(tab, "child") == "B2" and spots_saying(tab, "the supposition") == "C3"
   expect not is_asking(tab) and saved_in(tab) == Progress { ..saved, last_opened: fresh_title }
 }
@@ -210,7 +187,7 @@ test "a link to the fresh puzzle that's here already opens it as it was left" {
 test "a link asks before it replaces a half-played fresh puzzle" {
   set_time_limit(2m)
   saved = with_mine(marked("B2"))
-  tab = arrive(link_to(theirs), saved, each(false, true))
+  tab = open_page(address: link_to(theirs), saved: saved, is_pasted: each(false, true))
   expect is_asking(tab) and saved_in(tab) == saved
   if each(false, true) { decline(tab) } else { tab.press("escape") }
   expect tab.is_visible("Puzzle 2 of 18") and tab.address() == "/" and saved_in(tab) == saved
@@ -223,18 +200,18 @@ test "a link asks before it replaces a half-played fresh puzzle" {
 }
 
 test "a link goes by what another tab has saved, even if this one missed it" {
-  (sent, tab) = (each(mine, theirs), arrive("/", Progress { fresh_chart: theirs.chart }, false))
+  (sent, tab) = (each(mine, theirs), open_page(saved: Progress { fresh_chart: theirs.chart }))
   newer = with_mine(marked("B2"))
-  tab.store(:local, save_name, json.encode(newer), is_heard: false)
+  miss(tab, newer)
   tab.visit(link_to(sent))
   expect is_asking(tab) == (sent == theirs)
   expect saved_in(tab).fresh_chart == mine.chart and saved_in(tab).marks == newer.marks
 }
 
 test "a link asks again if another tab marks the fresh puzzle during the question" {
-  tab = arrive(link_to(theirs), with_mine(marked("B2")), false)
+  tab = open_page(address: link_to(theirs), saved: with_mine(marked("B2")))
   newer = with_mine(marked("B2 C3"))
-  tab.store(:local, save_name, json.encode(newer), is_heard: each(true, false))
+  if each(true, false) { hear(tab, newer) } else { miss(tab, newer) }
   agree(tab)
   expect is_asking(tab) and saved_in(tab) == newer
   agree(tab)
@@ -242,7 +219,7 @@ test "a link asks again if another tab marks the fresh puzzle during the questio
 }
 
 test "two tabs that follow one link don't rub out each other's marks on it" {
-  first = arrive(link_to(theirs), with_mine(marked("B2")), false)
+  first = open_page(address: link_to(theirs), saved: with_mine(marked("B2")))
   second = open_tab(link_to(theirs))
   agree(second)
   click_spots(second, "A2")
@@ -251,20 +228,20 @@ test "two tabs that follow one link don't rub out each other's marks on it" {
 }
 
 test "a link that's pasted during another's question takes its place" {
-  tab = arrive(link_to(theirs), with_mine(marked("B2")), each(false, true))
+  tab = open_page(
+    address: link_to(theirs),
+    saved: with_mine(marked("B2")),
+    is_pasted: each(false, true),
+  )
   tab.visit(link_to(largest))
   agree(tab)
   expect tab.is_visible("0 of 16 children placed") and tab.address() == "/" and not is_asking(tab)
 }
 
-const link_p = "/#fresh-BQQEAAEIAAAAAAQOBBUAAJV626o"
-const link_q = "/#fresh-ByECEAAAASAEMA4uEioAEkyHq2s"
-const link_r = "/#fresh-BQQAAAACCAAACAgICAcAAHgSs7Q"
-
 type Question = start_over | new_puzzle | link_q
 
 fn half_play_p() -> BrowserTab {
-  tab = arrive(link_p, Progress {}, false)
+  tab = open_page(address: link_p, saved: Progress {})
   click_spots(tab, "A1")
   tab
 }
@@ -386,12 +363,8 @@ test "a link that can't be used gets a notice, and changes nothing" {
   set_time_limit(2m)
   whole = link_to(largest)
   address = each(whole.first_bytes(1 + whole.size / 2), "/#just-sup", "/#%E0%A4%A", "/#<b>")
-  saved = Progress {
-    last_opened: "Two queues",
-    marks: Map.of(["A3"], it => ("Two queues", marked(it))),
-  }
-
-  tab = arrive(address, saved, each(false, true))
+  saved = Progress { last_opened: "Two queues", marks: marks_on("Two queues", marked("A3")) }
+  tab = open_page(address: address, saved: saved, is_pasted: each(false, true))
   expect tab.is_visible(notice) and tab.address() == "/" and saved_in(tab) == saved
   expect tab.is_visible("Puzzle 2 of 18") and spots_saying(tab, "child") == "A3"
   tab.click("Puzzles")
@@ -414,7 +387,7 @@ test "damage to what's saved is reported and put aside before a link saves over 
   damaged = json.encode(with_mine(marked("B2"))).replace("child", "chilb")
   tab.store(:local, save_name, damaged)
   tab.visit(each("/#just-suppose", link_to(theirs)))
-  expect tab.count(css(".toast"), showing: "couldn’t be read") == 1
+  expect has_damage_notice(tab)
   expect tab.stored(:local, unread_name) == damaged and not tab.is_visible("Puzzle 2 of 18")
 }
 
@@ -435,7 +408,10 @@ test "the smallest, the emptiest and the fullest puzzles that a link can hold ca
     "S . .\n. . .\n. . .",
     "S" + " o".repeat(6) + ("\no" + " o".repeat(6)).repeat(6),
   )
-  tab = arrive(link_to(Level { title: fresh_title, chart: written }), Progress {}, false)
+  tab = open_page(
+    address: link_to(Level { title: fresh_title, chart: written }),
+    saved: Progress {},
+  )
   expect tab.is_visible(fresh_title)
   playing.win_by_hints(tab)
 }

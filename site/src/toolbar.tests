@@ -1,12 +1,12 @@
-import test_tabs { open_blank_tab, open_tab }
-import ./playing { agree, click_spots, decline, is_asking, open_puzzle, spot, spots_saying }
+import test_tabs { open_tab }
+import ./playing {
+  agree, click_spots, decline, is_asking, open_page, open_puzzle, spot, spots_saying,
+}
 
 with test_tabs
 
 test "a finger crosses out with the Empty tool" {
-  tab = open_blank_tab()
-  tab.add_touch_screen()
-  tab.visit("/")
+  tab = open_page(has_touch: true, is_still: false)
   tab.tap(spot("B2"))
   tab.tap("Empty")
   tab.tap(spot("B3"))

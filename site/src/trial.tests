@@ -1,7 +1,7 @@
-import test_tabs { BrowserTab, becomes_true, css, open_tab }
+import test_tabs { BrowserTab, css, open_tab }
 import ./playing {
-  advice_in, agree, click_spots, decline, get_stuck, is_asking, open_puzzle, save_name, spot,
-  spots_saying, stuck_crosses, sums_in,
+  advice_in, agree, click_spots, decline, get_stuck, has_damage_notice, is_asking, make_fresh,
+  open_puzzle, save_name, spot, spots_saying, stuck_crosses, sums_in, wait_for_puzzle,
 }
 
 with test_tabs
@@ -224,7 +224,7 @@ test "Start over clears a trial, Undo brings it back, and damage to it costs no 
   damaged = tab.stored(:local, save_name)?.replace(`"tried":`, each(`"tried":7,"x":`, "tried"))
   tab.store(:local, save_name, damaged, is_heard: false)
   tab.reload()
-  expect tab.count(css(".toast"), showing: "couldn’t be read") == 1
+  expect has_damage_notice(tab)
   expect marks_in(tab) == ("B3 C3 D3 E3", crosses) and offered(tab) == ["Suppose"]
 }
 
@@ -240,9 +240,7 @@ test "Start over asks about a trial that has no firm marks under it" {
 test "a new puzzle asks before it takes a trial's marks" {
   set_time_limit(2m)
   tab = open_tab("/")
-  tab.click("Puzzles")
-  tab.click("New 5 × 5")
-  expect becomes_true(10s, () => tab.count(css("dialog")) == 0)
+  make_fresh(tab, "New 5 × 5")
   tab.click("Suppose")
   child = spots_saying(tab, "unmarked").first_bytes(2)
   click_spots(tab, child)
@@ -257,6 +255,6 @@ test "a new puzzle asks before it takes a trial's marks" {
   tab.click("Puzzles")
   tab.click("New 5 × 5")
   agree(tab)
-  expect becomes_true(10s, () => tab.count(css("dialog")) == 0)
+  wait_for_puzzle(tab)
   expect marks_in(tab) == ("", "") and offered(tab) == ["Suppose"]
 }

@@ -1,16 +1,9 @@
 import ../book
-import ../helpers { marked }
+import ../helpers { marked, scene_of }
 import ../marks { Marks }
-import ../plain { SeekerIndex }
-import ../tally
 
 // The title, the menu and the caption reach this far down the sky.
 const masthead_depth = 50.0
-
-fn scene_of(level: Int, known: Marks, watcher: SeekerIndex) -> Scene {
-  given = book.levels[level].puzzle()
-  Scene { puzzle: given, marks: known, tallies: tally.of(given, known), watcher }
-}
 
 fn occupied(view: Panorama) -> List<Column> {
   view.columns.filter(column => not column.ray.children.is_empty())
@@ -41,11 +34,10 @@ test "the labels are in the picture and clear of each other, whatever the marks"
   extra_height: u8,
   is_packed: Bool,
 ) {
-  index = level % book.levels.size
-  given = book.levels[index].puzzle()
+  given = book.levels[level % book.levels.size].puzzle()
   known = Marks().painted(given.plain.spots.filter(spot => children.has(spot) != is_packed), :child)
   frame = Frame(280.0 + 3.0 * F64(extra_width), 152.0 + F64(extra_height) / 2.0)
-  view = view_of(scene_of(index, known, seeker % given.sightings.size), frame)
+  view = view_of(scene_of(given, known, watcher: seeker % given.sightings.size), frame)
   expect_clear_labels(view, frame)
 
   // On a phone, the lettering only gets small when more are seen than any puzzle has.
@@ -53,7 +45,8 @@ test "the labels are in the picture and clear of each other, whatever the marks"
 }
 
 test "Esme's fourteen are named on a phone" {
-  scene = scene_of(17, marked("A5 A6 B2 B3 B4 C2 C3 C4 C6 D2 D5 E2 E4 E6 G2 G5"), 4)
+  answer = marked("A5 A6 B2 B3 B4 C2 C3 C4 C6 D2 D5 E2 E4 E6 G2 G5")
+  scene = scene_of(book.levels[17].puzzle(), answer, watcher: 4)
   frame = Frame(each(375.0, 481.0), 152.0)
   view = view_of(scene, frame)
   expect occupied(view).map(column => names.spot(column.ray.children[0])).join(" ")

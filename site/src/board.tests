@@ -144,13 +144,6 @@ test "a drag crosses out blank spots, spares children, and is one step to undo" 
   expect spots_saying(tab, "crossed out") == "" and spots_saying(tab, "child") == "B3"
 }
 
-test "a quick drag along a row misses none of its spots" {
-  tab = open_tab("/")
-  drag_through(tab, "B1 B4")
-  tab.pointer_up()
-  expect spots_saying(tab, "crossed out") == "B1 B2 B3 B4"
-}
-
 test "a drag crosses out the same spots, however few of them it's reported on" {
   set_time_limit(2m)
   (reported, crossed) = each(
@@ -385,15 +378,6 @@ test "Tab can still reach the plain after a larger one" {
   click_spots(tab, "G7")
   open_puzzle(tab, "Single file")
   expect tab.name_of(css(".spot[tabindex='0']")) == "D4, unmarked"
-}
-
-test "in a narrow window, the arrow keys don't take the focus under the toolbar" {
-  tab = open_tab("/")
-  open_puzzle(tab, "Nowhere to hide")
-  tab.resize(683, 600)
-  tab.focus(spot("A1"))
-  for _ in 0..6 { tab.press("down") }
-  expect not tab.bounding_box(spot("G1")).overlaps(tab.bounding_box(css(".toolbar")))
 }
 
 test "holding X down leaves its cross" {

@@ -51,24 +51,6 @@ test "a fresh puzzle that another tab replaces with a smaller one is still playa
   expect tab.count(css(".spot")) == 25 and tab.count(css(".seeker[aria-pressed=true]")) == 1
 }
 
-test "a saved fresh puzzle that can't be read gives way to the book" {
-  tab = open_tab("/")
-  tab.store(:local, save_name, `{"last_opened":"A fresh plain","fresh_chart":"S x"}`)
-  tab.reload()
-  expect tab.is_visible("Puzzle 1 of 18")
-}
-
-test "so does one that has more than one answer" {
-  tab = open_tab("/")
-  tab.store(
-    :local,
-    save_name,
-    `{"last_opened":"A fresh plain","fresh_chart":"S o o\n. . .\n. . ."}`,
-  )
-  tab.reload()
-  expect tab.is_visible("Puzzle 1 of 18")
-}
-
 test "a new puzzle asks before it replaces a half-played one, but not a blank or a won one" {
   set_time_limit(2m)
   tab = open_tab("/")

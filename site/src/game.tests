@@ -1,11 +1,10 @@
-import json
 import random
 import test_tabs { BrowserTab, becomes_true, css, open_tab }
 import ./helpers { marked, marks_on, spots }
 import ./marks { Marks }
 import ./playing {
   agree, click_spots, decline, hear, is_asking, miss, open_page, open_puzzle, saved_in, spot,
-  spots_saying, unread_name, wait_for_puzzle,
+  spots_saying, wait_for_puzzle,
 }
 
 with test_tabs
@@ -231,17 +230,6 @@ test "a first move can be undone, though it's how the page learns of a missed sa
   miss(tab, Progress { marks: marks_on("Two queues", marked("A3")) })
   click_spots(tab, "B2")
   expect tab.is_enabled("Undo")
-}
-
-test "damage that comes while the page is open is reported once, and its text is kept" {
-  (is_heard, is_known) = (each(true, false), each(true, false))
-  whole = Progress { marks: marks_on("Two queues", marked("A3")), solved: ["Big sky"] }
-  tab = open_page(saved: if is_known { whole } else { Progress { solved: whole.solved } })
-  damaged = json.encode(whole).replace("child", "chilb")
-  tab.store(:local, save_name, damaged, is_heard: is_heard)
-  click_spots(tab, "B2 C3")
-  expect tab.count(css(".toast")) == 1 and tab.stored(:local, unread_name) == damaged
-  expect saved_in(tab) == Progress { ..whole, marks: marks_on("Single file", marked("B2 C3")) }
 }
 
 // A fresh puzzle with a firm child at B2, and a trial with crosses. One at C3 breaks a clue.

@@ -1,8 +1,13 @@
 // The page shares its host's storage with other pages, and with the name that it once saved under.
-import test_tabs { BrowserTab, css }
+// Whatever is there may be damaged.
+import json
+import test_tabs { BrowserTab, css, open_tab }
+import ./helpers { marked, marks_on }
 import ./playing {
-  click_spots, link_p, make_fresh, open_page, open_puzzle, save_name, spots_saying, unread_name,
+  agree, click_spots, has_damage_notice, link_p, make_fresh, open_page, open_puzzle, save_name,
+  saved_in, spot, spots_saying, unread_name,
 }
+import ./progress { Progress }
 
 with test_tabs
 
@@ -137,7 +142,7 @@ test "clearing the browser's storage brings no older save back" {
 }
 
 test "two tabs that carry on from one older save lose none of each other's moves" {
-  (first, second) = (open_page(older: older_save), test_tabs.open_tab("/"))
+  (first, second) = (open_page(older: older_save), open_tab("/"))
   click_spots(first, "A2")
   click_spots(second, "B1")
   expect spots_saying(first, "child") == "A1 A2 B1"
@@ -149,4 +154,111 @@ test "an older save opens, and can be played, when nothing more can be saved" {
   tab.reload()
   click_spots(tab, "A2")
   expect spots_saying(tab, "child") == "A1 A2"
+}
+
+test "the page can be played when what was saved is damaged, or nothing can be saved" {
+  tab = open_tab("/")
+  tab.store(:local, save_name, `{"last_opened":"Gone","marks":{"Single file":{"points":[]}}}`)
+  tab.reload()
+  tab.set_storage_full(true)
+  click_spots(tab, "B2 C3 D4")
+  expect tab.is_visible("Found them all!")
+}
+
+test "one puzzle's damaged marks cost nothing else, and the page says that they were lost" {
+  set_time_limit(2m)
+  tab = open_tab("/")
+  click_spots(tab, "B2 C3 D4")
+  open_puzzle(tab, "Two queues")
+  tab.right_click(spot("C1"))
+  open_puzzle(tab, "Nowhere to hide")
+  click_spots(tab, "A5 A6")
+  damaged = tab.stored(:local, save_name)?.replace(`"nobody"`, each(`"banana"`, "banana"))
+  tab.store(:local, save_name, damaged, is_heard: false)
+  tab.reload()
+  expect tab.is_visible("Puzzle 18 of 18") and spots_saying(tab, "child") == "A5 A6"
+  expect has_damage_notice(tab)
+  open_puzzle(tab, "Two queues")
+  expect tab.is_disabled("Start over")
+  click_spots(tab, "A3")
+
+  tab.reload()
+  expect not has_damage_notice(tab) and spots_saying(tab, "child") == "A3"
+  open_puzzle(tab, "Single file")
+  expect spots_saying(tab, "child") == "B2 C3 D4"
+  open_puzzle(tab, "Nowhere to hide")
+  expect spots_saying(tab, "child") == "A5 A6"
+  tab.click("Puzzles")
+  expect tab.is_visible("1 of 18 solved") and tab.stored(:local, unread_name) == damaged
+}
+
+test "marks that win are ticked off though their saved win is damaged, and Next goes on" {
+  set_time_limit(2m)
+  (is_open, tab) = (each(true, false), open_tab("/"))
+  click_spots(tab, "B2 C3 D4")
+  if not is_open { open_puzzle(tab, "Two queues") }
+  damaged =
+    tab.stored(:local, save_name)?.replace(`"solved":["Single file"]`, `"solved":["Single fil"]`)
+  tab.store(:local, save_name, damaged, is_heard: false)
+  tab.reload()
+  expect has_damage_notice(tab)
+  tab.click("Dismiss")
+  if is_open { tab.click("Next puzzle") }
+  expect tab.texts(css("h2")) == ["Two queues"]
+  tab.click("Puzzles")
+  expect tab.is_visible("1 of 18 solved") and tab.texts(css(".tile.solved b")) == ["Single file"]
+}
+
+test "a win that only its marks show stays ticked off after Start over" {
+  tab = open_tab("/")
+  click_spots(tab, "B2 C3 D4")
+  unticked = tab.stored(:local, save_name)?.replace(`["Single file"]`, "[]")
+  tab.store(:local, save_name, unticked, is_heard: each(true, false))
+  tab.click("Start over")
+  agree(tab)
+  tab.reload()
+  tab.click("Puzzles")
+  expect tab.is_visible("1 of 18 solved") and not has_damage_notice(tab)
+}
+
+test "losing all that was saved gets a notice that can be dismissed, and a first visit gets none" {
+  tab = open_tab("/")
+  expect not has_damage_notice(tab)
+  tab.store(:local, save_name, `{oops`, is_heard: false)
+  tab.reload()
+  expect tab.is_visible("Puzzle 1 of 18")
+    and tab.is_disabled("Start over")
+    and has_damage_notice(tab)
+  tab.click("Dismiss")
+  click_spots(tab, "B2")
+  expect not has_damage_notice(tab) and tab.stored(:local, unread_name) == `{oops`
+}
+
+test "damage that comes while the page is open is reported once, and its text is kept" {
+  (is_heard, is_known) = (each(true, false), each(true, false))
+  whole = Progress { marks: marks_on("Two queues", marked("A3")), solved: ["Big sky"] }
+  tab = open_page(saved: if is_known { whole } else { Progress { solved: whole.solved } })
+  damaged = json.encode(whole).replace("child", "chilb")
+  tab.store(:local, save_name, damaged, is_heard: is_heard)
+  click_spots(tab, "B2 C3")
+  expect tab.count(css(".toast")) == 1 and tab.stored(:local, unread_name) == damaged
+  expect saved_in(tab) == Progress { ..whole, marks: marks_on("Single file", marked("B2 C3")) }
+}
+
+test "a saved fresh puzzle that can't be read gives way to the book" {
+  tab = open_tab("/")
+  tab.store(:local, save_name, `{"last_opened":"A fresh plain","fresh_chart":"S x"}`)
+  tab.reload()
+  expect tab.is_visible("Puzzle 1 of 18")
+}
+
+test "so does one that has more than one answer" {
+  tab = open_tab("/")
+  tab.store(
+    :local,
+    save_name,
+    `{"last_opened":"A fresh plain","fresh_chart":"S o o\n. . .\n. . ."}`,
+  )
+  tab.reload()
+  expect tab.is_visible("Puzzle 1 of 18")
 }

@@ -63,6 +63,21 @@ test "a drag reaches a fifth of a gap, but not two fifths" {
   expect tab.is_disabled("Start over") and tab.is_disabled("Undo")
 }
 
+test "a drag from a seeker's feet doesn't select them" {
+  tab = open_page(size: (1280, 800))
+  tab.click(spot("D1"))
+  drag_straight(tab, dot("A1"), dot("D4"), 30)
+  expect spots_saying(tab, "crossed out") == "B2 C3 D4"
+  expect tab.texts(css("figcaption b")) == ["Bo’s view"]
+}
+
+// README.md gives this among its limits.
+test "a drag from a seeker's feet along a very shallow line crosses out a dot beside it" {
+  tab = open_page(address: link_q, size: (1280, 800))
+  drag_straight(tab, dot("A2"), dot("B6"), 30)
+  expect spots_saying(tab, "crossed out") == "A3 B6"
+}
+
 test "a drag along an empty sight line refutes no true supposition" {
   tab = open_page()
   tab.press("s")

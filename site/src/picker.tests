@@ -28,6 +28,15 @@ test "a win is ticked off, and Next passes over the puzzles that are solved" {
   expect tab.texts(css(".tile.solved b")) == ["Single file", "Two queues"]
 }
 
+test "Next goes round from the last puzzle to the first that's unsolved" {
+  tab = open_tab("/")
+  click_spots(tab, "B2 C3 D4")
+  open_puzzle(tab, "Nowhere to hide")
+  click_spots(tab, "A5 A6 B2 B3 B4 C2 C3 C4 C6 D2 D5 E2 E4 E6 G2 G5")
+  tab.click("Next puzzle")
+  expect tab.texts(css("h2")) == ["Two queues"]
+}
+
 test "two tabs can play different puzzles without losing each other's work" {
   (first, second) = (open_tab("/"), open_tab("/"))
   open_puzzle(second, "Two queues")

@@ -4,8 +4,8 @@ import json
 import test_tabs { BrowserTab, css, open_tab }
 import ./helpers { marked, marks_on }
 import ./playing {
-  agree, click_spots, has_damage_notice, link_p, make_fresh, open_page, open_puzzle, save_name,
-  saved_in, spot, spots_saying, unread_name,
+  agree, click_spots, decline, has_damage_notice, link_p, link_q, make_fresh, open_page,
+  open_puzzle, save_name, saved_in, spot, spots_saying, unread_name,
 }
 import ./progress { Progress }
 
@@ -114,6 +114,28 @@ test "marks, a win or a fresh puzzle is enough to carry on from" {
   tab = open_page(older: text)
   tab.click("Puzzles")
   expect tab.count(showing) == 1
+}
+
+test "so is which of this game's puzzles was opened last, and opening the page saves nothing" {
+  (last, opened) = each(("Big sky", "Big sky"), ("Elsewhere", "Single file"))
+  tab = open_page(older: `{"last_opened":"` + last + `"}`, size: (1280, 800))
+  expect tab.texts(css("h2")) == [opened]
+  expect notices_in(tab) == 0 and tab.stored(:local, save_name) is none
+}
+
+test "a link asks before it replaces the fresh puzzle of an older save, which it leaves alone" {
+  set_time_limit(2m)
+  sender = open_tab(link_p, browser: "other")
+  click_spots(sender, "A1")
+  text = json.encode(saved_in(sender))
+  tab = open_page(address: link_q, older: text, size: (1280, 800))
+  decline(tab)
+  expect tab.is_visible("1 of 8 children placed") and spots_saying(tab, "child") == "A1"
+  tab.visit(link_q)
+  tab.click("Replace it")
+  tab.reload()
+  expect tab.is_visible("0 of 16 children placed") and tab.is_disabled("Start over")
+  expect tab.stored(:local, "progress") == text
 }
 
 test "once anything is under the new name, even damage, `progress` counts for nothing" {

@@ -268,6 +268,42 @@ test "a link that's pasted during a question asks its own" {
   expect tab.texts(css(".total b")) == [if is_agreed { "0 of 16" } else { "1 of 8" }]
 }
 
+test "a link asks about a trial just when it has a mark" {
+  (has_mark, tab) = (each(true, false), open_page(address: link_p, size: (1280, 800)))
+  tab.press("s")
+  if has_mark { click_spots(tab, "A1") }
+  tab.visit(link_q)
+  expect tab.is_visible("Replace your fresh puzzle?") == has_mark
+  if has_mark {
+    decline(tab)
+    expect spots_saying(tab, "the supposition") == "A1"
+  } else {
+    expect tab.texts(css(".trial-buttons button")) == ["Suppose"]
+    expect tab.is_visible("0 of 16 children placed")
+  }
+}
+
+test "a new puzzle and a link each say what would go, and then that another tab has marked it" {
+  set_time_limit(2m)
+  (question, warning) = each(
+    (Question.new_puzzle, "It isn’t finished. It would go for good, along with your marks on it."),
+    (
+      Question.link_q,
+      "This link has another. Yours isn’t finished, and would go for good, along with your marks on it.",
+    ),
+  )
+
+  tab = half_play_p()
+  leave_showing(tab, question)
+  expect tab.is_visible(warning)
+  click_spots(open_tab("/"), "A2")
+  tab.click("Replace it")
+  again = "Another tab has just marked it. It would go for good, along with those marks."
+  expect test_tabs.becomes_true(10s, () => tab.is_visible(again))
+  decline(tab)
+  expect spots_saying(tab, "child") == "A1 A2"
+}
+
 test "neither Back nor Forward follows a link whose question was never answered" {
   tab = half_play_p()
   leave_showing(tab, :link_q)

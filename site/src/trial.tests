@@ -168,6 +168,18 @@ test "a broken clue is named at once, and lets the supposition be ruled out" {
   expect marks_in(tab) == ("C3", "") and offered(tab) == ["Suppose"]
 }
 
+test "a trial in which a seeker sees too many names its first broken clue, and gives no room" {
+  (children, trouble, sums) = each(
+    ("B2 C3 D4 C1", "the rows with no number have too many children", "2 of 2 hidden, 0 to place"),
+    ("B2 C2", "Ada sees more than 1", "0 of 2 hidden, 1 to place"),
+  )
+
+  tab = open_tab("/")
+  tab.press("s")
+  click_spots(tab, children)
+  expect advice_in(tab) == "A clue is broken: {trouble}." and sums_in(tab) == "Ada {sums}"
+}
+
 test "a clue that the firm marks break is named, but there's nothing to rule out yet" {
   tab = open_tab("/")
   click_spots(tab, "A2")

@@ -1,7 +1,5 @@
 // The state of play, and every way to change it.
-import storage
 import extra/undo
-import widgets/toasts
 import ./book { Level }
 import ./chart
 import ./deduction
@@ -10,25 +8,13 @@ import ./marks { Mark }
 import ./plain { SeekerIndex }
 import ./progress { Progress, fresh_title }
 import ./puzzle { Puzzle }
-import ./salvage
+import ./saving
 import ./scene { Scene }
 import ./sight { Spot }
 import ./tally
 import ./work { Work }
 
-const save_name = "nowhere-to-hide.progress"
-
-// The page once saved under this name, which any other page on the host may use. It's only read.
-const older_name = "progress"
-
-live older =
-  storage.slot(older_name, Progress {}, from_text: salvage.restore, on.outside_change: hear_older())
-
-// This stands in until the first save, even if another page overwrites it meanwhile.
-var carried = @older.value
-
-live saved =
-  storage.slot(save_name, @carried, from_text: salvage.restore, on.outside_change: hear_save())
+live saved = saving.keeper(on.outside_change: catch_up())
 
 // Each tab has its own puzzle open, and begins with the one that was opened last.
 var title = @saved.value.last_opened
@@ -104,35 +90,6 @@ pub live next_unsolved = book.next_unsolved(@levels, @level_index, @solved_title
 
 // The puzzle and the work that the history leads up to.
 var last_seen = (@level, @work)
-
-task check_first_read { report_damage() }
-
-fn hear_save() {
-  @carried = @older.value
-  report_damage()
-  catch_up()
-}
-
-fn is_carrying_on() -> Bool {
-  Storage.get(:local, save_name) is none and @older.value != Progress {}
-}
-
-// A tab that has been open since before the name changed still saves under the older one.
-fn hear_older() {
-  if is_carrying_on() { hear_save() }
-}
-
-// The next save leaves out whatever couldn't be read, so the old text is put aside first.
-fn report_damage() {
-  text = Storage.get(:local, if is_carrying_on() { older_name } else { save_name }) else return
-  if not salvage.is_damaged(text) { return }
-  _ = Storage.set(:local, "{save_name}.unread", text)
-  toasts.show(
-    "Saved progress that couldn’t be read has started afresh. Anything that could be read is kept.",
-    kind: :warning,
-    duration: 0s,
-  )
-}
 
 pub fn open(title: Str) {
   @title = title

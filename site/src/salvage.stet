@@ -8,18 +8,16 @@ import ./progress { Progress, fresh_title }
 import ./puzzle { Puzzle }
 import ./work { Trial, Work }
 
-// What the page carries on from. It's never none, but a slot's reader has to be optional.
-pub fn restore(saved: Str) -> Progress? {
+// What the page carries on from.
+pub fn restore(saved: Str) -> Progress {
   // The wins are those that were saved, and those that the saved firm marks make.
-  claim if read(saved) is some(parts) {
-    result is some(kept)
-      and identical(kept, Progress { ..parts, solved: kept.solved })
-      and every title: Text {
-        kept.solved.has(title) == (parts.solved.has(title) or has_winning_marks(parts, title))
-      }
+  claim identical(result, Progress { ..read(saved), solved: result.solved })
+  claim every title: Text {
+    result.solved.has(title)
+      == (read(saved).solved.has(title) or has_winning_marks(read(saved), title))
   }
 
-  parts = try read(saved)
+  parts = read(saved)
   unticked = parts.marks.keys()
     .filter(title => not parts.solved.has(title) and has_winning_marks(parts, title))
   Progress { ..parts, solved: parts.solved + unticked }
@@ -37,7 +35,7 @@ fn has_winning_marks(kept: Progress, title: Str) -> Bool {
 }
 
 // Keeps every part that can be read.
-pub fn read(saved: Str) -> Progress? {
+pub fn read(saved: Str) -> Progress {
   var kept = Progress {}, is_among_wins = false, rest = saved
   while rest.cut('"') is (_, some(from_quote)) {
     // Any quote may be the one that opens a word.

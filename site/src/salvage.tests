@@ -57,7 +57,7 @@ test "no damage to one puzzle's marks costs anything else, but for its trial" (s
   title = whole.marks.keys()[rng.below(whole.marks.size)]
   part = json.encode(whole.marks_for(title))
   damaged = json.encode(whole).replace(part, mangled(part, edit rng))
-  var kept = read(damaged) else Progress {}
+  var kept = read(damaged)
   expect kept == whole or is_damaged(damaged)
   if kept.marks.get(title) != whole.marks.get(title) {
     // Damage can leave other marks that still read, but a trial never outlasts those that don't.
@@ -77,7 +77,7 @@ test "damage to a trial costs only that trial" (seed: u32) {
   (title, trial) = rng.choice(whole.trials.map((title, trial) => (title, trial))) else return
   (name, part) = (json.quote(title), json.encode(trial))
   damaged = json.encode(whole).replace("{name}:{part}", "{name}{mangled(":{part}", edit rng)}")
-  var kept = read(damaged) else Progress {}
+  var kept = read(damaged)
   expect kept == whole or is_damaged(damaged) or json.try_decode<Progress>(damaged) == kept
   _ = kept.trials.swap_remove(title)
   _ = whole.trials.swap_remove(title)
@@ -108,8 +108,8 @@ test "what was saved before there were trials reads back whole" {
   saved = `{"last_opened":"Big sky","marks":{"Big sky":{"points":[`
     + points
     + `]}},"solved":["Two queues"],"fresh_chart":""}`
-  expect not is_damaged(saved) and read(saved)?.solved == ["Two queues"]
-  expect read(saved)?.work_on("Big sky") == Work { firm: marked("A2", nobody: "A1") }
+  expect not is_damaged(saved) and read(saved).solved == ["Two queues"]
+  expect read(saved).work_on("Big sky") == Work { firm: marked("A2", nobody: "A1") }
 }
 
 type Part = one_win | fresh_puzzle | last_opened

@@ -7,7 +7,6 @@ import ./playing {
   agree, click_spots, decline, has_damage_notice, link_p, link_q, make_fresh, open_page,
   open_puzzle, save_name, saved_in, spot, spots_saying, unread_name,
 }
-import ./progress { Progress }
 
 with test_tabs
 

@@ -23,10 +23,9 @@ import ./trial { TrialButtons }
 const config = site.Config { base: "./" }
 
 // No part of the page can say that the player agreed to lose their marks, unless they did.
-claim before game.open_fresh(_, agreed) { agreed is none or dialog.confirm returned true }
-claim before game.open_sent(_, agreed) { agreed is none or dialog.confirm returned true }
+claim before game.open_fresh(_, _, agreed) { agreed is none or dialog.confirm returned true }
 claim before game.start_over { dialog.confirm returned true }
-claim never uses Progress.replace_fresh except [game.open_fresh, game.open_sent]
+claim never uses Progress.replace_fresh except [game.open_fresh]
 
 type Popup = picker | help
 

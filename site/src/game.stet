@@ -1,13 +1,11 @@
 // The state of play, and every way to change it.
 import extra/undo
 import ./book { Level }
-import ./chart
 import ./deduction
 import ./hint { Hint }
 import ./marks { Mark }
 import ./plain { SeekerIndex }
 import ./progress { Progress, fresh_title }
-import ./puzzle { Puzzle }
 import ./saving
 import ./scene { Scene }
 import ./sight { Spot }
@@ -100,22 +98,19 @@ pub fn open(title: Str) {
   @saved.change(it => it.last_opened = title)
 }
 
+// Where a fresh puzzle has come from. One from a search always opens blank, but a link to the one
+// that's here already opens it as it was left.
+pub type Source = search | link
+
 // Returns false, and changes nothing, if that would take marks that weren't in `agreed`.
-pub fn open_fresh(made: Puzzle, agreed: Progress?) -> Bool {
-  written = chart.write(made)
-  if not @saved.change(it => it.replace_fresh(written, agreed)) { return false }
-  open(fresh_title)
-  true
-}
+pub fn open_fresh(written: Str, source: Source, agreed: Progress?) -> Bool {
+  is_in_place = @saved.change(it => match source {
+    :search => it.replace_fresh(written, agreed)
+    :link => it.receive_fresh(written, agreed)
+  })
 
-// The same for a puzzle that came by a link, which may be the book's, or the fresh one already.
-pub fn open_sent(sent: Level, agreed: Progress?) -> Bool {
-  if sent.title == fresh_title and not @saved.change(it => it.receive_fresh(sent.chart, agreed)) {
-    return false
-  }
-
-  open(sent.title)
-  true
+  if is_in_place { open(fresh_title) }
+  is_in_place
 }
 
 // Undo mustn't reach into another puzzle, or erase what another tab has done to this one.

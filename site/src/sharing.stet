@@ -4,10 +4,10 @@ import icons { Icon }
 import router
 import widgets/toasts
 import ./book { Level }
-import ./fresh
 import ./game
 import ./link
-import ./progress { Progress }
+import ./progress { fresh_title }
+import ./replacing
 
 type Outcome = waiting | copied | refused
 
@@ -63,9 +63,14 @@ pub fn follow(fragment: Text) -> Bool {
   // The dot keeps a path that begins with two slashes from naming another site.
   router.replace(Href.on_this_site("/.{window.location.pathname}") else panic("it's a path"))
   show_notice.stop()
-  if link.read(fragment) is some(sent) { return await ask_and_open(sent) }
-  show_notice()
-  false
+  sent = link.read(fragment) else {
+    show_notice()
+    return false
+  }
+
+  if sent.title == fresh_title { return await replacing.by_link(sent.chart) }
+  game.open(sent.title)
+  true
 }
 
 // It has a button so that it can be waited for, and so goes when the next link stops the wait.
@@ -78,19 +83,4 @@ action show_notice() {
     kind: :warning,
     duration: 0s,
   )
-}
-
-// This goes round again if another tab marks the fresh puzzle during the question.
-fn ask_and_open(sent: Level) -> Bool {
-  var detail = "This link has another. Yours isn’t finished, and would go for good, along with your marks on it."
-  var agreed: Progress? = none
-  while not game.open_sent(sent, agreed) {
-    // The event that brings a link declines any question, even one that's asked while it lasts.
-    await sleep(0s)
-    agreed = game.so_far
-    if not await fresh.may_replace(detail) { return false }
-    detail = "Another tab has just marked it. It would go for good, along with those marks."
-  }
-
-  true
 }

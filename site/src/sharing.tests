@@ -7,7 +7,7 @@ import ./playing {
   agree, click_spots, decline, has_damage_notice, hear, is_asking, link_p, link_q, link_r,
   make_fresh, miss, open_page, open_puzzle, save_name, saved_in, spot, spots_saying, unread_name,
 }
-import ./progress { fresh_title }
+import ./progress { Progress }
 
 with test_tabs
 

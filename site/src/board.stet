@@ -6,6 +6,7 @@ import ./aim
 import ./animation
 import ./art/brush { Point }
 import ./art/ground
+import ./art/staging
 import ./game
 import ./marks { Mark }
 import ./names
@@ -103,7 +104,7 @@ view SpotButton(spot: Spot) {
 fn place_of(event: PointerEvent) -> Point {
   box = page.rect("#plain") else panic("the plain is always drawn")
   share = brush.point((event.client_x - box.x) / box.width, (event.client_y - box.y) / box.height)
-  share * (F64(@width) * ground.square)
+  share * (F64(@width) * staging.square)
 }
 
 fn spot_under(event: PointerEvent) -> Spot? { aim.spot_at(game.scene, place_of(event)) }

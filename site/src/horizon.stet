@@ -47,7 +47,7 @@ fn description() -> Text {
   turns = panorama.in_turning_order(game.scene.eye(), game.scene.rays())
   rays = turns.map(turn => turn.ray).filter(ray => not ray.children.is_empty())
   sightings = rays.map(ray => {
-    is_tried = game.scene.firmness_at(ray.children[0]) != :firm
+    is_tried = game.scene.is_tried(ray.children[0])
     front = "{names.spot(ray.children[0])}{if is_tried { " (trial)" } else { "" }}"
     if ray.hidden_count() == 0 { front } else { "{front} with {ray.hidden_count()} behind" }
   })

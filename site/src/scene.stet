@@ -48,6 +48,9 @@ pub fn Scene.firmness_at(self, spot: Spot) -> Firmness {
   if trial.at(spot) == :blank { :firm } else { :trial }
 }
 
+// Whether the spot's mark is a trial's, as the supposition is too.
+pub fn Scene.is_tried(self, spot: Spot) -> Bool { @firmness_at(spot) != :firm }
+
 // What the hint that's showing supposes of a spot, which is :blank if it supposes nothing.
 pub fn Scene.supposed_at(self, spot: Spot) -> Mark { @hint?.imagined.at(spot) else :blank }
 

@@ -38,16 +38,29 @@ pub fn slab(pen: Pen, x: F64, y: F64, width: F64, height: F64, radius: F64, colo
   pen.fill()
 }
 
-// Whether `oval` would paint this point.
-pub fn Point.is_in_oval(self, x: F64, y: F64, half_width: F64, half_height: F64) -> Bool {
-  ((@x - x) / half_width).hypot((@y - y) / half_height) <= 1.0
+// An oval or a slab that's kept as a value, so that it can be both painted and pointed at.
+pub type Shape =
+  | oval(x: F64, y: F64, half_width: F64, half_height: F64)
+  | slab(x: F64, y: F64, width: F64, height: F64, radius: F64)
+
+pub fn fill(pen: Pen, shape: Shape, color: Str) {
+  match shape {
+    :oval(x, y, half_width, half_height) => oval(pen, x, y, half_width, half_height, color)
+    :slab(x, y, width, height, radius) => slab(pen, x, y, width, height, radius, color)
+  }
 }
 
-// Whether `slab` would paint this point.
-pub fn Point.is_in_slab(self, x: F64, y: F64, width: F64, height: F64, radius: F64) -> Bool {
-  across = max((@x - x).abs() - (width / 2.0 - radius), 0.0)
-  down = max((@y - y).abs() - (height / 2.0 - radius), 0.0)
-  across.hypot(down) <= radius
+// Whether `fill` would paint this point.
+pub fn Shape.covers(self, place: Point) -> Bool {
+  match self {
+    :oval(x, y, half_width, half_height) =>
+      ((place.x - x) / half_width).hypot((place.y - y) / half_height) <= 1.0
+    :slab(x, y, width, height, radius) => {
+      across = max((place.x - x).abs() - (width / 2.0 - radius), 0.0)
+      down = max((place.y - y).abs() - (height / 2.0 - radius), 0.0)
+      across.hypot(down) <= radius
+    }
+  }
 }
 
 pub fn line(pen: Pen, from: Point, to: Point, width: F64, color: Str) {

@@ -1,4 +1,4 @@
-// The children. Each is drawn 100 units tall with its feet at the origin, and then scaled.
+// The children. Each is drawn `own_height` tall with its feet at the origin, and then scaled.
 import browser
 import math { pi }
 import random
@@ -6,15 +6,32 @@ import ../motion { Motion }
 import ../names
 import ../plain { SeekerIndex }
 import ../sight { Spot }
-import ./brush { Pen, Point, disc, ink, line, oval, paper, point, slab }
+import ./brush { Pen, Point, Shape, disc, ink, line, oval, paper, point, slab }
+
+pub const own_height = 100.0
 
 pub type Pose = standing | crouching | cheering
+
+// A child is either one whom a hint supposes, or one who's been placed, perhaps in a trial.
+pub type Child = supposed | placed(pose: Pose, is_tried: Bool)
+
+// The shapes that a head's outline is made of, and how far they're lowered from standing height.
+pub data Head { shapes: List<Shape>, drop: F64 = 0.0 }
 
 type Hairstyle = short | bunches | curls | topknot
 
 data Looks { skin: Str, hair: Str, style: Hairstyle, jumper: Str }
 
 const crouch_depth = 24.0
+
+// A cut-out and a supposed child have the same plain round head.
+const round_head_y = -75.0
+const round_head_radius = 25.0
+const cut_out_edge = 6.0
+
+// A seeker's hat is a crown and a brim.
+const hat: List<Shape> = [:slab(0.0, -95.0, 36.0, 20.0, 10.0), :oval(0.0, -86.0, 31.0, 6.0)]
+const seekers_hairstyle = Hairstyle.short
 
 const skins = ["#f8d3b0", "#c98d5e", "#eab588", "#935f3c", "#fbdcc4"]
 const hair_colors = ["#4a2f1d", "#211b1a", "#b4552a", "#2e211b", "#d9a441"]
@@ -65,15 +82,15 @@ fn draw_cut_out(pen: Pen, pose: Pose) {
   pen.begin_path()
   if pose == :crouching {
     pen.round_rect(-22.0, -36.0, 44.0, 34.0, 12.0)
-    brush.cut_out(pen, 6.0)
+    brush.cut_out(pen, cut_out_edge)
     pen.translate(0, crouch_depth)
     pen.begin_path()
-    pen.arc(0, -75.0, 25.0, 0, 2.0 * pi)
+    pen.arc(0, round_head_y, round_head_radius, 0, 2.0 * pi)
   } else {
     trace_outline(pen)
   }
 
-  brush.cut_out(pen, 6.0)
+  brush.cut_out(pen, cut_out_edge)
   for side in [-1.0, 1.0] { disc(pen, side * 9.0, -73.0, 4.0, brush.violet) }
 }
 
@@ -83,12 +100,12 @@ pub fn draw_supposed(pen: Pen, feet: Point, height: F64) {
   pen.begin_path()
   trace_outline(pen)
   brush.sketch(pen, 4.5)
-  brush.label(pen, "?", 0.0, -75.0, 38.0, brush.blue)
+  brush.label(pen, "?", 0.0, round_head_y, 38.0, brush.blue)
   pen.restore()
 }
 
 fn trace_outline(pen: Pen) {
-  pen.arc(0, -75.0, 25.0, 0.65 * pi, 0.35 * pi)
+  pen.arc(0, round_head_y, round_head_radius, 0.65 * pi, 0.35 * pi)
   for (x, y) in right_side { pen.line_to(x, y) }
   for (x, y) in right_side.reversed() { pen.line_to(-x, y) }
   pen.close_path()
@@ -100,12 +117,17 @@ const right_side = [(31.0, -30.0), (17.0, -27.0), (17.0, 0.0), (5.0, 0.0), (0.0,
 // A seeker wears a sun hat and looks through binoculars.
 pub fn draw_seeker(pen: Pen, index: SeekerIndex, feet: Point, height: F64) {
   color = names.seeker(index).color
-  looks = Looks { skin: skins[index], hair: hair_colors[index], style: :short, jumper: color }
+  looks = Looks {
+    skin: skins[index],
+    hair: hair_colors[index],
+    style: seekers_hairstyle,
+    jumper: color,
+  }
+
   stand_at(pen, feet, height)
   draw_body(pen, looks, point(22.0, -64.0))
   draw_head(pen, looks)
-  slab(pen, 0.0, -95.0, 36.0, 20.0, 10.0, color)
-  oval(pen, 0.0, -86.0, 31.0, 6.0, color)
+  for shape in hat { brush.fill(pen, shape, color) }
   slab(pen, 0.0, -92.0, 36.0, 3.5, 1.0, paper)
   for side in [-1.0, 1.0] {
     disc(pen, side * 9.5, -69.0, 10.0, ink)
@@ -119,7 +141,7 @@ pub fn draw_seeker(pen: Pen, index: SeekerIndex, feet: Point, height: F64) {
 fn stand_at(pen: Pen, feet: Point, height: F64) {
   pen.save()
   pen.translate(feet.x, feet.y)
-  pen.scale(height / 100.0, height / 100.0)
+  pen.scale(height / own_height, height / own_height)
 }
 
 // `hand` is where the hand on the right is, and the other mirrors it.
@@ -144,40 +166,36 @@ fn draw_huddle(pen: Pen, looks: Looks) {
   }
 }
 
-// The ovals that a head's outline is made of, each as its middle, half width and half height.
-fn hair_in(style: Hairstyle) -> List<(F64, F64, F64, F64)> {
-  tufts: List<(F64, F64, F64, F64)> = match style {
+pub fn head_of(child: Child, spot: Spot) -> Head {
+  // Half of a cut-out's edge lies outside the circle that it follows.
+  radius = round_head_radius + cut_out_edge / 2.0
+  round = Shape.oval(0.0, round_head_y, radius, radius)
+  :placed(pose, is_tried) = child else return Head { shapes: [round] }
+  Head {
+    shapes: if is_tried { [round] } else { hair_in(looks_at(spot).style) },
+    drop: if pose == :crouching { crouch_depth } else { 0.0 },
+  }
+}
+
+pub fn seekers_head() -> Head { Head { shapes: hair_in(seekers_hairstyle) + hat } }
+
+// The hair goes all round the face, so it's the whole outline of a bare head.
+fn hair_in(style: Hairstyle) -> List<Shape> {
+  tufts: List<Shape> = match style {
     :short => []
-    :bunches => [(-23.0, -70.0, 7.0, 10.0), (23.0, -70.0, 7.0, 10.0)]
+    :bunches => [:oval(-23.0, -70.0, 7.0, 10.0), :oval(23.0, -70.0, 7.0, 10.0)]
     :curls => List.filled_by(7, curl => {
       angle = pi * F64(curl) / 6.0
-      (19.0 * angle.cos(), -74.0 - 18.0 * angle.sin(), 8.5, 8.5)
+      Shape.oval(19.0 * angle.cos(), -74.0 - 18.0 * angle.sin(), 8.5, 8.5)
     })
-    :topknot => [(0.0, -96.0, 8.0, 8.0)]
+    :topknot => [:oval(0.0, -96.0, 8.0, 8.0)]
   }
 
-  tufts + [(0.0, -73.0, 22.0, 22.0)]
-}
-
-// These three take a point in the figure's own units.
-pub fn is_on_head(place: Point, spot: Spot, pose: Pose, is_outline: Bool) -> Bool {
-  upright = if pose == :crouching { place - point(0.0, crouch_depth) } else { place }
-  if is_outline { return upright.is_in_oval(0.0, -75.0, 28.0, 28.0) }
-  is_on_hair(upright, looks_at(spot).style)
-}
-
-pub fn is_on_seekers_head(place: Point) -> Bool {
-  is_on_hair(place, :short)
-    or place.is_in_slab(0.0, -95.0, 36.0, 20.0, 10.0)
-    or place.is_in_oval(0.0, -86.0, 31.0, 6.0)
-}
-
-fn is_on_hair(place: Point, style: Hairstyle) -> Bool {
-  hair_in(style).any(((x, y, across, down)) => place.is_in_oval(x, y, across, down))
+  tufts + [Shape.oval(0.0, -73.0, 22.0, 22.0)]
 }
 
 fn draw_head(pen: Pen, looks: Looks) {
-  for (x, y, across, down) in hair_in(looks.style) { oval(pen, x, y, across, down, looks.hair) }
+  for shape in hair_in(looks.style) { brush.fill(pen, shape, looks.hair) }
   oval(pen, 0.0, -68.0, 19.5, 17.5, looks.skin)
   oval(pen, -7.0, -85.0, 13.0, 7.0, looks.hair)
   oval(pen, 10.0, -84.0, 9.0, 5.5, looks.hair)

@@ -140,15 +140,7 @@ fn draw_sighting(pen: Pen, scene: Scene, view: Panorama, column: Column, number:
   front = column.ray.children[0]
   (feet, height) = (feet_of(view, column, front), view.height_at(front))
   pose: Pose = if scene.is_solved { :cheering } else { :standing }
-  figures.draw_hider(
-    pen,
-    front,
-    feet,
-    height,
-    pose,
-    now,
-    is_tried: scene.firmness_at(front) != :firm,
-  )
+  figures.draw_hider(pen, front, feet, height, pose, now, is_tried: scene.is_tried(front))
 
   (plates, size) = (plates_of(view, column), view.label_size)
   draw_plate(pen, plates.number, size, names.seeker(scene.watcher).color)

@@ -12,29 +12,16 @@ import ./marks { Mark }
 import ./names
 import ./picture { Picture }
 import ./plain
+import ./press
 import ./sight { Spot }
 
 const corner_radius = 16.0
-
-// The spot that was pressed last. It's none once the press has left it, and so become a drag.
-var pressed: Spot? = none
-
-// While the mouse's button is held, this is the part of its path that hasn't been swept yet.
-var trail: List<Point> = []
 
 // The plain is one stop for Tab, which comes back to this spot.
 var last_focused = Spot { column: 0, row: 0 }
 
 live width = game.puzzle.plain.width
 live tab_stop = nearest_spot(@last_focused.column, @last_focused.row)
-
-// A drag doesn't carry on into a puzzle that another tab has put in this one's place.
-task end_drag {
-  restart on game.puzzle
-
-  @pressed = none
-  release()
-}
 
 fn nearest_spot(column: Int, row: Int) -> Spot {
   Spot { column: column.clamp(0, @width - 1), row: row.clamp(0, @width - 1) }
@@ -59,10 +46,10 @@ pub view Board() {
       on.pointerenter={move(event)}
       on.pointermove={move(event)}
       on.pointerup={
-        drag_to(event)
-        release()
+        press.move_to(place_under(event))
+        press.release()
       }
-      on.pointercancel={release()}
+      on.pointercancel={press.release()}
       on.pointerleave={leave(event)}
     >
       <Picture
@@ -90,7 +77,7 @@ view SpotButton(spot: Spot) {
     // A long touch and a Mac's Control-click send this too, and so does the menu key.
     on.contextmenu.prevent={mark(spot, :nobody, event.button == 2 or event.touch or event.ctrl)}
     // With on.pointermove here too, Stet would drop the click of a press that moved a few pixels.
-    on.pointerdown={press(spot, event)}
+    on.pointerdown={begin_press(spot, event)}
     on.mousedown.prevent={focus_pressed()}
     on.keydown={press_key(spot, event)}
     on.focus={
@@ -101,65 +88,49 @@ view SpotButton(spot: Spot) {
   ></button>
 }
 
-fn place_of(event: PointerEvent) -> Point {
+// Where the pointer is, in the units that the plain is drawn in.
+fn place_under(event: PointerEvent) -> Point {
   box = page.rect("#plain") else panic("the plain is always drawn")
   share = brush.point((event.client_x - box.x) / box.width, (event.client_y - box.y) / box.height)
   share * (F64(@width) * staging.square)
 }
 
-fn spot_under(event: PointerEvent) -> Spot? { aim.spot_at(game.scene, place_of(event)) }
-
-// A drag ends in a click too, which mustn't undo its work.
+// A key marks its own button's spot, but a press may be meant for a neighbor, or have been a drag.
 fn mark(own_spot: Spot, made: Mark, is_from_pointer: Bool) {
-  spot = (if is_from_pointer { @pressed } else { own_spot }) else return
+  spot = (if is_from_pointer { press.target() } else { own_spot }) else return
   game.toggle(spot, made)
 }
 
-fn press(own_spot: Spot, event: PointerEvent) {
-  release()
-  @pressed = spot_under(event)
-  game.point_at(@pressed)
-  if event.button != 0 or event.touch { return }
-  @trail = [place_of(event)]
+fn begin_press(own_spot: Spot, event: PointerEvent) {
+  can_drag = event.button == 0 and not event.touch
+  press.begin(place_under(event), can_drag)
+  game.point_at(press.target())
+  if not can_drag { return }
 
   // The drag is then heard even off the plain. The browser refuses a pointer that a script made up.
-  button_for(own_spot).set_pointer_capture(event.id) catch _ { release() }
+  button_for(own_spot).set_pointer_capture(event.id) catch _ { press.release() }
 }
 
 // The browser would give the focus to the button that was pressed, which may be a neighbor's.
 fn focus_pressed() {
-  if @pressed is some(spot) {
+  if press.target() is some(spot) {
     button_for(spot).focus(focus_visible: false, prevent_scroll: true)
   }
 }
 
 fn move(event: PointerEvent) {
   if event.touch { return }
-  game.point_at(spot_under(event))
+  place = place_under(event)
+  game.point_at(aim.spot_at(game.scene, place))
 
   // The button may have been let go where the page couldn't hear it.
-  if event.pressure == 0.0 { release() }
-  drag_to(event)
-}
-
-fn drag_to(event: PointerEvent) {
-  place = place_of(event)
-  if @trail.is_empty() or @trail.last() == place { return }
-  @trail.push(place)
-  if @pressed is some(spot) and spot_under(event) == spot { return }
-  @pressed = none
-  game.sweep(aim.spots_along(game.puzzle.plain, @trail))
-  @trail = [place]
-}
-
-fn release() {
-  @trail.clear()
-  game.end_sweep()
+  if event.pressure == 0.0 { press.release() }
+  press.move_to(place)
 }
 
 // A finger can't hover, so the line that it last touched stays lit.
 fn leave(event: PointerEvent) {
-  release()
+  press.release()
   if not event.touch { game.point_at(none) }
 }
 

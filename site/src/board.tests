@@ -213,6 +213,21 @@ test "a drag that's let go off the plain is over" {
   expect spots_saying(tab, "crossed out") == "B3 B4"
 }
 
+test "a mark that a key makes in the middle of a drag parts it into two steps" {
+  tab = open_tab("/")
+  drag_through(tab, "B1 B2")
+  tab.press("down")
+  tab.press("x")
+  for column in [2.0, 3.0] { point_on_plain(tab, column, 1.0) }
+  tab.pointer_up()
+  for left in ["B1 B2 B3 B4 C1", "B1 B2 C1", "B1 B2"] {
+    expect spots_saying(tab, "crossed out") == left
+    tab.click("Undo")
+  }
+
+  expect tab.is_disabled("Start over") and tab.is_disabled("Undo")
+}
+
 test "Undo in the middle of a drag leaves the rest of it as a step of its own" {
   tab = open_tab("/")
   drag_through(tab, "B1 B2")

@@ -20,8 +20,8 @@ var chosen_seeker: SeekerIndex? = none
 
 var history = undo.History<Work>.new()
 
-// Whether the latest step in the history is a drag that's still going on.
-var is_sweeping = false
+// This tab's moves are numbered, and Undo and Redo count as moves.
+var latest_move = 0
 
 var last_hint: Hint? = none
 
@@ -134,19 +134,18 @@ pub fn toggle(spot: Spot, mark: Mark) {
   make_step(@work.painted([spot], if @marks.at(spot) == mark { :blank } else { mark }))
 }
 
-// Crosses out the blank spots that a drag passes over. The whole drag is one step to undo.
-pub fn sweep(spots: [Spot]) {
+// Crosses out the blank spots that a drag has just passed over, and returns the drag's own latest
+// move, to be passed in next time. A drag is one step to undo, unless another move comes between.
+pub fn drag_over(spots: [Spot], own_move: Int?) -> Int? {
   blanks = @marks.blanks(spots).filter(spot => @puzzle.plain.spots.has(spot))
-  if @is_solved or blanks.is_empty() { return }
+  if @is_solved or blanks.is_empty() { return own_move }
 
   // A drag can't make the supposition.
-  if @is_in_trial and @work.supposition() is none { return }
+  if @is_in_trial and @work.supposition() is none { return own_move }
   made = @work.painted(blanks, :nobody)
-  if @is_sweeping { save(made) } else { make_step(made) }
-  @is_sweeping = true
+  if own_move == @latest_move { save(made) } else { make_step(made) }
+  @latest_move
 }
-
-pub fn end_sweep() { @is_sweeping = false }
 
 // Shows a hint, or follows the one that's showing.
 pub fn take_hint() {
@@ -206,7 +205,7 @@ fn make_step(made: Work) {
 }
 
 fn save(made: Work) {
-  @is_sweeping = false
+  @latest_move += 1
   (shown, open_title, is_won) = (copy @saved.value, copy @level.title, made.is_won(@puzzle))
   @saved.change(it => it.keep(shown, open_title, made, is_won))
   @last_seen = (@level, @work)

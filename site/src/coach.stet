@@ -61,7 +61,7 @@ fn advice() -> Text {
 
 fn trial_advice() -> Text {
   if game.broken is some(conflict) {
-    return "A clue is broken: {reasons.for_broken(game.puzzle, conflict)}."
+    return "A clue is broken: {reasons.for_conflict(game.puzzle, conflict, :actual)}."
   }
 
   if game.meets_every_clue { return "Every clue is met. Keep this trial to win." }

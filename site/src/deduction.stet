@@ -66,8 +66,7 @@ pub fn next_step(given: Puzzle, known: Marks) -> Step? {
 
   claim if succeeds and result is some(step) { step.fills_blanks(known, given.plain.spots) }
 
-  bands = bands_of(given, known)
-  for band in bands { check_band(band, known) }
+  bands = checked_bands(given, known)
   for band in bands {
     if band_step(band, known) is some(step) { return step }
   }
@@ -82,8 +81,7 @@ pub fn next_step(given: Puzzle, known: Marks) -> Step? {
       }
     }
 
-    outlook = outlook_of(given, index, known, bands)
-    if outlook.fault(unplaced) is some(fault) { fail Conflict { clue: :seeker(index), fault } }
+    outlook = checked_outlook(given, index, known, bands, unplaced)
     if outlook.easiest_rule(unplaced) is some((rule, spots)) {
       steps.push(Step { clue: :seeker(index), rule, spots })
     }
@@ -93,25 +91,41 @@ pub fn next_step(given: Puzzle, known: Marks) -> Step? {
 }
 
 // The first clue that can no longer come true: the numbered rows from the top, then the other rows,
-// then the seekers. next_step has the same tests, but skips the seekers if a row settles something.
+// then the seekers. next_step can miss a seeker's, since it stops once a row settles something.
 pub fn first_broken(given: Puzzle, known: Marks) -> Conflict? {
   // No clue is called broken while the marks could still be finished to meet every clue.
   claim every answer: List<Spot> {
     if given.could_end(known, answer) { result is none }
   }
 
-  bands = bands_of(given, known)
-  for band in bands {
-    check_band(band, known) catch conflict { return conflict }
-  }
-
+  bands = checked_bands(given, known) catch conflict { return conflict }
   unplaced = count_unplaced(given, known)
   for index in 0..given.sightings.size {
-    fault = outlook_of(given, index, known, bands).fault(unplaced) else continue
-    return Conflict { clue: :seeker(index), fault }
+    _ = checked_outlook(given, index, known, bands, unplaced) catch conflict { return conflict }
   }
 
   none
+}
+
+// This and checked_outlook make every test of a clue, and fail with a Conflict if it's broken.
+fn checked_bands(given: Puzzle, known: Marks) -> List<Band> {
+  bands = bands_of(given, known)
+  for band in bands { check_band(band, known) }
+  bands
+}
+
+fn checked_outlook(
+  given: Puzzle,
+  index: Int,
+  known: Marks,
+  bands: [Band],
+  unplaced: Int,
+) -> Outlook {
+  proved require every band in bands { band.is_true(given, known) }
+
+  outlook = outlook_of(given, index, known, bands)
+  if outlook.fault(unplaced) is some(fault) { fail Conflict { clue: :seeker(index), fault } }
+  outlook
 }
 
 fn count_unplaced(given: Puzzle, known: Marks) -> Int {

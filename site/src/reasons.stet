@@ -1,4 +1,4 @@
-// Puts the solver's moves into words.
+// Puts the solver's moves, and the clues that are broken, into words.
 import ./deduction { Clue, Conflict, Rule }
 import ./marks { Marks }
 import ./names
@@ -80,7 +80,7 @@ fn row_limit(given: Puzzle, known: Marks, index: SeekerIndex) -> Text {
 fn for_refutation(given: Puzzle, refutation: Refutation) -> Text {
   who = if refutation.supposed == :child { "a child" } else { "nobody" }
   opening = "Suppose {who} stood at {names.spot(refutation.spot)}."
-  trouble = for_conflict(given, refutation.conflict)
+  trouble = for_conflict(given, refutation.conflict, :supposed)
   if refutation.chain.is_empty() { return "{opening} Then {trouble}." }
   var clues = List<Text>()
   for step in refutation.chain {
@@ -98,40 +98,25 @@ fn title_of(clue: Clue) -> Text {
   }
 }
 
-fn for_conflict(given: Puzzle, conflict: Conflict) -> Text {
-  :seeker(index) = conflict.clue else {
-    rows = if conflict.clue == :other_rows {
-      "the rows with no number"
-    } else {
-      title_of(conflict.clue)
-    }
-
-    return "{rows} would have {if conflict.fault == :too_many { "too many children" } else { "too few spots left" }}"
-  }
-
-  (name, sees) = (names.seeker(index).title, given.sightings[index])
-  match conflict.fault {
-    :too_many => "{name} would see more than {sees}"
-    :too_few_lines | :too_few_spots => "{name} would have too few sight lines left to see {sees}"
-    :too_many_hidden => "too many would be hidden for {name} to see {sees}"
-    :too_little_cover => "there’d be too little cover for {name} to see only {sees}"
-  }
+// A trial says what has gone wrong with the player's own marks, and a hint says what would.
+pub table Tense | has: Str     | have: Str    | sees: Str   | are: Str   | there_is: Str {
+  actual        | "has"        | "have"       | "sees"      | "are"      | "there’s"
+  supposed      | "would have" | "would have" | "would see" | "would be" | "there’d be"
 }
 
-// What has gone wrong with the player's own marks, where for_conflict says what would.
-pub fn for_broken(given: Puzzle, conflict: Conflict) -> Text {
+pub fn for_conflict(given: Puzzle, conflict: Conflict, tense: Tense) -> Text {
   lack = if conflict.fault == :too_many { "too many children" } else { "too few spots left" }
   index = match conflict.clue {
-    :row(_) => return "{title_of(conflict.clue)} has {lack}"
-    :other_rows => return "the rows with no number have {lack}"
+    :row(_) => return "{title_of(conflict.clue)} {tense.has} {lack}"
+    :other_rows => return "the rows with no number {tense.have} {lack}"
     :seeker(index) => index
   }
 
-  (name, sees) = (names.seeker(index).title, given.sightings[index])
+  (name, count) = (names.seeker(index).title, given.sightings[index])
   match conflict.fault {
-    :too_many => "{name} sees more than {sees}"
-    :too_few_lines | :too_few_spots => "{name} has too few sight lines left to see {sees}"
-    :too_many_hidden => "too many are hidden for {name} to see {sees}"
-    :too_little_cover => "there’s too little cover for {name} to see only {sees}"
+    :too_many => "{name} {tense.sees} more than {count}"
+    :too_few_lines | :too_few_spots => "{name} {tense.has} too few sight lines left to see {count}"
+    :too_many_hidden => "too many {tense.are} hidden for {name} to see {count}"
+    :too_little_cover => "{tense.there_is} too little cover for {name} to see only {count}"
   }
 }

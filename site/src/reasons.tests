@@ -10,7 +10,10 @@ import ./sums
 
 fn words_for(lines: [Str], children: Str = "", nobody: Str = "") -> Text {
   (given, known) = (puzzle_of(lines), marked(children, nobody: nobody))
-  found = deduction.next_step(given, known) catch conflict { return for_conflict(given, conflict) }
+  found = deduction.next_step(given, known) catch conflict {
+    return for_conflict(given, conflict, :supposed)
+  }
+
   for_move(given, known, :step(found else panic("there's no step")))
 }
 
@@ -241,7 +244,8 @@ test "whatever the puzzle and the marks, each step and conflict is put in true w
     var known = any_marks(given, rng.below(given.plain.spots.size), 0.05, edit rng)
     while rng.choice(known.blanks(given.plain.spots)) is some(guess) {
       found = deduction.next_step(given, known) catch conflict {
-        expect troubles_with(given, known, conflict.clue).has((for_conflict(given, conflict), true))
+        expect troubles_with(given, known, conflict.clue)
+          .has((for_conflict(given, conflict, :supposed), true))
         break
       }
 
@@ -330,7 +334,7 @@ test "whatever the puzzle and the marks, each seeker's sums are true" (seed: u32
 }
 
 fn first_trouble(given: Puzzle, known: Marks) -> Text? {
-  deduction.first_broken(given, known).map(conflict => for_broken(given, conflict))
+  deduction.first_broken(given, known).map(conflict => for_conflict(given, conflict, :actual))
 }
 
 test "the first broken clue is a numbered row, then the other rows, then a seeker" {

@@ -103,23 +103,23 @@ fn refute(given: Puzzle, known: Marks, spot: Spot, supposed: Mark, limit: Int) -
   proved require supposed != :blank and given.plain.spots.has(spot) and known.at(spot) == :blank
   claim if result is some(found) { found.is_true(given, known) }
 
-  var trial = copy known, chain = List<Step>()
-  trial.set(spot, supposed)
+  var imagined = copy known, chain = List<Step>()
+  imagined.set(spot, supposed)
   loop {
     // An answer that had what's supposed would fit the whole chain, so a conflict rules it out.
     invariant every answer: List<Spot> {
       if given.could_end(known, answer) and mark_in(answer, spot) == supposed {
-        given.could_end(trial, answer)
+        given.could_end(imagined, answer)
       }
     }
 
-    found = deduction.next_step(given, trial) catch conflict {
+    found = deduction.next_step(given, imagined) catch conflict {
       return Refutation { spot, supposed, chain, conflict }
     }
 
     step = try found
     if chain.size == limit { return none }
-    trial.set_all(step.spots, step.rule.mark)
+    imagined.set_all(step.spots, step.rule.mark)
     chain.push(step)
   }
 }

@@ -81,7 +81,7 @@ main {
   }
 }
 
-/* On a phone, the advice comes straight after the plain, and the tools stay under the thumb. */
+/* On a phone, the advice comes before the seekers, and the tools stay under the thumb. */
 @media (width < 48rem) {
   :root {
     --horizon-height: clamp(9.5rem, 100dvh - 40rem, 13rem);
@@ -280,7 +280,7 @@ dialog {
   color: var(--ink);
 }
 
-/* A notice goes over the horizon, where it covers no control. */
+/* A notice goes over the horizon, clear of the plain. It can cover the list's Close button. */
 .toasts {
   --toasts-inset: 3.75rem 0.75rem auto auto;
 }

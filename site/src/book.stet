@@ -1,5 +1,5 @@
-// The puzzles that come with the page, from the easiest to the hardest. Most are the generator's,
-// picked by hand. chart.stet explains how they're written.
+// The puzzles that come with the page, roughly from the easiest to the hardest. Most are the
+// generator's, picked by hand. chart.stet explains how they're written.
 import ./chart
 import ./puzzle { Puzzle }
 import ./solver

@@ -14,7 +14,7 @@ pub data Progress {
   trials: Map<Text, Trial> = Map(),
   // A puzzle stays here even if its marks are cleared to play it again.
   solved: List<Text> = [],
-  // The latest puzzle from the generator, if there's been one.
+  // The latest puzzle from the generator or from a link, if there's been one.
   fresh_chart: Text = "",
 }
 

@@ -10,7 +10,7 @@ pub type Puzzle {
   pub readonly sightings: List<Size>,
   // How many children are in each row, for the rows that say.
   pub readonly row_counts: List<Size?>,
-  // This is private, so that the code that reasons about a puzzle can't peek.
+  // This is private, so that code which looks at it has to say so, by calling `peek`.
   answer: List<Spot>,
 }
   claim @sightings.size == @plain.seekers.size and @row_counts.size == @plain.width

@@ -1,4 +1,4 @@
-// Sending a puzzle to a friend by a link.
+// Sending a puzzle to a friend by a link, and following one that comes.
 import browser
 import icons { Icon }
 import router

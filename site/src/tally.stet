@@ -30,7 +30,7 @@ pub fn of(given: Puzzle, known: Marks) -> Tallies {
     }
   }
 
-  // The page never shows every clue as met without a win, nor a win with a clue unmet.
+  // Every clue shows as met just when these marks solve the puzzle, which outside a trial is a win.
   claim given.is_solved_by(known.children(given.plain))
     == (result.total.standing() == :met
       and result.seekers.all(tally => tally.standing() == :met)
